@@ -1,0 +1,51 @@
+// Draws the site in cross-section. Each kind of cell has its own characters as well as its own
+// colors, so that the game can be played without color.
+import extra/tui { Color, Frame, Style }
+import ./grid { Row, Spot, cell_count, column_of, columns, row_of, rows }
+import ./ground { Cell, Ground }
+
+const cell_width = 3
+const margin_width = 3  // for the layers' numbers
+const sky_height = 2
+
+pub const width = margin_width + columns * cell_width
+pub const height = sky_height + rows + 1
+
+const dark: Color = :rgb(24, 17, 12)
+const mole_style = Style { color: :rgb(255, 190, 200), background: :rgb(70, 66, 84), bold: true }
+const stone_style = Style { color: :rgb(150, 150, 156), background: :rgb(96, 96, 104) }
+const bedrock_style = Style { color: :rgb(96, 96, 104), background: :rgb(52, 52, 60) }
+
+// A cell's three characters.
+data Tile { text: Text, style: Style }
+
+pub fn draw(edit frame: Frame, site: Ground) {
+  for row in 0..rows {
+    frame.put(0, sky_height + row, "{row + 1}".pad_start(2), Style { dim: true })
+  }
+
+  for spot in 0..cell_count { put_tile(edit frame, spot, tile_of(site.cells[spot], spot)) }
+  put_tile(edit frame, site.mole, Tile { text: "=:>", style: mole_style })
+  frame.put(margin_width, sky_height + rows, "▓".repeat(columns * cell_width), bedrock_style)
+}
+
+fn put_tile(edit frame: Frame, spot: Spot, tile: Tile) {
+  column = margin_width + column_of(spot) * cell_width
+  frame.put(column, sky_height + row_of(spot), tile.text, tile.style)
+}
+
+fn tile_of(cell: Cell, spot: Spot) -> Tile {
+  match cell {
+    :tunnel => Tile { text: "   ", style: Style { background: dark } }
+    :soil => Tile { text: "░░░", style: soil_style(row_of(spot)) }
+    :stone => Tile { text: "▟█▙", style: stone_style }
+  }
+}
+
+// The layers are striped, so that the eye can follow one across the site, and turn to clay with
+// depth.
+fn soil_style(row: Row) -> Style {
+  red = 92 + row * 2 + row % 2 * 10
+  green = 66 + row % 2 * 8
+  Style { color: :rgb(u8(red + 24), u8(green + 20), 56), background: :rgb(u8(red), u8(green), 40) }
+}

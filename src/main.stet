@@ -1,0 +1,43 @@
+// mole
+//
+// Mole Ahead of the Trowels, a game for the terminal.
+import cli
+import io
+import screen_io { ScreenIo }
+import terminal
+import extra/term_ui as ui
+import ./grid
+import ./ground { Cell, Ground }
+import ./view
+
+// Tunnel under a dig, and put the finds in date order before the trench reaches them.
+data Options is cli.Cli {}
+
+// How long the program has to finish after a signal such as SIGTERM.
+const time_to_stop = 5s
+
+// Takes over the terminal, runs the view until it ends, and then puts the terminal back.
+fn run_on_screen(edit site: Ground) -> ui.Ending {
+  (ending, received) = terminal.full_screen(time_to_stop, screen => with ScreenIo = screen.io() {
+    ui.run(edit site, (edit draft, edit provider) => with ui.View = edit provider {
+      view.show(edit draft)
+    })
+  })
+
+  // If a signal stopped the program, it exits by that signal once main has returned.
+  if received is some(signal) { Signals.exit_with_signal(signal) }
+  ending
+}
+
+fn main() -> u8 {
+  _ = cli.read<Options>("mole") catch e { return cli.report(e) }
+  var site = Ground.new(List.filled(grid.cell_count, Cell.soil), grid.spot_at(8, 3))
+  ending = run_on_screen(edit site) catch e {
+    return io.report(1, "mole: can't use the terminal: {e}")
+  }
+
+  match ending {
+    :quit => 0
+    :interrupted => 130  // as a shell reports Ctrl-C
+  }
+}

@@ -1,0 +1,51 @@
+// Lets a test draw the top left corner of a site, with a character for each cell. Whatever it
+// leaves out is soil.
+import ./grid { Column, Row, cell_count, spot_at }
+import ./ground { Cell, Ground }
+
+pub fn ground_of(lines: [Str]) -> Ground {
+  var cells = List.filled(cell_count, Cell.soil), mole = cell_count - 1
+  for row, line in lines {
+    for column, char in line.char_list() {
+      cells[spot_at(column, row)] = cell_of(char)
+      if char == 'm' { mole = spot_at(column, row) }
+    }
+  }
+
+  Ground.new(cells, mole)
+}
+
+// Draws the given number of columns and rows.
+pub fn sketch_of(site: Ground, width: Int, height: Int) -> List<Text> {
+  List.filled_by(height, row => {
+    var line = ""
+    for column in 0..width {
+      spot = spot_at(column, row)
+      line.push_char(if site.mole == spot { 'm' } else { char_of(site.cells[spot]) })
+    }
+
+    line
+  })
+}
+
+// Says whether the corner of the site looks like these lines.
+pub fn looks_like(site: Ground, lines: [Str]) -> Bool {
+  sketch_of(site, lines[0].size, lines.size).join("\n") == lines.join("\n")
+}
+
+fn cell_of(char: Char) -> Cell {
+  match char {
+    ' ' | 'm' => :tunnel
+    '#' => :soil
+    'O' => :stone
+    else => panic("a sketch has an unknown character")
+  }
+}
+
+fn char_of(cell: Cell) -> Char {
+  match cell {
+    :tunnel => ' '
+    :soil => '#'
+    :stone => 'O'
+  }
+}
