@@ -1,6 +1,7 @@
 // Draws the site in cross-section. Each kind of cell has its own characters as well as its own
 // colors, so that the game can be played without color.
 import extra/tui { Color, Frame, Style }
+import ./finds { Find }
 import ./grid { Row, Spot, cell_count, column_of, columns, row_of, rows }
 import ./ground { Cell, Ground }
 
@@ -13,18 +14,24 @@ pub const height = sky_height + rows + 1
 
 const dark: Color = :rgb(24, 17, 12)
 const mole_style = Style { color: :rgb(255, 190, 200), background: :rgb(70, 66, 84), bold: true }
+const coin_style = Style { color: :rgb(40, 28, 0), background: :rgb(250, 205, 70), bold: true }
+const pot_style = Style { color: :rgb(40, 12, 0), background: :rgb(240, 140, 90), bold: true }
 const stone_style = Style { color: :rgb(150, 150, 156), background: :rgb(96, 96, 104) }
 const bedrock_style = Style { color: :rgb(96, 96, 104), background: :rgb(52, 52, 60) }
 
 // A cell's three characters.
-data Tile { text: Text, style: Style }
+pub data Tile { text: Text, style: Style }
 
 pub fn draw(edit frame: Frame, site: Ground) {
   for row in 0..rows {
     frame.put(0, sky_height + row, "{row + 1}".pad_start(2), Style { dim: true })
   }
 
-  for spot in 0..cell_count { put_tile(edit frame, spot, tile_of(site.cells[spot], spot)) }
+  finds = site.finds()
+  for spot in 0..cell_count {
+    put_tile(edit frame, spot, tile_of(site.cells[spot], spot, finds))
+  }
+
   put_tile(edit frame, site.mole, Tile { text: "=:>", style: mole_style })
   frame.put(margin_width, sky_height + rows, "▓".repeat(columns * cell_width), bedrock_style)
 }
@@ -34,11 +41,21 @@ fn put_tile(edit frame: Frame, spot: Spot, tile: Tile) {
   frame.put(column, sky_height + row_of(spot), tile.text, tile.style)
 }
 
-fn tile_of(cell: Cell, spot: Spot) -> Tile {
+fn tile_of(cell: Cell, spot: Spot, finds: [Find]) -> Tile {
   match cell {
     :tunnel => Tile { text: "   ", style: Style { background: dark } }
     :soil => Tile { text: "░░░", style: soil_style(row_of(spot)) }
     :stone => Tile { text: "▟█▙", style: stone_style }
+    :find(find) => marker(find, finds)
+  }
+}
+
+// How a find is shown, given all of its site's finds.
+pub fn marker(find: Find, finds: [Find]) -> Tile {
+  number = find.number_among(finds)
+  match find.shape {
+    :coin => Tile { text: "({number})", style: coin_style }
+    :pot => Tile { text: "\\{number}/", style: pot_style }
   }
 }
 

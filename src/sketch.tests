@@ -1,7 +1,11 @@
 // Lets a test draw the top left corner of a site, with a character for each cell. Whatever it
-// leaves out is soil.
+// leaves out is soil. The digits are finds, from the newest: odd ones are coins, and even ones
+// pots.
+import ./finds { Find }
 import ./grid { Column, Row, cell_count, spot_at }
 import ./ground { Cell, Ground }
+
+const numbered: List<Find> = [:trolley_token, :fondue_pot, :viking_penny, :beaker]
 
 pub fn ground_of(lines: [Str]) -> Ground {
   var cells = List.filled(cell_count, Cell.soil), mole = cell_count - 1
@@ -38,6 +42,7 @@ fn cell_of(char: Char) -> Cell {
     ' ' | 'm' => :tunnel
     '#' => :soil
     'O' => :stone
+    '1'..='4' => :find(numbered[Int(char) - Int('1')])
     else => panic("a sketch has an unknown character")
   }
 }
@@ -47,5 +52,6 @@ fn char_of(cell: Cell) -> Char {
     :tunnel => ' '
     :soil => '#'
     :stone => 'O'
+    :find(find) => "{find.number_among(numbered)}".char_list()[0]
   }
 }

@@ -21,6 +21,7 @@ pub fn show(edit site: Ground) {
     }
   }
 
+  if ui.every("sink", 100ms) { site.sink() }
   if ui.is_pressed(:char('q'), help: "quit") { ui.quit() }
   ui.key_help()
 }
