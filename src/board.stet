@@ -3,7 +3,7 @@
 import extra/tui { Color, Frame, Style }
 import ./finds { Find }
 import ./grid { Row, Spot, cell_count, column_of, columns, row_of, rows }
-import ./ground { Cell, Ground }
+import ./ground { Cell, Ground, Soil }
 
 const cell_width = 3
 const margin_width = 3  // for the layers' numbers
@@ -13,6 +13,14 @@ pub const width = margin_width + columns * cell_width
 pub const height = sky_height + rows + 1
 
 const dark: Color = :rgb(24, 17, 12)
+const dust: Color = :rgb(206, 164, 112)
+
+const trembling_style = Style {
+  color: :rgb(255, 226, 150),
+  background: :rgb(160, 62, 36),
+  bold: true,
+}
+
 const mole_style = Style { color: :rgb(255, 190, 200), background: :rgb(70, 66, 84), bold: true }
 const coin_style = Style { color: :rgb(40, 28, 0), background: :rgb(250, 205, 70), bold: true }
 const pot_style = Style { color: :rgb(40, 12, 0), background: :rgb(240, 140, 90), bold: true }
@@ -44,7 +52,11 @@ fn put_tile(edit frame: Frame, spot: Spot, tile: Tile) {
 fn tile_of(cell: Cell, spot: Spot, finds: [Find]) -> Tile {
   match cell {
     :tunnel => Tile { text: "   ", style: Style { background: dark } }
-    :soil => Tile { text: "░░░", style: soil_style(row_of(spot)) }
+    :soil(soil) => soil_tile(soil, row_of(spot))
+    :falling_soil => Tile {
+      text: ":::",
+      style: Style { color: dust, background: dark, bold: true },
+    }
     :stone => Tile { text: "▟█▙", style: stone_style }
     :find(find) => marker(find, finds)
   }
@@ -56,6 +68,16 @@ pub fn marker(find: Find, finds: [Find]) -> Tile {
   match find.shape {
     :coin => Tile { text: "({number})", style: coin_style }
     :pot => Tile { text: "\\{number}/", style: pot_style }
+  }
+}
+
+fn soil_tile(soil: Soil, row: Row) -> Tile {
+  if soil.trembled > 0 {
+    Tile { text: if soil.trembled / 2 % 2 == 0 { "≈~≈" } else { "~≈~" }, style: trembling_style }
+  } else if soil.is_loose {
+    Tile { text: ".:.", style: Style { color: dust, background: :rgb(76, 54, 34) } }
+  } else {
+    Tile { text: "░░░", style: soil_style(row) }
   }
 }
 

@@ -1,8 +1,22 @@
 // What's under the turf, and how it moves. There's no clock here: each method is one step.
 import ./finds { Find, Shape }
-import ./grid { Direction, Spot, cell_count, columns, neighbor }
+import ./grid { Direction, Spot, cell_count, column_of, columns, neighbor }
 
-pub type Cell = tunnel | soil | stone | find(Find)
+// The most cells of soil, side by side, that can stay up with only tunnel under them.
+pub const max_span = 4
+
+// How many ticks soil trembles for before it collapses.
+pub const warning_ticks = 30
+
+pub type Tremor = Int where 0 <= it <= warning_ticks
+
+// Soil is loose once it has fallen. `trembled` is how many ticks in a row it has trembled for.
+pub data Soil { is_loose: Bool = false, trembled: Tremor = 0 }
+
+pub type Cell = tunnel | soil(Soil) | falling_soil | stone | find(Find)
+
+pub const firm_soil: Cell = :soil(Soil {})
+pub const loose_soil: Cell = :soil(Soil { is_loose: true })
 
 pub type Cells = List<Cell> where it.size == cell_count
 
@@ -13,6 +27,14 @@ pub type Ground { pub readonly cells: Cells, pub readonly mole: Spot }
   // No find is lost or doubled.
   claim every method {
     every find: Find { copies_of(find, @cells) == copies_of(find, old @cells) }
+  }
+
+  // Only `strain` can bring soil down, or any nearer to coming down.
+  claim every method except [strain] {
+    @cells.count(cell => cell is :falling_soil) <= (old @cells).count(cell => cell is :falling_soil)
+      and every spot in 0..cell_count {
+        if @cells[spot] is :soil(soil) and soil.trembled > 0 { @cells[spot] == (old @cells)[spot] }
+      }
   }
 
 pub spec fn copies_of(find: Find, cells: [Cell]) -> Int { cells.count(cell => cell == :find(find)) }
@@ -27,13 +49,14 @@ pub fn Ground.finds(self) -> List<Find> {
   @cells.filter_map(cell => if cell is :find(find) { some(find) } else { none })
 }
 
+// Loose soil is no harder to get through than a tunnel, so that counts as walking.
 pub type Move = blocked | walked | dug | shoved
 
 pub fn Ground.burrow(edit self, direction: Direction) -> Move {
   ahead = neighbor(@mole, direction) else return :blocked
   move: Move = match @cells[ahead] {
-    :tunnel => :walked
-    :soil => :dug
+    :tunnel | :falling_soil => :walked
+    :soil(soil) => if soil.is_loose { :walked } else { :dug }
     :stone => return :blocked
     :find(find) => {
       if direction is :up | :down { return :blocked }
@@ -49,20 +72,99 @@ pub fn Ground.burrow(edit self, direction: Direction) -> Move {
   move
 }
 
-// A coin is thin enough to cut through soil, but a pot needs room.
-table gives_way(cell: Cell, shape: Shape) -> Bool {
-  :tunnel | _     => true
-  :soil   | :coin => true
-  _       | _     => false
+// A coin is thin enough to cut through firm soil, but a pot isn't.
+fn gives_way(cell: Cell, shape: Shape) -> Bool {
+  match cell {
+    :tunnel | :falling_soil => true
+    :soil(soil) => soil.is_loose or shape is :coin
+    :stone | :find(_) => false
+  }
 }
 
-// Every find with a tunnel under it drops one row, unless the mole is there to hold it up.
-pub fn Ground.sink(edit self) {
+// Finds and falling soil drop one row into any tunnel that's under them, unless the mole is there
+// to hold them up. Returns true if soil landed on the mole.
+pub fn Ground.sink(edit self) -> Bool {
+  // Soil that hasn't collapsed stays where it is.
+  claim every spot in 0..cell_count {
+    if (old @cells)[spot] is :soil(_) { @cells[spot] == (old @cells)[spot] }
+  }
+
+  var is_mole_hit = false
+
   // Working upward lets a stack drop together, and moves nothing twice.
-  for spot in reverse 0..cell_count - columns {
+  for spot in reverse 0..cell_count {
     below = spot + columns
-    if @cells[spot] is :find(_) and @cells[below] is :tunnel and below != @mole {
+    has_room = below < cell_count and @cells[below] is :tunnel and below != @mole
+    if has_room and @cells[spot] is :find(_) | :falling_soil {
       @cells.swap(spot, below)
+    } else if @cells[spot] is :falling_soil {
+      @cells[spot] = loose_soil
+      if below == @mole { is_mole_hit = true }
     }
   }
+
+  is_mole_hit
+}
+
+// Lets one tick pass for the tunnels' roofs.
+pub fn Ground.strain(edit self) {
+  claim every spot in 0..cell_count {
+    @cells[spot] == strained((old @cells)[spot], is_in_wide_span(old @cells, spot))
+  }
+
+  // Nothing collapses without a wide span and the whole warning.
+  claim every spot in 0..cell_count {
+    if (old @cells)[spot] is :soil(soil) and @cells[spot] is not :soil(_) {
+      is_in_wide_span(old @cells, spot) and soil.trembled == warning_ticks
+    }
+  }
+
+  // Every span is measured before anything falls, so that one comes down whole.
+  before = copy @cells
+  for spot in 0..cell_count {
+    :soil(soil) = before[spot] else continue
+    @cells[spot] = if span_at(before, spot) <= max_span {
+      :soil(Soil { ..soil, trembled: 0 })
+    } else if soil.trembled < warning_ticks {
+      :soil(Soil { ..soil, trembled: soil.trembled + 1 })
+    } else {
+      :falling_soil
+    }
+  }
+}
+
+spec fn strained(cell: Cell, is_too_wide: Bool) -> Cell {
+  :soil(soil) = cell else return cell
+  if not is_too_wide { return :soil(Soil { ..soil, trembled: 0 }) }
+  if soil.trembled == warning_ticks { return :falling_soil }
+  :soil(Soil { ..soil, trembled: soil.trembled + 1 })
+}
+
+// Says whether the spot is one of `max_span + 1` cells in a row that are all soil over tunnel.
+spec fn is_in_wide_span(cells: [Cell], spot: Int) -> Bool {
+  any first in spot - max_span..=spot { begins_wide_span(cells, first) }
+}
+
+spec fn begins_wide_span(cells: [Cell], first: Int) -> Bool {
+  first >= 0 and first % columns + max_span < columns and every spot in first..=first + max_span {
+    spot + columns < cells.size and cells[spot] is :soil(_) and cells[spot + columns] is :tunnel
+  }
+}
+
+// Returns the width of the unsupported span that this spot is part of, or 0 if it's supported.
+fn span_at(cells: Cells, spot: Spot) -> Int {
+  claim (result > max_span) == is_in_wide_span(cells, spot)
+
+  if not is_unsupported(cells, spot) { return 0 }
+  var first = spot, last = spot
+  while column_of(first) > 0 and is_unsupported(cells, first - 1) { first -= 1 }
+  while column_of(last) < columns - 1 and is_unsupported(cells, last + 1) { last += 1 }
+  prove if last - first >= max_span { begins_wide_span(cells, max(first, spot - max_span)) }
+  last - first + 1
+}
+
+// A mole is no pit prop, so the tunnel that it's in counts like any other.
+fn is_unsupported(cells: Cells, spot: Spot) -> Bool {
+  below = neighbor(spot, :down) else return false
+  cells[spot] is :soil(_) and cells[below] is :tunnel
 }

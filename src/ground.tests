@@ -35,19 +35,81 @@ test "nothing can be shoved up or down" {
 
 test "a find rides on the mole's back, and sinks one row at a time once the mole has gone" {
   var site = ground_of(["2#", "m#", " #"])
-  site.sink()
+  _ = site.sink()
   expect looks_like(site, ["2#", "m#", " #"])
 
   _ = site.burrow(:right)
-  site.sink()
+  _ = site.sink()
   expect looks_like(site, [" #", "2m", " #"])
 
-  for _ in 0..5 { site.sink() }
+  for _ in 0..5 { _ = site.sink() }
   expect looks_like(site, [" #", " m", "2#", "##"])
 }
 
 test "a stack of finds sinks together, and stones stay where they are" {
   var site = ground_of(["1O", "2 ", "  "])
-  site.sink()
+  _ = site.sink()
   expect looks_like(site, [" O", "1 ", "2 "])
+}
+
+test "a pot can be shoved through loose soil, and the mole walks through it" {
+  var site = ground_of([".2.m"])
+  expect site.burrow(:left) == :walked and site.burrow(:left) == :shoved
+}
+
+fn strain_for(edit site: Ground, ticks: Int) {
+  for _ in 0..ticks { site.strain() }
+}
+
+test "a span of four stays up for good, however its neighbors are held" {
+  sketch = each(["#########", "    #    "], ["####O####", "         "], ["####1####", "         "])
+  var site = ground_of(sketch)
+  strain_for(edit site, 100)
+  expect looks_like(site, sketch)
+}
+
+test "a span doesn't carry on from the end of one row to the start of the next" {
+  sketch = ["################", "#############   ", "   #############"]
+  var site = ground_of(sketch)
+  strain_for(edit site, 100)
+  expect looks_like(site, sketch)
+}
+
+test "a span of five trembles for thirty ticks, and then falls and lies loose" {
+  var site = ground_of(["#######", "#     #", "# #####"])
+  for _ in 0..30 {
+    site.strain()
+    expect looks_like(site, ["#~~~~~#", "#     #", "# #####"])
+  }
+
+  site.strain()
+  expect looks_like(site, ["#vvvvv#", "#     #", "# #####"])
+
+  for _ in 0..3 { expect not site.sink() }
+  expect looks_like(site, ["#     #", "# ....#", "#.#####"])
+}
+
+test "a span that's propped in time stops trembling" {
+  var site = ground_of(["######", "     1m"])
+  strain_for(edit site, 29)
+  _ = site.burrow(:left)
+  site.strain()
+  expect looks_like(site, ["#######", "    1m "])
+}
+
+test "soil that falls on the mole lands on its back" {
+  var site = ground_of(["#####", "  m  "])
+  strain_for(edit site, 31)
+  expect site.sink() and not site.sink()
+  expect looks_like(site, ["  .  ", "..m.."])
+}
+
+test "a cave-in works its way up, and undermines a find that it reaches" {
+  var site = ground_of(["##2##", "#####", "#####", "     "])
+  for _ in 0..100 {
+    site.strain()
+    _ = site.sink()
+  }
+
+  expect looks_like(site, ["## ##", "  2  ", ".....", "....."])
 }

@@ -7,7 +7,7 @@ import screen_io { ScreenIo }
 import terminal
 import extra/term_ui as ui
 import ./grid
-import ./ground { Cell, Ground }
+import ./ground { Ground, firm_soil }
 import ./view
 
 // Tunnel under a dig, and put the finds in date order before the trench reaches them.
@@ -31,7 +31,7 @@ fn run_on_screen(edit site: Ground) -> ui.Ending {
 
 fn main() -> u8 {
   _ = cli.read<Options>("mole") catch e { return cli.report(e) }
-  var site = Ground.new(List.filled(grid.cell_count, Cell.soil), grid.spot_at(8, 3))
+  var site = Ground.new(List.filled(grid.cell_count, firm_soil), grid.spot_at(8, 3))
   ending = run_on_screen(edit site) catch e {
     return io.report(1, "mole: can't use the terminal: {e}")
   }

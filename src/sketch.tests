@@ -3,12 +3,12 @@
 // pots.
 import ./finds { Find }
 import ./grid { Column, Row, cell_count, spot_at }
-import ./ground { Cell, Ground }
+import ./ground { Cell, Ground, firm_soil, loose_soil }
 
 const numbered: List<Find> = [:trolley_token, :fondue_pot, :viking_penny, :beaker]
 
 pub fn ground_of(lines: [Str]) -> Ground {
-  var cells = List.filled(cell_count, Cell.soil), mole = cell_count - 1
+  var cells = List.filled(cell_count, firm_soil), mole = cell_count - 1
   for row, line in lines {
     for column, char in line.char_list() {
       cells[spot_at(column, row)] = cell_of(char)
@@ -40,7 +40,8 @@ pub fn looks_like(site: Ground, lines: [Str]) -> Bool {
 fn cell_of(char: Char) -> Cell {
   match char {
     ' ' | 'm' => :tunnel
-    '#' => :soil
+    '#' => firm_soil
+    '.' => loose_soil
     'O' => :stone
     '1'..='4' => :find(numbered[Int(char) - Int('1')])
     else => panic("a sketch has an unknown character")
@@ -50,7 +51,8 @@ fn cell_of(char: Char) -> Cell {
 fn char_of(cell: Cell) -> Char {
   match cell {
     :tunnel => ' '
-    :soil => '#'
+    :soil(soil) => if soil.trembled > 0 { '~' } else if soil.is_loose { '.' } else { '#' }
+    :falling_soil => 'v'
     :stone => 'O'
     :find(find) => "{find.number_among(numbered)}".char_list()[0]
   }

@@ -21,7 +21,8 @@ pub fn show(edit site: Ground) {
     }
   }
 
-  if ui.every("sink", 100ms) { site.sink() }
+  if ui.every("sink", 100ms) { _ = site.sink() }
+  if ui.every("strain", 50ms) { site.strain() }
   if ui.is_pressed(:char('q'), help: "quit") { ui.quit() }
   ui.key_help()
 }
