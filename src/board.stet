@@ -1,9 +1,10 @@
 // Draws the site in cross-section. Each kind of cell has its own characters as well as its own
 // colors, so that the game can be played without color.
 import extra/tui { Color, Frame, Style }
+import ./dig { Dig }
 import ./finds { Find }
 import ./grid { Row, Spot, cell_count, column_of, columns, row_of, rows }
-import ./ground { Cell, Ground, Soil }
+import ./ground { Cell, Soil, trowel_spot }
 
 const cell_width = 3
 const margin_width = 3  // for the layers' numbers
@@ -13,6 +14,7 @@ pub const width = margin_width + columns * cell_width
 pub const height = sky_height + rows + 1
 
 const dark: Color = :rgb(24, 17, 12)
+const sky: Color = :rgb(150, 196, 226)
 const dust: Color = :rgb(206, 164, 112)
 
 const trembling_style = Style {
@@ -21,6 +23,8 @@ const trembling_style = Style {
   bold: true,
 }
 
+const hat_style = Style { color: :rgb(110, 60, 10), background: sky, bold: true }
+const digger_style = Style { color: :rgb(20, 30, 70), background: sky, bold: true }
 const mole_style = Style { color: :rgb(255, 190, 200), background: :rgb(70, 66, 84), bold: true }
 const coin_style = Style { color: :rgb(40, 28, 0), background: :rgb(250, 205, 70), bold: true }
 const pot_style = Style { color: :rgb(40, 12, 0), background: :rgb(240, 140, 90), bold: true }
@@ -30,23 +34,54 @@ const bedrock_style = Style { color: :rgb(96, 96, 104), background: :rgb(52, 52,
 // A cell's three characters.
 pub data Tile { text: Text, style: Style }
 
-pub fn draw(edit frame: Frame, site: Ground) {
+pub fn draw(edit frame: Frame, game: Dig) {
+  for row in 0..sky_height {
+    frame.put(margin_width, row, " ".repeat(columns * cell_width), Style { background: sky })
+  }
+
   for row in 0..rows {
     frame.put(0, sky_height + row, "{row + 1}".pad_start(2), Style { dim: true })
   }
 
-  finds = site.finds()
+  finds = game.finds()
   for spot in 0..cell_count {
-    put_tile(edit frame, spot, tile_of(site.cells[spot], spot, finds))
+    put_tile(edit frame, spot, tile_of(game.site.cells[spot], spot, finds))
   }
 
-  put_tile(edit frame, site.mole, Tile { text: "=:>", style: mole_style })
+  if game.site.mole is some(spot) {
+    put_tile(edit frame, spot, Tile { text: "=:>", style: mole_style })
+  }
+
+  if Spot.of(game.site.scraped) is some(scraped) {
+    draw_digger(edit frame, trowel_spot(scraped), game.ticks)
+  }
+
   frame.put(margin_width, sky_height + rows, "▓".repeat(columns * cell_width), bedrock_style)
 }
 
+// The digger kneels on the cell that's about to go.
+fn draw_digger(edit frame: Frame, spot: Spot, ticks: Size) {
+  is_raised = ticks / 3 % 2 == 0
+  is_facing_right = row_of(spot) % 2 == 0
+  (column, row) = screen_position(spot)
+  frame.put(column, row - 2, "_n_", hat_style)
+  frame.put(column, row - 1, digger_body(is_facing_right, is_raised), digger_style)
+}
+
+table digger_body(is_facing_right: Bool, is_raised: Bool) -> Str {
+  true  | true  => " Ω/"
+  true  | false => " Ω\\"
+  false | true  => "\\Ω "
+  false | false => "/Ω "
+}
+
+fn screen_position(spot: Spot) -> (Int, Int) {
+  (margin_width + column_of(spot) * cell_width, sky_height + row_of(spot))
+}
+
 fn put_tile(edit frame: Frame, spot: Spot, tile: Tile) {
-  column = margin_width + column_of(spot) * cell_width
-  frame.put(column, sky_height + row_of(spot), tile.text, tile.style)
+  (column, row) = screen_position(spot)
+  frame.put(column, row, tile.text, tile.style)
 }
 
 fn tile_of(cell: Cell, spot: Spot, finds: [Find]) -> Tile {
@@ -58,6 +93,7 @@ fn tile_of(cell: Cell, spot: Spot, finds: [Find]) -> Tile {
       style: Style { color: dust, background: dark, bold: true },
     }
     :stone => Tile { text: "▟█▙", style: stone_style }
+    :trench => Tile { text: "   ", style: Style { background: sky } }
     :find(find) => marker(find, finds)
   }
 }

@@ -1,6 +1,7 @@
 // What's under the turf, and how it moves. There's no clock here: each method is one step.
 import ./finds { Find, Shape }
-import ./grid { Direction, Spot, cell_count, column_of, columns, neighbor }
+import ./grid { Direction, Spot, cell_count, column_of, columns, neighbor, row_of, spot_at }
+import ./records { Record }
 
 // The most cells of soil, side by side, that can stay up with only tunnel under them.
 pub const max_span = 4
@@ -13,19 +14,37 @@ pub type Tremor = Int where 0 <= it <= warning_ticks
 // Soil is loose once it has fallen. `trembled` is how many ticks in a row it has trembled for.
 pub data Soil { is_loose: Bool = false, trembled: Tremor = 0 }
 
-pub type Cell = tunnel | soil(Soil) | falling_soil | stone | find(Find)
+pub type Cell = tunnel | soil(Soil) | falling_soil | stone | find(Find) | trench
 
 pub const firm_soil: Cell = :soil(Soil {})
 pub const loose_soil: Cell = :soil(Soil { is_loose: true })
 
 pub type Cells = List<Cell> where it.size == cell_count
 
-pub type Ground { pub readonly cells: Cells, pub readonly mole: Spot }
-  // The mole is never buried.
-  claim @cells[@mole] is :tunnel
+pub type Scraped = Int where 0 <= it <= cell_count
 
-  // No find is lost or doubled.
-  claim every method {
+pub type Ground {
+  pub readonly cells: Cells,
+  // This is none once the diggers have caught the mole.
+  pub readonly mole: Spot?,
+  // How many cells the diggers have cleared.
+  pub readonly scraped: Scraped = 0,
+}
+  // The mole is never buried.
+  claim if @mole is some(spot) { @cells[spot] is :tunnel }
+
+  // The trench is just the cells that the trowel has passed, and nothing gets into it.
+  claim every spot in 0..cell_count { (@cells[spot] is :trench) == (turn_of(spot) < @scraped) }
+
+  // So the layers above the diggers' one are gone, and they haven't touched those below it.
+  claim every spot in 0..cell_count {
+    if spot / columns != @scraped / columns {
+      (@cells[spot] is :trench) == (spot / columns < @scraped / columns)
+    }
+  }
+
+  // Only the trowel takes a find out of the ground, and nothing doubles one.
+  claim every method except [scrape] {
     every find: Find { copies_of(find, @cells) == copies_of(find, old @cells) }
   }
 
@@ -39,8 +58,19 @@ pub type Ground { pub readonly cells: Cells, pub readonly mole: Spot }
 
 pub spec fn copies_of(find: Find, cells: [Cell]) -> Int { cells.count(cell => cell == :find(find)) }
 
+// How many cells the trowel clears before this one.
+spec fn turn_of(spot: Int) -> Int {
+  if spot / columns % 2 == 0 {
+    spot
+  } else {
+    spot / columns * columns + columns - 1 - spot % columns
+  }
+}
+
 // The mole clears the cell that it starts in.
 pub fn Ground.new(take cells: Cells, mole: Spot) -> Ground {
+  require cells.all(cell => cell is not :trench)
+
   cells[mole] = :tunnel
   Ground { cells, mole }
 }
@@ -53,11 +83,11 @@ pub fn Ground.finds(self) -> List<Find> {
 pub type Move = blocked | walked | dug | shoved
 
 pub fn Ground.burrow(edit self, direction: Direction) -> Move {
-  ahead = neighbor(@mole, direction) else return :blocked
+  ahead = neighbor(@mole else return :blocked, direction) else return :blocked
   move: Move = match @cells[ahead] {
     :tunnel | :falling_soil => :walked
     :soil(soil) => if soil.is_loose { :walked } else { :dug }
-    :stone => return :blocked
+    :stone | :trench => return :blocked
     :find(find) => {
       if direction is :up | :down { return :blocked }
       beyond = neighbor(ahead, direction) else return :blocked
@@ -77,7 +107,7 @@ fn gives_way(cell: Cell, shape: Shape) -> Bool {
   match cell {
     :tunnel | :falling_soil => true
     :soil(soil) => soil.is_loose or shape is :coin
-    :stone | :find(_) => false
+    :stone | :find(_) | :trench => false
   }
 }
 
@@ -94,16 +124,36 @@ pub fn Ground.sink(edit self) -> Bool {
   // Working upward lets a stack drop together, and moves nothing twice.
   for spot in reverse 0..cell_count {
     below = spot + columns
-    has_room = below < cell_count and @cells[below] is :tunnel and below != @mole
+    has_room = below < cell_count and @cells[below] is :tunnel and @mole != some(below)
     if has_room and @cells[spot] is :find(_) | :falling_soil {
       @cells.swap(spot, below)
     } else if @cells[spot] is :falling_soil {
       @cells[spot] = loose_soil
-      if below == @mole { is_mole_hit = true }
+      if @mole == some(below) { is_mole_hit = true }
     }
   }
 
   is_mole_hit
+}
+
+// Returns the cell that the diggers clear after this many others. They go along each layer in turn,
+// and back along the next.
+pub fn trowel_spot(scraped: Spot) -> Spot {
+  row = row_of(scraped)
+  along = column_of(scraped)
+  spot_at(if row % 2 == 0 { along } else { columns - 1 - along }, row)
+}
+
+// Clears the diggers' next cell, whatever is in it, and returns the record if that was a find.
+pub fn Ground.scrape(edit self) -> Record? {
+  claim @scraped == min(old @scraped + 1, cell_count)
+
+  spot = trowel_spot(try Spot.of(@scraped))
+  removed = replace(edit @cells[spot], :trench)
+  @scraped += 1
+  if @mole == spot { @mole = none }
+  :find(find) = removed else return none
+  Record { find, layer: row_of(spot) + 1 }
 }
 
 // Lets one tick pass for the tunnels' roofs.

@@ -113,3 +113,19 @@ test "a cave-in works its way up, and undermines a find that it reaches" {
 
   expect looks_like(site, ["## ##", "  2  ", ".....", "....."])
 }
+
+test "neither the mole nor a find can get into the trench" {
+  var site = ground_of(["#1m", "###"])
+  _ = site.scrape()
+  expect site.burrow(:left) == :blocked
+
+  site = ground_of(["#", "m"])
+  _ = site.scrape()
+  expect site.burrow(:up) == :blocked
+}
+
+test "the trowel catches a mole that's in its way" {
+  var site = ground_of(["m#"])
+  expect site.scrape() is none and site.mole is none
+  expect site.burrow(:right) == :blocked and looks_like(site, ["_#"])
+}

@@ -6,6 +6,7 @@ import io
 import screen_io { ScreenIo }
 import terminal
 import extra/term_ui as ui
+import ./dig { Dig }
 import ./grid
 import ./ground { Ground, firm_soil }
 import ./view
@@ -17,9 +18,9 @@ data Options is cli.Cli {}
 const time_to_stop = 5s
 
 // Takes over the terminal, runs the view until it ends, and then puts the terminal back.
-fn run_on_screen(edit site: Ground) -> ui.Ending {
+fn run_on_screen(edit game: Dig) -> ui.Ending {
   (ending, received) = terminal.full_screen(time_to_stop, screen => with ScreenIo = screen.io() {
-    ui.run(edit site, (edit draft, edit provider) => with ui.View = edit provider {
+    ui.run(edit game, (edit draft, edit provider) => with ui.View = edit provider {
       view.show(edit draft)
     })
   })
@@ -31,8 +32,10 @@ fn run_on_screen(edit site: Ground) -> ui.Ending {
 
 fn main() -> u8 {
   _ = cli.read<Options>("mole") catch e { return cli.report(e) }
-  var site = Ground.new(List.filled(grid.cell_count, firm_soil), grid.spot_at(8, 3))
-  ending = run_on_screen(edit site) catch e {
+  var cells = List.filled(grid.cell_count, firm_soil)
+  cells[grid.spot_at(4, 9)] = :find(:denarius)
+  var game = Dig.new(Ground.new(cells, grid.spot_at(8, 3)), 8)
+  ending = run_on_screen(edit game) catch e {
     return io.report(1, "mole: can't use the terminal: {e}")
   }
 

@@ -54,6 +54,7 @@ fn char_of(cell: Cell) -> Char {
     :soil(soil) => if soil.trembled > 0 { '~' } else if soil.is_loose { '.' } else { '#' }
     :falling_soil => 'v'
     :stone => 'O'
+    :trench => '_'
     :find(find) => "{find.number_among(numbered)}".char_list()[0]
   }
 }

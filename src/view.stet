@@ -2,8 +2,8 @@
 import extra/term_ui as ui
 import extra/tui { Key }
 import ./board
+import ./dig { Dig }
 import ./grid { Direction }
-import ./ground { Ground }
 
 table keys_for(direction: Direction) -> [Key; 3] {
   :up    => [:up, :char('w'), :char('k')]
@@ -13,16 +13,15 @@ table keys_for(direction: Direction) -> [Key; 3] {
 }
 
 // This runs again after every key or timer, so the state only changes inside a handler.
-pub fn show(edit site: Ground) {
-  ui.canvas(:fixed(board.width), :fixed(board.height), (edit frame) => board.draw(edit frame, site))
+pub fn show(edit game: Dig) {
+  ui.canvas(:fixed(board.width), :fixed(board.height), (edit frame) => board.draw(edit frame, game))
   for direction in Direction.all {
     for key in keys_for(direction) {
-      if ui.is_pressed(key) { _ = site.burrow(direction) }
+      if ui.is_pressed(key) { game.steer(direction) }
     }
   }
 
-  if ui.every("sink", 100ms) { _ = site.sink() }
-  if ui.every("strain", 50ms) { site.strain() }
+  if ui.every("tick", dig.tick_time) { game.tick() }
   if ui.is_pressed(:char('q'), help: "quit") { ui.quit() }
   ui.key_help()
 }

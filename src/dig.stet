@@ -1,0 +1,66 @@
+// One dig from start to finish: the ground, the clock that moves it, and the diggers' records.
+import ./finds { Find }
+import ./grid { Direction, cell_count, columns }
+import ./ground { Ground, copies_of, trowel_spot }
+import ./records { Record }
+
+pub const tick_time = 50ms
+
+const ticks_per_sink = 2
+
+// How many ticks the diggers spend on each cell.
+pub type Pace = Int where it >= 1
+
+pub type Dig {
+  pub readonly site: Ground,
+  // In the order found.
+  pub readonly records: List<Record> = [],
+  pub readonly pace: Pace,
+  pub readonly ticks: Size = 0,
+}
+  // A record never changes once it's made.
+  claim every method {
+    @records.size >= old @records.size
+      and every i in 0..(old @records).size { @records[i] == (old @records)[i] }
+  }
+
+  // A new record is of the find that lay under the trowel, and gives the layer that it lay in.
+  claim every method {
+    every i in (old @records).size..@records.size {
+      (old @site).scraped < cell_count
+        and (old @site).cells[trowel_spot((old @site).scraped)] == :find(@records[i].find)
+        and @records[i].layer == trowel_spot((old @site).scraped) / columns + 1
+    }
+  }
+
+  // A find is either in the ground or in the records, and is never lost or doubled.
+  claim every method {
+    every find: Find {
+      total_of(find, @site, @records) == total_of(find, old @site, old @records)
+    }
+  }
+
+spec fn total_of(find: Find, site: Ground, records: [Record]) -> Int {
+  copies_of(find, site.cells) + records.count(record => record.find == find)
+}
+
+pub fn Dig.new(take site: Ground, pace: Pace) -> Dig { Dig { site, pace } }
+
+// All of the site's finds, whether they've been uncovered or not.
+pub fn Dig.finds(self) -> List<Find> { @records.map(record => record.find) + @site.finds() }
+
+pub fn Dig.is_over(self) -> Bool {
+  claim result == every spot in 0..cell_count { @site.cells[spot] is not :find(_) }
+
+  not @site.cells.any(cell => cell is :find(_))
+}
+
+pub fn Dig.steer(edit self, direction: Direction) { _ = @site.burrow(direction) }
+
+pub fn Dig.tick(edit self) {
+  if @is_over() { return }
+  @ticks += 1
+  if @ticks % @pace == 0 and @site.scrape() is some(record) { @records.push(record) }
+  if @ticks % ticks_per_sink == 0 { _ = @site.sink() }
+  @site.strain()
+}

@@ -1,0 +1,46 @@
+import ./sketch { ground_of, looks_like }
+
+fn tick_for(edit game: Dig, ticks: Int) {
+  for _ in 0..ticks { game.tick() }
+}
+
+fn finish(edit game: Dig) {
+  while not game.is_over() { game.tick() }
+}
+
+test "the diggers clear a cell at a time at their pace, and turn around at the end of a layer" {
+  var game = Dig.new(ground_of(["#O", "##", "1#"]), 5)
+  tick_for(edit game, 14)
+  expect looks_like(game.site, ["__#", "###"])
+
+  tick_for(edit game, 1 + 5 * 15)
+  expect looks_like(game.site, ["________________", "##############__"])
+}
+
+test "finds are recorded in the order found, and the dig ends at the last one" {
+  var game = Dig.new(ground_of(["#4#", "1#3", "###", "#2#"]), 1)
+  finish(edit game)
+  expect game.records.map(record => (record.find, record.layer))
+    == [(:beaker, 1), (:viking_penny, 2), (:trolley_token, 2), (:fondue_pot, 4)]
+
+  scraped = game.site.scraped
+  tick_for(edit game, 10)
+  expect game.site.scraped == scraped
+}
+
+test "a find that's undermined in time is recorded where it sank to" {
+  var game = Dig.new(ground_of(["##4", "##m", "## "]), 5)
+  game.steer(:left)
+  finish(edit game)
+  expect game.records == [Record { find: :beaker, layer: 3 }]
+}
+
+test "a falling find only gets away if it drops before the trowel comes" {
+  var game = Dig.new(ground_of(["##4", "## ", "## "]), 1)
+  tick_for(edit game, 3)
+  expect game.records.is_empty()
+
+  game = Dig.new(ground_of(["#4", "# ", "# "]), 1)
+  finish(edit game)
+  expect game.records == [Record { find: :beaker, layer: 1 }]
+}
