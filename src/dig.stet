@@ -46,8 +46,11 @@ spec fn total_of(find: Find, site: Ground, records: [Record]) -> Int {
 
 pub fn Dig.new(take site: Ground, pace: Pace) -> Dig { Dig { site, pace } }
 
+// Returns what the records will be if nothing more moves.
+pub fn Dig.forecast(self) -> List<Record> { @records + @site.survey() }
+
 // All of the site's finds, whether they've been uncovered or not.
-pub fn Dig.finds(self) -> List<Find> { @records.map(record => record.find) + @site.finds() }
+pub fn Dig.finds(self) -> List<Find> { @forecast().map(record => record.find) }
 
 pub fn Dig.is_over(self) -> Bool {
   claim result == every spot in 0..cell_count { @site.cells[spot] is not :find(_) }

@@ -24,6 +24,10 @@ pub table Find  | shape: Shape | year: Int | title: Str {
 
 pub fn Find.is_older_than(self, other: Find) -> Bool { @year < other.year }
 
+pub fn Find.date(self) -> Text {
+  if @year < 0 { "{-@year} BC" } else if @year < 1000 { "AD {@year}" } else { "{@year}" }
+}
+
 // Numbers a site's finds from 1, the newest, which is the order that they belong in from the top.
 pub fn Find.number_among(self, finds: [Find]) -> Int {
   1 + finds.count(other => @is_older_than(other))
@@ -32,6 +36,10 @@ pub fn Find.number_among(self, finds: [Find]) -> Int {
 test "a site's finds are numbered from the newest" {
   site: List<Find> = [:denarius, :teapot, :beaker]
   expect site.map(find => find.number_among(site)) == [2, 1, 3]
+}
+
+test "a date says BC or AD if it could be mistaken" {
+  expect [Find.beaker, :denarius, :teapot].map(find => find.date()) == ["2300 BC", "AD 120", "1765"]
 }
 
 test "no two finds share a year, so no two share a number" {

@@ -75,9 +75,17 @@ pub fn Ground.new(take cells: Cells, mole: Spot) -> Ground {
   Ground { cells, mole }
 }
 
-pub fn Ground.finds(self) -> List<Find> {
-  @cells.filter_map(cell => if cell is :find(find) { some(find) } else { none })
+// Returns the records that the buried finds would get if they stayed where they are.
+pub fn Ground.survey(self) -> List<Record> {
+  var buried = List<Record>()
+  for spot, cell in @cells {
+    if cell is :find(find) { buried.push(record_at(spot, find)) }
+  }
+
+  buried
 }
+
+fn record_at(spot: Spot, find: Find) -> Record { Record { find, layer: row_of(spot) + 1 } }
 
 // Loose soil is no harder to get through than a tunnel, so that counts as walking.
 pub type Move = blocked | walked | dug | shoved
@@ -153,7 +161,7 @@ pub fn Ground.scrape(edit self) -> Record? {
   @scraped += 1
   if @mole == spot { @mole = none }
   :find(find) = removed else return none
-  Record { find, layer: row_of(spot) + 1 }
+  record_at(spot, find)
 }
 
 // Lets one tick pass for the tunnels' roofs.

@@ -4,6 +4,7 @@ import extra/tui { Key }
 import ./board
 import ./dig { Dig }
 import ./grid { Direction }
+import ./panel
 
 table keys_for(direction: Direction) -> [Key; 3] {
   :up    => [:up, :char('w'), :char('k')]
@@ -14,7 +15,15 @@ table keys_for(direction: Direction) -> [Key; 3] {
 
 // This runs again after every key or timer, so the state only changes inside a handler.
 pub fn show(edit game: Dig) {
-  ui.canvas(:fixed(board.width), :fixed(board.height), (edit frame) => board.draw(edit frame, game))
+  ui.row(gap: 1, () => {
+    ui.canvas(
+      :fixed(board.width),
+      :fixed(board.height),
+      (edit frame) => board.draw(edit frame, game),
+    )
+    panel.show(game)
+  })
+
   for direction in Direction.all {
     for key in keys_for(direction) {
       if ui.is_pressed(key) { game.steer(direction) }

@@ -8,3 +8,12 @@ test "the arrows, WASD and HJKL all steer the mole" {
   expect looks_like(game.site, [" m #", "   #"])
   expect frame.text().contains(" 1    =:>   ░░░")
 }
+
+test "the list shows each find's date and layer, and the penalty so far" {
+  var game = Dig.new(ground_of(["4##", "#1#", "##3"]), 1), session = ui.Session.new((80, 24))
+  game.tick()
+  frame = session.render((edit provider) => with ui.View = edit provider { show(edit game) })
+  expect frame.text().contains("(1) trolley token   2009  2!")
+  expect frame.text().contains(`\3/ beaker       2300 BC =1!`)
+  expect frame.text().contains("Penalty as things lie: 2")
+}
