@@ -1,12 +1,24 @@
 // One dig from start to finish: the ground, the clock that moves it, and the diggers' records.
 import ./finds { Find }
 import ./grid { Direction, cell_count, columns }
-import ./ground { Ground, copies_of, trowel_spot }
+import ./ground { Ground, Move, copies_of, trowel_spot }
 import ./records { Record }
 
 pub const tick_time = 50ms
 
 const ticks_per_sink = 2
+const dazed_ticks = 20
+
+// Moves take time, so that the mole's speed doesn't depend on how fast a keyboard repeats.
+table ticks_for(move: Move) -> Size {
+  :blocked => 0
+  :walked  => 2
+  :dug     => 3
+  :shoved  => 4
+}
+
+// A busy mole remembers the latest key, so quick typing isn't lost, and a held key doesn't pile up.
+pub type Activity = idle | busy(until: Size, next: Direction?) | dazed(until: Size)
 
 // How many ticks the diggers spend on each cell.
 pub type Pace = Int where it >= 1
@@ -17,6 +29,7 @@ pub type Dig {
   pub readonly records: List<Record> = [],
   pub readonly pace: Pace,
   pub readonly ticks: Size = 0,
+  pub readonly activity: Activity = :idle,
 }
   // A record never changes once it's made.
   claim every method {
@@ -58,12 +71,30 @@ pub fn Dig.is_over(self) -> Bool {
   not @site.cells.any(cell => cell is :find(_))
 }
 
-pub fn Dig.steer(edit self, direction: Direction) { _ = @site.burrow(direction) }
+pub fn Dig.steer(edit self, direction: Direction) {
+  match @activity {
+    :idle => {
+      move = @site.burrow(direction)
+      if move is not :blocked { @activity = :busy(@ticks + ticks_for(move), none) }
+    }
+    :busy(until, _) => @activity = :busy(until, direction)
+    :dazed(_) => {}
+  }
+}
 
 pub fn Dig.tick(edit self) {
   if @is_over() { return }
   @ticks += 1
   if @ticks % @pace == 0 and @site.scrape() is some(record) { @records.push(record) }
-  if @ticks % ticks_per_sink == 0 { _ = @site.sink() }
+  if @ticks % ticks_per_sink == 0 and @site.sink() { @activity = :dazed(@ticks + dazed_ticks) }
   @site.strain()
+
+  match @activity {
+    :busy(until, next) if @ticks >= until => {
+      @activity = :idle
+      if next is some(direction) { @steer(direction) }
+    }
+    :dazed(until) if @ticks >= until => @activity = :idle
+    else => {}
+  }
 }

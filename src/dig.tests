@@ -44,3 +44,40 @@ test "a falling find only gets away if it drops before the trowel comes" {
   finish(edit game)
   expect game.records == [Record { find: :beaker, layer: 1 }]
 }
+
+const slow = 1000
+
+test "the first key moves the mole at once, and a held key digs a cell every three ticks" {
+  var game = Dig.new(ground_of(["m", "#", "1"]), slow)
+  game.steer(:right)
+  expect looks_like(game.site, [" m#"])
+
+  for _ in 0..9 {
+    for _ in 0..5 { game.steer(:right) }
+    game.tick()
+  }
+
+  tick_for(edit game, 10)
+  expect looks_like(game.site, ["    m#"])
+}
+
+test "a busy mole takes the latest key next" {
+  var game = Dig.new(ground_of(["m", "#", "1"]), slow)
+  for direction in [Direction.right, :right, :down] { game.steer(direction) }
+  tick_for(edit game, 10)
+  expect looks_like(game.site, ["  #", "#m#"])
+}
+
+test "a cave-in dazes a mole that's under it for a second" {
+  var game = Dig.new(ground_of(["#####", "  m  ", "1####"]), slow)
+  tick_for(edit game, 31)
+  expect game.activity is :idle
+
+  tick_for(edit game, 20)
+  game.steer(:down)
+  game.tick()
+  expect looks_like(game.site, ["  .  ", "..m..", "1####"])
+
+  game.steer(:down)
+  expect looks_like(game.site, ["  .  ", ".. ..", "1#m##"])
+}

@@ -1,10 +1,20 @@
 // A Session runs the view with no terminal.
+import extra/tui { Frame }
 import ./sketch { ground_of, looks_like }
 
+fn render(edit session: ui.Session, edit game: Dig) -> Frame {
+  session.render((edit provider) => with ui.View = edit provider { show(edit game) })
+}
+
 test "the arrows, WASD and HJKL all steer the mole" {
-  var game = Dig.new(ground_of(["m"]), 8), session = ui.Session.new((80, 24))
-  session.send_keys(each("\x1b[B\x1b[C\x1b[C\x1b[A\x1b[D", "sddwa", "jllkh"))
-  frame = session.render((edit provider) => with ui.View = edit provider { show(edit game) })
+  var game = Dig.new(ground_of(["m", "#", "1"]), 100), session = ui.Session.new((80, 24))
+  for key in each("\x1b[B \x1b[C \x1b[C \x1b[A \x1b[D", "s d d w a", "j l l k h").words() {
+    session.send_keys(key)
+    _ = render(edit session, edit game)
+    for _ in 0..3 { game.tick() }
+  }
+
+  frame = render(edit session, edit game)
   expect looks_like(game.site, [" m #", "   #"])
   expect frame.text().contains(" 1    =:>   ░░░")
 }
@@ -12,7 +22,7 @@ test "the arrows, WASD and HJKL all steer the mole" {
 test "the list shows each find's date and layer, and the penalty so far" {
   var game = Dig.new(ground_of(["4##", "#1#", "##3"]), 1), session = ui.Session.new((80, 24))
   game.tick()
-  frame = session.render((edit provider) => with ui.View = edit provider { show(edit game) })
+  frame = render(edit session, edit game)
   expect frame.text().contains("(1) trolley token   2009  2!")
   expect frame.text().contains(`\3/ beaker       2300 BC =1!`)
   expect frame.text().contains("Penalty as things lie: 2")
