@@ -7,12 +7,15 @@ import screen_io { ScreenIo }
 import terminal
 import extra/term_ui as ui
 import ./dig { Dig }
-import ./grid
-import ./ground { Ground, firm_soil }
+import ./muddle
 import ./view
 
 // Tunnel under a dig, and put the finds in date order before the trench reaches them.
-data Options is cli.Cli {}
+data Options {
+  seed: u32?,  // play the site that has this number
+}
+
+Options is cli.Cli { seed as "--seed N" }
 
 // How long the program has to finish after a signal such as SIGTERM.
 const time_to_stop = 5s
@@ -31,10 +34,8 @@ fn run_on_screen(edit game: Dig) -> ui.Ending {
 }
 
 fn main() -> u8 {
-  _ = cli.read<Options>("mole") catch e { return cli.report(e) }
-  var cells = List.filled(grid.cell_count, firm_soil)
-  cells[grid.spot_at(4, 9)] = :find(:denarius)
-  var game = Dig.new(Ground.new(cells, grid.spot_at(8, 3)), 8)
+  options = cli.read<Options>("mole") catch e { return cli.report(e) }
+  var game = muddle.new_dig(:garden, options.seed else u32(Random.below(100_000)))
   ending = run_on_screen(edit game) catch e {
     return io.report(1, "mole: can't use the terminal: {e}")
   }

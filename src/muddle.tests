@@ -1,0 +1,44 @@
+import ./grid { Direction, neighbor }
+
+test "a new site has different finds in different layers, and half its pairs or more are muddled" (
+  level: Level,
+  seed: u32,
+) {
+  lying = new_dig(level, seed).forecast()
+  count = level.find_count
+  expect lying.size == count
+  expect Set.of(lying.map(record => record.find)).size == count
+  expect Set.of(lying.map(record => record.layer)).size == count
+  expect penalty(lying) * 4 >= count * (count - 1)
+}
+
+test "there's room to sink every find to a layer of its own, in order" (level: Level, seed: u32) {
+  var layer = 0
+  for record in new_dig(level, seed).forecast().sorted_by(record => -record.find.year) {
+    layer = max(layer + 1, record.layer)
+  }
+
+  expect layer <= rows
+}
+
+test "every find starts with soil on both sides" (level: Level, seed: u32) {
+  site = new_dig(level, seed).site
+  for spot, cell in site.cells {
+    if cell is not :find(_) { continue }
+    for side in [Direction.left, :right] {
+      expect neighbor(spot, side) is some(beside) and site.cells[beside] is :soil(_) | :tunnel
+    }
+  }
+}
+
+test "a seed repeats its site, and another gives a new one" (level: Level) {
+  expect new_dig(level, 7).site.cells == new_dig(level, 7).site.cells
+  expect new_dig(level, 7).site.cells != new_dig(level, 8).site.cells
+}
+
+test "a site that's left alone is found just as it was laid out" {
+  var game = new_dig(each(Level.all), 1)
+  lying = game.forecast()
+  while not game.is_over() { game.tick() }
+  expect game.records == lying
+}
