@@ -22,6 +22,7 @@ const mole_start = spot_at(0, 7)
 // The same level and seed always give the same site.
 pub fn new_dig(level: Level, seed: u32) -> Dig {
   var rng = random.new(seed), cells: Cells = List.filled(cell_count, firm_soil)
+  cells[mole_start] = :tunnel
   placed = muddled_records(level.find_count, edit rng)
 
   // A find against the edge couldn't be shoved away from it.
@@ -56,13 +57,13 @@ fn has_room_to_sort(placed: [Record]) -> Bool {
   })
 }
 
-// Leaves the stone out if it would touch another, since together they could wall something in, or
-// if it would stop a find from being shoved.
+// Leaves the stone out if it would touch the mole's burrow or another stone, since that could wall
+// something in, or if it would stop a find from being shoved.
 fn try_stone(edit cells: Cells, spot: Spot) {
   for other, cell in cells {
     across = (column_of(other) - column_of(spot)).abs()
     down = (row_of(other) - row_of(spot)).abs()
-    if cell is :stone and across <= 1 and down <= 1 { return }
+    if cell is :stone | :tunnel and across <= 1 and down <= 1 { return }
     if cell is :find(_) and across <= 1 and down == 0 { return }
   }
 

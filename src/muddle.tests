@@ -42,3 +42,8 @@ test "a site that's left alone is found just as it was laid out" {
   while not game.is_over() { game.tick() }
   expect game.records == lying
 }
+
+test "the mole can start by digging up or down" (level: Level, seed: u32) {
+  var site = new_dig(level, seed).site
+  expect site.burrow(each(:up, :down)) == :dug
+}
