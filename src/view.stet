@@ -4,6 +4,7 @@ import extra/tui { Key }
 import ./board
 import ./dig { Dig }
 import ./grid { Direction }
+import ./pages
 import ./panel
 
 table keys_for(direction: Direction) -> [Key; 3] {
@@ -15,6 +16,12 @@ table keys_for(direction: Direction) -> [Key; 3] {
 
 // This runs again after every key or timer, so the state only changes inside a handler.
 pub fn show(edit game: Dig) {
+  if game.is_over() { pages.show_report(game, "The dig") } else { show_dig(edit game) }
+  if ui.is_pressed(:char('q'), help: "quit") { ui.quit() }
+  ui.key_help()
+}
+
+fn show_dig(edit game: Dig) {
   ui.row(gap: 1, () => {
     ui.canvas(
       :fixed(board.width),
@@ -31,6 +38,4 @@ pub fn show(edit game: Dig) {
   }
 
   if ui.every("tick", dig.tick_time) { game.tick() }
-  if ui.is_pressed(:char('q'), help: "quit") { ui.quit() }
-  ui.key_help()
 }

@@ -27,3 +27,13 @@ test "the list shows each find's date and layer, and the penalty so far" {
   expect frame.text().contains(`\3/ beaker       2300 BC =1!`)
   expect frame.text().contains("Penalty as things lie: 2")
 }
+
+test "the report follows the last find, with the history and the penalty" {
+  var game = Dig.new(ground_of(["4##", "#1#"]), 1), session = ui.Session.new((80, 24))
+  while not game.is_over() { game.tick() }
+  text = render(edit session, edit game).text()
+  expect text.contains(`layer  1 \2/ Most recently, the Beaker folk raised a stone circle.`)
+  expect text.contains("layer  2 (1) It all began when a superstore opened on the ring road.")
+  expect text.contains("That's where the Beaker folk got the idea of loyalty cards.")
+  expect text.contains("Penalty: 1 pair with the older find above the newer")
+}

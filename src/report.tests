@@ -1,0 +1,46 @@
+fn records_of(found: [(Find, Int)]) -> List<Record> {
+  found.map(((find, layer)) => Record { find, layer })
+}
+
+fn told(found: [(Find, Int)]) -> List<Text> {
+  history(records_of(found)).map(entry => {
+    if entry.aside is some(remark) { "{entry.story} {remark}" } else { entry.story }
+  })
+}
+
+test "a site that's in order gives a sensible history" {
+  expect told([(:fondue_pot, 2), (:groat, 5), (:denarius, 9)]) == [
+    "Most recently, the whole town went mad for fondue.",
+    "Before that, Henry VIII closed the abbey.",
+    "It all began when the Romans built the baths.",
+  ]
+}
+
+test "a muddled site is told as it was found, and explained away" {
+  expect told([(:denarius, 2), (:trolley_token, 5), (:viking_penny, 5)]) == [
+    "Most recently, the Romans built the baths.",
+    "Before that, a superstore opened on the ring road. That's where the Romans got the idea of loyalty cards.",
+    "That same afternoon, the Vikings burned the place down. To the Romans, pillage must have seemed quaint.",
+  ]
+}
+
+test "there's an aside somewhere exactly when there's a penalty" (records: List<Record>) {
+  expect history(records).any(entry => entry.aside is not none) == (penalty(records) > 0)
+}
+
+test "every find has a story of its own" {
+  expect Set.of(Find.all.map(find => told([(find, 1)])[0])).size == Find.all.size
+}
+
+test "the best verdict needs no penalty, and a layer for each find" {
+  expect verdict(records_of([(:teapot, 1), (:beaker, 2)])) == :flawless
+  expect verdict(records_of([(:teapot, 2), (:beaker, 2)])) == :crowded
+}
+
+test "the verdict worsens with the penalty" {
+  // The oldest find is on top of this many others, which are in order.
+  (pairs, expected) =
+    each((1, Verdict.doubtful), (2, :doubtful), (3, :muddled), (6, :muddled), (7, :absurd))
+  below = List.filled_by(pairs, i => (Find.all[i], i + 2))
+  expect verdict(records_of([(Find.porridge_bowl, 1)] + below)) == expected
+}
