@@ -4,7 +4,7 @@ import extra/tui { Color, Frame, Style }
 import ./dig { Dig }
 import ./finds { Find }
 import ./grid { Row, Spot, cell_count, column_of, columns, row_of, rows }
-import ./ground { Cell, Soil, trowel_spot }
+import ./ground { Cell, Soil, loose_soil, max_span, trowel_spot }
 
 const cell_width = 3
 const margin_width = 3  // for the layers' numbers
@@ -34,6 +34,23 @@ const bedrock_style = Style { color: :rgb(96, 96, 104), background: :rgb(52, 52,
 // A cell's three characters.
 pub data Tile { text: Text, style: Style }
 
+const mole_tile = Tile { text: "=:>", style: mole_style }
+
+pub fn legend() -> List<(Tile, Text)> {
+  examples: List<Find> = [:sixpence, :beaker]
+  [
+    (mole_tile, "You. Dig with the arrows. Finds sink when you dig under them."),
+    (marker(:sixpence, examples), "A coin. You can shove it sideways, even through firm soil."),
+    (marker(:beaker, examples), "A pot. You can only shove it into a tunnel or loose soil."),
+    (tile_of(:stone, 0, []), "A stone. It won't budge, so shove things off it."),
+    (
+      soil_tile(Soil { trembled: 1 }, 0),
+      "A roof that's over {max_span} wide, and about to cave in.",
+    ),
+    (tile_of(loose_soil, 0, []), "Loose soil, where it fell."),
+  ]
+}
+
 pub fn draw(edit frame: Frame, game: Dig) {
   for row in 0..sky_height {
     frame.put(margin_width, row, " ".repeat(columns * cell_width), Style { background: sky })
@@ -48,9 +65,7 @@ pub fn draw(edit frame: Frame, game: Dig) {
     put_tile(edit frame, spot, tile_of(game.site.cells[spot], spot, finds))
   }
 
-  if game.site.mole is some(spot) {
-    put_tile(edit frame, spot, Tile { text: "=:>", style: mole_style })
-  }
+  if game.site.mole is some(spot) { put_tile(edit frame, spot, mole_tile) }
 
   if Spot.of(game.site.scraped) is some(scraped) {
     draw_digger(edit frame, trowel_spot(scraped), game.ticks)

@@ -1,6 +1,6 @@
 // One dig from start to finish: the ground, the clock that moves it, and the diggers' records.
 import ./finds { Find }
-import ./grid { Direction, cell_count, columns }
+import ./grid { Direction, cell_count, columns, row_of }
 import ./ground { Ground, Move, copies_of, trowel_spot }
 import ./records { Record }
 
@@ -69,6 +69,11 @@ pub fn Dig.is_over(self) -> Bool {
   claim result == every spot in 0..cell_count { @site.cells[spot] is not :find(_) }
 
   not @site.cells.any(cell => cell is :find(_))
+}
+
+// Says whether the mole is in the layer that's being cleared.
+pub fn Dig.is_mole_in_danger(self) -> Bool {
+  @site.mole is some(spot) and row_of(spot) == @site.scraped / columns
 }
 
 pub fn Dig.steer(edit self, direction: Direction) {

@@ -6,8 +6,7 @@ import io
 import screen_io { ScreenIo }
 import terminal
 import extra/term_ui as ui
-import ./dig { Dig }
-import ./muddle
+import ./app { App }
 import ./view
 
 // Tunnel under a dig, and put the finds in date order before the trench reaches them.
@@ -20,10 +19,13 @@ Options is cli.Cli { seed as "--seed N" }
 // How long the program has to finish after a signal such as SIGTERM.
 const time_to_stop = 5s
 
+// A seed that's chosen for the player is short enough to pass on to a friend.
+const random_seeds = 100_000
+
 // Takes over the terminal, runs the view until it ends, and then puts the terminal back.
-fn run_on_screen(edit game: Dig) -> ui.Ending {
+fn run_on_screen(edit state: App) -> ui.Ending {
   (ending, received) = terminal.full_screen(time_to_stop, screen => with ScreenIo = screen.io() {
-    ui.run(edit game, (edit draft, edit provider) => with ui.View = edit provider {
+    ui.run(edit state, (edit draft, edit provider) => with ui.View = edit provider {
       view.show(edit draft)
     })
   })
@@ -35,8 +37,8 @@ fn run_on_screen(edit game: Dig) -> ui.Ending {
 
 fn main() -> u8 {
   options = cli.read<Options>("mole") catch e { return cli.report(e) }
-  var game = muddle.new_dig(:garden, options.seed else u32(Random.below(100_000)))
-  ending = run_on_screen(edit game) catch e {
+  var state = App { seed: options.seed else u32(Random.below(random_seeds)) }
+  ending = run_on_screen(edit state) catch e {
     return io.report(1, "mole: can't use the terminal: {e}")
   }
 

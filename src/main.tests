@@ -13,10 +13,10 @@ with Env = FakeEnv.new(),
 test "q quits, and the terminal is put back" {
   // If the q were lost, the program would rightly keep running.
   run_as_written()
-  Stdin.after(1s, "s")
+  Stdin.after(1s, "\r")
   Stdin.after(2s, "q")
   expect main() == 0 and Terminal.mode is :normal
-  expect Stdout.out.contains("=:>")
+  expect Stdout.out.contains("The Vicarage Garden, site ")
 }
 
 test "Ctrl-C isn't a success" {
@@ -35,4 +35,15 @@ test "the terminal is put back after SIGTERM" {
 test "it says so if there's no terminal" {
   Terminal.attached = false
   expect main() == 1 and Log.lines.any(line => line.contains("can't use the terminal"))
+}
+
+test "--seed chooses the site, and has to be a number" {
+  run_as_written()
+  Env.arguments = ["--seed", "42"]
+  Stdin.after(1s, "\r")
+  Stdin.after(2s, "q")
+  expect main() == 0 and Stdout.out.contains("site 42")
+
+  Env.arguments = ["--seed", "-1"]
+  expect main() == 2
 }

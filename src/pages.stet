@@ -4,9 +4,36 @@ import extra/tui { Run, Style }
 import ./board
 import ./dig { Dig }
 import ./finds { Find }
+import ./muddle { Level }
 import ./panel
 import ./records { penalty }
 import ./report { Entry }
+
+// Returns the level that's selected.
+pub fn show_menu(level: Level) -> Level {
+  var selected = level
+  ui.column(height: :fill, gap: 1, padding: (3, 1), () => {
+    ui.label("MOLE AHEAD OF THE TROWELS", style: Style { color: :yellow, bold: true })
+    ui.text(
+      "Archaeologists expect deeper things to be older, and you have badly muddled their site. "
+        + "Put the finds in date order before the trench comes down on them. Every pair that's "
+        + "found with the older one above the newer costs you a point."
+    )
+    ui.column(() => {
+      for (tile, meaning) in board.legend() {
+        ui.styled_text([Run { text: tile.text, style: tile.style }, Run { text: "  {meaning}" }])
+      }
+    })
+
+    index = ui.list("levels", Level.all.size, Int(level), i => {
+      ui.label(" {Level.all[i].title.pad_end(22)}{Level.all[i].find_count} finds")
+    })
+
+    selected = Level.all[index]
+  })
+
+  selected
+}
 
 pub fn show_report(game: Dig, place: Str) {
   finds = game.finds()

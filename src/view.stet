@@ -1,11 +1,19 @@
 // What the screen shows, and what each key does.
 import extra/term_ui as ui
-import extra/tui { Key }
+import extra/tui { Key, Style }
+import ./app { App, Speed }
 import ./board
 import ./dig { Dig }
 import ./grid { Direction }
 import ./pages
 import ./panel
+
+// The board, with a heading above it, and the news and the keys below.
+const dig_width = board.width + 1 + panel.width
+const dig_height = board.height + 3
+
+// Long enough to see the last find come up.
+const wait_for_report = 1500ms
 
 table keys_for(direction: Direction) -> [Key; 3] {
   :up    => [:up, :char('w'), :char('k')]
@@ -15,13 +23,34 @@ table keys_for(direction: Direction) -> [Key; 3] {
 }
 
 // This runs again after every key or timer, so the state only changes inside a handler.
-pub fn show(edit game: Dig) {
-  if game.is_over() { pages.show_report(game, "The dig") } else { show_dig(edit game) }
+pub fn show(edit state: App) {
+  ui.with_size((columns, rows) => match state.screen {
+    :menu => {
+      state.level = pages.show_menu(state.level)
+      if ui.is_pressed(:enter, help: "dig") { state.start_dig() }
+    }
+    :digging(game) => if columns >= dig_width and rows >= dig_height - 1 {
+      show_dig(game, place_name(state), state.speed)
+      run_dig(edit state, game.is_over())
+    } else {
+      ui.text("The dig is paused until the window is at least {dig_width} by {dig_height}.")
+    }
+    :report(game) => pages.show_report(game, place_name(state))
+  })
+
+  if state.screen is not :menu {
+    if ui.is_pressed(:char('r'), help: "retry") { state.start_dig() }
+    if ui.is_pressed(:char('n'), help: "new site") { state.leave_site() }
+  }
+
   if ui.is_pressed(:char('q'), help: "quit") { ui.quit() }
   ui.key_help()
 }
 
-fn show_dig(edit game: Dig) {
+fn place_name(state: App) -> Text { "{state.level.title}, site {state.seed}" }
+
+fn show_dig(game: Dig, place: Str, speed: Speed) {
+  ui.label("   {place}", style: Style { bold: true })
   ui.row(gap: 1, () => {
     ui.canvas(
       :fixed(board.width),
@@ -31,11 +60,38 @@ fn show_dig(edit game: Dig) {
     panel.show(game)
   })
 
+  ui.label(news(game, speed), style: Style { color: :yellow })
+}
+
+fn run_dig(edit state: App, is_over: Bool) {
   for direction in Direction.all {
     for key in keys_for(direction) {
-      if ui.is_pressed(key) { game.steer(direction) }
+      if ui.is_pressed(key) { state.steer(direction) }
     }
   }
 
-  if ui.every("tick", dig.tick_time) { game.tick() }
+  if ui.is_pressed(:char('p'), help: "pause") { state.toggle(:paused) }
+  if ui.is_pressed(:char('f'), help: "fast-forward") { state.toggle(:hurried) }
+  if ui.every("beat", dig.tick_time) { state.beat() }
+  if is_over and ui.after("report", wait_for_report) { state.open_report() }
+}
+
+fn news(game: Dig, speed: Speed) -> Text {
+  if game.is_over() {
+    return "That's the last find. The professor is writing it all up."
+  }
+
+  if speed is :paused and game.ticks == 0 {
+    return "You're the mole, =:>. Get 1 highest and {game.finds().size} lowest. Press an arrow to begin."
+  }
+
+  if speed is :paused { return "Paused." }
+  if game.site.mole is none {
+    return "Caught! You're carried off in a bucket, and the dig goes on without you."
+  }
+
+  if game.activity is :dazed(_) { return "Oof! The roof came down on you." }
+  if game.is_mole_in_danger() { return "The trowels are in your layer. Dig down!" }
+  latest = game.records.last() else return "Dig under a find to sink it. Walk into one to shove it."
+  "Uncovered in layer {latest.layer}: {latest.find.title}, {latest.find.date()}."
 }

@@ -1,39 +1,132 @@
 // A Session runs the view with no terminal.
-import extra/tui { Frame }
+import ./muddle { new_dig }
 import ./sketch { ground_of, looks_like }
 
-fn render(edit session: ui.Session, edit game: Dig) -> Frame {
-  session.render((edit provider) => with ui.View = edit provider { show(edit game) })
+type Player { state: App, session: ui.Session }
+
+fn at_menu() -> Player {
+  Player { state: App { seed: 1 }, session: ui.Session.new((80, 24)) }
+}
+
+fn at_site(sketch: [Str], pace: dig.Pace) -> Player {
+  var player = at_menu()
+  player.state.screen = :digging(Dig.new(ground_of(sketch), pace))
+  player
+}
+
+fn Player.screen(edit self) -> Text {
+  edit state = @state
+  @session.render((edit provider) => with ui.View = edit provider { show(edit state) }).text()
+}
+
+fn Player.press(edit self, keys: Str) {
+  @session.send_keys(keys)
+  _ = @screen()
+}
+
+fn Player.wait(edit self, beats: Int) {
+  for _ in 0..beats {
+    @session.advance(dig.tick_time)
+    _ = @screen()
+  }
+}
+
+fn Player.game(self) -> Dig {
+  :digging(game) = @state.screen else panic("no dig is under way")
+  game
 }
 
 test "the arrows, WASD and HJKL all steer the mole" {
-  var game = Dig.new(ground_of(["m", "#", "1"]), 100), session = ui.Session.new((80, 24))
+  var player = at_site(["m", "#", "1"], 100)
   for key in each("\x1b[B \x1b[C \x1b[C \x1b[A \x1b[D", "s d d w a", "j l l k h").words() {
-    session.send_keys(key)
-    _ = render(edit session, edit game)
-    for _ in 0..3 { game.tick() }
+    player.press(key)
+    player.wait(3)
   }
 
-  frame = render(edit session, edit game)
-  expect looks_like(game.site, [" m #", "   #"])
-  expect frame.text().contains(" 1    =:>   ░░░")
+  expect looks_like(player.game().site, [" m #", "   #"])
+  expect player.screen().contains(" 1    =:>   ░░░")
 }
 
 test "the list shows each find's date and layer, and the penalty so far" {
-  var game = Dig.new(ground_of(["4##", "#1#", "##3"]), 1), session = ui.Session.new((80, 24))
-  game.tick()
-  frame = render(edit session, edit game)
-  expect frame.text().contains("(1) trolley token   2009  2!")
-  expect frame.text().contains(`\3/ beaker       2300 BC =1!`)
-  expect frame.text().contains("Penalty as things lie: 2")
+  var player = at_site(["4##", "#1#", "##3"], 1)
+  player.press("p")
+  player.wait(1)
+  text = player.screen()
+  expect text.contains("(1) trolley token   2009  2!")
+  expect text.contains(`\3/ beaker       2300 BC =1!`)
+  expect text.contains("Penalty as things lie: 2")
+  expect text.contains("Uncovered in layer 1: beaker, 2300 BC.")
 }
 
 test "the report follows the last find, with the history and the penalty" {
-  var game = Dig.new(ground_of(["4##", "#1#"]), 1), session = ui.Session.new((80, 24))
-  while not game.is_over() { game.tick() }
-  text = render(edit session, edit game).text()
+  var player = at_site(["4##", "#1#"], 1)
+  player.press("f")
+  player.wait(35)
+  text = player.screen()
   expect text.contains(`layer  1 \2/ Most recently, the Beaker folk raised a stone circle.`)
   expect text.contains("layer  2 (1) It all began when a superstore opened on the ring road.")
   expect text.contains("That's where the Beaker folk got the idea of loyalty cards.")
   expect text.contains("Penalty: 1 pair with the older find above the newer")
+}
+
+test "the menu chooses a level, and the dig waits for the first move" {
+  var player = at_menu()
+  expect player.screen().contains("MOLE AHEAD OF THE TROWELS")
+  player.press("\x1b[B\r")
+  player.wait(5)
+  expect player.screen().contains("The Market Square, site 1")
+  expect player.game().site.cells == new_dig(:market, 1).site.cells and player.game().ticks == 0
+
+  player.press("s")
+  player.wait(5)
+  expect player.game().ticks == 5
+}
+
+test "p stops the clock and f speeds it up, until the mole moves" {
+  var player = at_site(["#", "m", "1"], 1000)
+  (key, ticks) = each(("p", 0), ("f", 48))
+  player.press("d{key}")
+  player.wait(2)
+  expect player.game().ticks == ticks
+
+  player.press("d")
+  player.wait(2)
+  expect player.game().ticks == ticks + 2
+}
+
+test "the mole is warned of the trowels, and once it's caught the dig hurries on" {
+  var player = at_site(["##m", "###", "###", "1##"], 5)
+  player.press("p")
+  expect player.screen().contains("The trowels are in your layer.")
+  player.wait(16)
+  expect player.screen().contains("Caught!") and player.game().ticks == 15 + 24
+}
+
+test "r lays the same site out again, and n goes on to a new one" {
+  var player = at_menu()
+  player.press("\rs")
+  player.wait(20)
+  player.press("r")
+  expect player.game().site.cells == new_dig(:garden, 1).site.cells
+
+  player.press("n\r")
+  expect player.game().site.cells == new_dig(:garden, 2).site.cells
+}
+
+test "the clock stops while the window is too small to show the dig" {
+  var player = at_site(["#", "m", "1"], 100)
+  player.press("d")
+  player.session.resize(each((79, 24), (80, 23)))
+  _ = player.screen()  // The real event loop redraws as soon as the size changes.
+  player.wait(5)
+  expect player.screen().contains("at least 80 by 24") and player.game().ticks == 0
+}
+
+test "every screen can be drawn at any size" (columns: u8, rows: u8) {
+  var player = at_menu()
+  player.session.resize((Int(columns), Int(rows)))
+  _ = player.screen()
+  player.press("\r")
+  player.state.screen = :report(player.game())
+  _ = player.screen()
 }

@@ -28,9 +28,13 @@ fn main() {
   :started(child) = exec.start(program, options) else panic("it didn't start")
   terminal = Exec.stream(child, :input) else panic("it has no terminal")
   var screen = tui.Pane.new(80, 24, 0)
+  wait_for(terminal, edit screen, "MOLE AHEAD OF THE TROWELS")
+  terminal.add("\r".bytes)
   wait_for(terminal, edit screen, " 8 =:>")
   terminal.add("s".bytes)
   wait_for(terminal, edit screen, " 9 =:>")
+  terminal.add("f".bytes)
+  wait_for(terminal, edit screen, "with the older find above the newer")
   terminal.add("q".bytes)
 
   // Read to the end, since it can't end while the terminal's buffer is full.

@@ -1,0 +1,51 @@
+// Which screen the player is on, and how fast the dig is going. There are no ports here.
+import ./dig { Dig }
+import ./grid { Direction }
+import ./muddle { Level, new_dig }
+
+pub table Speed | ticks_per_beat: Size {
+  paused        | 0
+  normal        | 1
+  hurried       | 24
+}
+
+pub type Screen = menu | digging(Dig) | report(Dig)
+
+pub data App { seed: u32, level: Level = :garden, screen: Screen = :menu, speed: Speed = :paused }
+
+// A dig begins paused, so that the player can study it.
+pub fn App.start_dig(edit self) {
+  @screen = :digging(new_dig(@level, @seed))
+  @speed = :paused
+}
+
+// The next dig will be on a new site.
+pub fn App.leave_site(edit self) {
+  @screen = :menu
+  @seed = @seed +% 1
+}
+
+// Moving ends a pause or a hurry, so the mole only ever moves against the ordinary clock.
+pub fn App.steer(edit self, direction: Direction) {
+  if edit @screen is :digging(game) and game.site.mole is not none {
+    @speed = :normal
+    game.steer(direction)
+  }
+}
+
+// Changes to this speed, or back to normal if the dig is already going at it.
+pub fn App.toggle(edit self, speed: Speed) {
+  @speed = if @speed == speed { :normal } else { speed }
+}
+
+// Lets one beat of real time pass. Once the mole is caught there's nothing to wait for.
+pub fn App.beat(edit self) {
+  if edit @screen is :digging(game) {
+    if game.site.mole is none and @speed is :normal { @speed = :hurried }
+    for _ in 0..@speed.ticks_per_beat { game.tick() }
+  }
+}
+
+pub fn App.open_report(edit self) {
+  if @screen is :digging(game) and game.is_over() { @screen = :report(game) }
+}
