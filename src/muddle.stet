@@ -1,5 +1,6 @@
 // Lays out a new site, as the mole left it: in a muddle.
 import random { Rng }
+import ./bot
 import ./dig { Dig, Pace }
 import ./finds { Find }
 import ./grid { Spot, cell_count, column_of, columns, row_of, rows, spot_at }
@@ -8,9 +9,9 @@ import ./records { Record, penalty }
 
 // `snags` is how many finds have a stone put in their way, so that they have to be shoved.
 pub table Level | title: Str            | find_count: Size | snags: Size | stones: Size | pace: Pace {
-  garden        | "The Vicarage Garden" | 5                | 1           | 6            | 10
-  market        | "The Market Square"   | 7                | 3           | 9            | 9
-  bypass        | "The New Bypass"      | 9                | 4           | 12           | 7
+  garden        | "The Vicarage Garden" | 5                | 1           | 6            | 12
+  market        | "The Market Square"   | 7                | 3           | 9            | 11
+  bypass        | "The New Bypass"      | 9                | 4           | 12           | 10
 }
 
 // Finds start far enough down to be reached in time, and leave room underneath for sorting them.
@@ -19,9 +20,20 @@ const find_rows = 9
 
 const mole_start = spot_at(0, 7)
 
+const bot_tries = 3
+
+// Returns a site that the bot has put in order, so the player is never set one that can't be done.
 // The same level and seed always give the same site.
 pub fn new_dig(level: Level, seed: u32) -> Dig {
-  var rng = random.new(seed), cells: Cells = List.filled(cell_count, firm_soil)
+  var rng = random.new(seed)
+  loop {
+    proposed = lay_out(level, edit rng)
+    if bot.can_win(proposed, bot_tries) { return proposed }
+  }
+}
+
+fn lay_out(level: Level, edit rng: Rng) -> Dig {
+  var cells: Cells = List.filled(cell_count, firm_soil)
   cells[mole_start] = :tunnel
   placed = muddled_records(level.find_count, edit rng)
 

@@ -1,10 +1,16 @@
 import ./grid { Direction, neighbor }
 
+// This skips the bot, which takes much longer than the rest.
+fn proposal(level: Level, seed: u32) -> Dig {
+  var rng = random.new(seed)
+  lay_out(level, edit rng)
+}
+
 test "a new site has different finds in different layers, and half its pairs or more are muddled" (
   level: Level,
   seed: u32,
 ) {
-  lying = new_dig(level, seed).forecast()
+  lying = proposal(level, seed).forecast()
   count = level.find_count
   expect lying.size == count
   expect Set.of(lying.map(record => record.find)).size == count
@@ -14,7 +20,7 @@ test "a new site has different finds in different layers, and half its pairs or 
 
 test "there's room to sink every find to a layer of its own, in order" (level: Level, seed: u32) {
   var layer = 0
-  for record in new_dig(level, seed).forecast().sorted_by(record => -record.find.year) {
+  for record in proposal(level, seed).forecast().sorted_by(record => -record.find.year) {
     layer = max(layer + 1, record.layer)
   }
 
@@ -22,7 +28,7 @@ test "there's room to sink every find to a layer of its own, in order" (level: L
 }
 
 test "every find starts with soil on both sides" (level: Level, seed: u32) {
-  site = new_dig(level, seed).site
+  site = proposal(level, seed).site
   for spot, cell in site.cells {
     if cell is not :find(_) { continue }
     for side in [Direction.left, :right] {
@@ -44,6 +50,16 @@ test "a site that's left alone is found just as it was laid out" {
 }
 
 test "the mole can start by digging up or down" (level: Level, seed: u32) {
-  var site = new_dig(level, seed).site
+  var site = proposal(level, seed).site
   expect site.burrow(each(:up, :down)) == :dug
+}
+
+test "a site that the bot can't win isn't offered" {
+  seed = List
+      .filled_by(100, n => n)
+      .first_where(n => not bot.can_win(proposal(:market, u32(n)), bot_tries))
+    else panic("it won them all")
+  offered = new_dig(:market, u32(seed))
+  expect offered.site.cells != proposal(:market, u32(seed)).site.cells
+  expect bot.can_win(offered, bot_tries)
 }
