@@ -19,13 +19,13 @@ const dust: Color = :rgb(206, 164, 112)
 
 const trembling_style = Style {
   color: :rgb(255, 226, 150),
-  background: :rgb(160, 62, 36),
+  background: :rgb(186, 48, 36),
   bold: true,
 }
 
 const hat_style = Style { color: :rgb(110, 60, 10), background: sky, bold: true }
 const digger_style = Style { color: :rgb(20, 30, 70), background: sky, bold: true }
-const mole_style = Style { color: :rgb(255, 190, 200), background: :rgb(70, 66, 84), bold: true }
+const mole_style = Style { color: :rgb(255, 225, 235), background: :rgb(112, 72, 168), bold: true }
 const coin_style = Style { color: :rgb(40, 28, 0), background: :rgb(250, 205, 70), bold: true }
 const pot_style = Style { color: :rgb(40, 12, 0), background: :rgb(240, 140, 90), bold: true }
 const stone_style = Style { color: :rgb(150, 150, 156), background: :rgb(96, 96, 104) }
@@ -34,12 +34,13 @@ const bedrock_style = Style { color: :rgb(96, 96, 104), background: :rgb(52, 52,
 // A cell's three characters.
 pub data Tile { text: Text, style: Style }
 
-const mole_tile = Tile { text: "=:>", style: mole_style }
-
 pub fn legend() -> List<(Tile, Text)> {
   examples: List<Find> = [:sixpence, :beaker]
   [
-    (mole_tile, "You. Dig with the arrows. Finds sink when you dig under them."),
+    (
+      Tile { text: "=:>", style: mole_style },
+      "You. Dig with the arrows. Finds sink when you dig under them.",
+    ),
     (marker(:sixpence, examples), "A coin. You can shove it sideways, even through firm soil."),
     (marker(:beaker, examples), "A pot. You can only shove it into a tunnel or loose soil."),
     (tile_of(:stone, 0, []), "A stone. It won't budge, so shove things off it."),
@@ -65,13 +66,19 @@ pub fn draw(edit frame: Frame, game: Dig) {
     put_tile(edit frame, spot, tile_of(game.site.cells[spot], spot, finds))
   }
 
-  if game.site.mole is some(spot) { put_tile(edit frame, spot, mole_tile) }
+  if game.site.mole is some(spot) {
+    put_tile(edit frame, spot, Tile { text: mole_face(game), style: mole_style })
+  }
 
   if Spot.of(game.site.scraped) is some(scraped) {
     draw_digger(edit frame, trowel_spot(scraped), game.ticks)
   }
 
   frame.put(margin_width, sky_height + rows, "▓".repeat(columns * cell_width), bedrock_style)
+}
+
+fn mole_face(game: Dig) -> Str {
+  if game.activity is :dazed(_) { "x_x" } else if game.is_facing_left { "<:=" } else { "=:>" }
 }
 
 // The digger kneels on the cell that's about to go.
@@ -135,7 +142,7 @@ fn soil_tile(soil: Soil, row: Row) -> Tile {
 // The layers are striped, so that the eye can follow one across the site, and turn to clay with
 // depth.
 fn soil_style(row: Row) -> Style {
-  red = 92 + row * 2 + row % 2 * 10
-  green = 66 + row % 2 * 8
+  red = 92 + row + row % 2 * 10
+  green = 66 + row / 2 + row % 2 * 8
   Style { color: :rgb(u8(red + 24), u8(green + 20), 56), background: :rgb(u8(red), u8(green), 40) }
 }

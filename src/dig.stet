@@ -30,6 +30,7 @@ pub type Dig {
   pub readonly pace: Pace,
   pub readonly ticks: Size = 0,
   pub readonly activity: Activity = :idle,
+  pub readonly is_facing_left: Bool = false,
 }
   // A record never changes once it's made.
   claim every method {
@@ -79,6 +80,7 @@ pub fn Dig.is_mole_in_danger(self) -> Bool {
 pub fn Dig.steer(edit self, direction: Direction) {
   match @activity {
     :idle => {
+      if direction is :left | :right { @is_facing_left = direction is :left }
       move = @site.burrow(direction)
       if move is not :blocked { @activity = :busy(@ticks + ticks_for(move), none) }
     }

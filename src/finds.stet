@@ -19,7 +19,7 @@ pub table Find  | shape: Shape | year: Int | title: Str {
   denarius      | :coin        | 120       | "denarius"
   stater        | :coin        | -80       | "gold stater"
   beaker        | :pot         | -2300     | "beaker"
-  porridge_bowl | :pot         | -3700     | "porridge bowl"
+  gruel_pot     | :pot         | -3700     | "gruel pot"
 }
 
 pub fn Find.is_older_than(self, other: Find) -> Bool { @year < other.year }

@@ -6,7 +6,7 @@ import ./dig { Dig }
 import ./finds { Find }
 import ./muddle { Level }
 import ./panel
-import ./records { penalty }
+import ./records { Record, penalty }
 import ./report { Entry }
 
 // Returns the level that's selected.
@@ -58,16 +58,17 @@ pub fn show_report(game: Dig, place: Str) {
 }
 
 fn show_entry(entry: Entry, finds: [Find]) {
-  find = entry.record.find
+  Record { find, layer } = entry.record
   marker = board.marker(find, finds)
   ui.row(gap: 1, () => {
-    ui.styled_text(
-      [
-        Run { text: "layer {"{entry.record.layer}".pad_start(2)} ", style: Style { dim: true } },
+    ui.column(width: :fixed(12), () => {
+      ui.styled_text([
+        Run { text: "layer {"{layer}".pad_start(2)} ", style: Style { dim: true } },
         Run { text: marker.text, style: marker.style },
-      ],
-      width: :fixed(12),
-    )
+      ])
+      ui.label(find.date(), style: Style { dim: true }, align: :right)
+    })
+
     ui.column(width: :fill, () => {
       ui.text(entry.story)
       if entry.aside is some(aside) {

@@ -7,6 +7,7 @@ import ./finds { Find }
 import ./records { Record, penalty }
 
 pub const width = 28
+const title_and_date_width = 19
 
 pub const good = Style { color: :green, bold: true }
 pub const bad = Style { color: :red, bold: true }
@@ -31,12 +32,13 @@ pub fn show(game: Dig) {
 
 fn find_row(record: Record, finds: [Find], is_out_of_order: Bool, is_recorded: Bool) {
   marker = board.marker(record.find, finds)
-  layer = "{if is_recorded { "=" } else { "" }}{record.layer}".pad_start(3)
+  date = record.find.date()
+  layer = "{if is_recorded { "=" } else { "" }}{record.layer}".pad_start(4)
   ui.styled_text(
     runs: [
       Run { text: marker.text, style: marker.style },
       Run {
-        text: " {record.find.title.pad_end(13)}{record.find.date().pad_start(7)}",
+        text: " {record.find.title.pad_end(title_and_date_width - date.size)}{date}",
         style: Style { dim: is_recorded },
       },
       if is_out_of_order {
@@ -47,4 +49,8 @@ fn find_row(record: Record, finds: [Find], is_out_of_order: Bool, is_recorded: B
     ],
     wraps: false,
   )
+}
+
+test "every title leaves a gap before its date" {
+  expect Find.all.all(find => find.title.size + find.date().size < title_and_date_width)
 }

@@ -25,7 +25,7 @@ fn lore_of(find: Find) -> Lore {
     :denarius => ("the Romans", "the Romans built the baths", "straight roads")
     :stater => ("the druids", "the druids held court in the oaks", "mistletoe")
     :beaker => ("the Beaker folk", "the Beaker folk raised a stone circle", "warm beer")
-    :porridge_bowl => ("the first farmers", "somebody invented farming", "porridge")
+    :gruel_pot => ("the first farmers", "somebody invented farming", "gruel")
   }
 
   Lore { people, event, legacy }
@@ -62,7 +62,7 @@ fn aside(records: [Record], index: Size) -> Text? {
     0 => "No wonder {people} grew up tired of {legacy}."
     1 => "That's where {people} got the idea of {legacy}."
     2 => "To {people}, {legacy} must have seemed quaint."
-    else => "Sadly, {people} later lost the secret of {legacy}."
+    else => "Sadly, {people} lost the secret of {legacy}."
   }
 }
 

@@ -42,5 +42,5 @@ test "the verdict worsens with the penalty" {
   (pairs, expected) =
     each((1, Verdict.doubtful), (2, :doubtful), (3, :muddled), (6, :muddled), (7, :absurd))
   below = List.filled_by(pairs, i => (Find.all[i], i + 2))
-  expect verdict(records_of([(Find.porridge_bowl, 1)] + below)) == expected
+  expect verdict(records_of([(Find.gruel_pot, 1)] + below)) == expected
 }

@@ -44,7 +44,7 @@ test "the arrows, WASD and HJKL all steer the mole" {
   }
 
   expect looks_like(player.game().site, [" m #", "   #"])
-  expect player.screen().contains(" 1    =:>   ░░░")
+  expect player.screen().contains(" 1    <:=   ░░░")
 }
 
 test "the list shows each find's date and layer, and the penalty so far" {
@@ -52,8 +52,8 @@ test "the list shows each find's date and layer, and the penalty so far" {
   player.press("p")
   player.wait(1)
   text = player.screen()
-  expect text.contains("(1) trolley token   2009  2!")
-  expect text.contains(`\3/ beaker       2300 BC =1!`)
+  expect text.contains("(1) trolley token  2009   2!")
+  expect text.contains(`\3/ beaker      2300 BC  =1!`)
   expect text.contains("Penalty as things lie: 2")
   expect text.contains("Uncovered in layer 1: beaker, 2300 BC.")
 }
@@ -65,7 +65,7 @@ test "the report follows the last find, with the history and the penalty" {
   text = player.screen()
   expect text.contains(`layer  1 \2/ Most recently, the Beaker folk raised a stone circle.`)
   expect text.contains("layer  2 (1) It all began when a superstore opened on the ring road.")
-  expect text.contains("That's where the Beaker folk got the idea of loyalty cards.")
+  expect text.contains("2009 That's where the Beaker folk got the idea of loyalty cards.")
   expect text.contains("Penalty: 1 pair with the older find above the newer")
 }
 
@@ -100,6 +100,19 @@ test "the mole is warned of the trowels, and once it's caught the dig hurries on
   expect player.screen().contains("The trowels are in your layer.")
   player.wait(16)
   expect player.screen().contains("Caught!") and player.game().ticks == 15 + 24
+}
+
+test "a roof is seen to tremble for a second and a half before it comes down on the mole" {
+  var player = at_site(["#####", "  m  ", "1####"], 1000)
+  player.press("p")
+  for _ in 0..30 {
+    player.wait(1)
+    expect player.screen().contains(" 1 ≈~≈≈~≈≈~≈≈~≈≈~≈░")
+      or player.screen().contains(" 1 ~≈~~≈~~≈~~≈~~≈~░")
+  }
+
+  player.wait(4)
+  expect player.screen().contains(" 2 .:..:.x_x.:..:.░") and player.screen().contains("Oof!")
 }
 
 test "r lays the same site out again, and n goes on to a new one" {
