@@ -90,6 +90,12 @@ pub fn Dig.steer(edit self, direction: Direction) {
 }
 
 pub fn Dig.tick(edit self) {
+  // The diggers keep to their pace, whatever the mole does.
+  claim if not (old self).is_over() {
+    @ticks == old @ticks + 1
+      and @site.scraped == old @site.scraped + if @ticks % @pace == 0 { 1 } else { 0 }
+  }
+
   if @is_over() { return }
   @ticks += 1
   if @ticks % @pace == 0 and @site.scrape() is some(record) { @records.push(record) }

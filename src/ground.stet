@@ -43,6 +43,9 @@ pub type Ground {
     }
   }
 
+  // The trench only grows, and by a cell at a time.
+  claim every method { 0 <= @scraped - old @scraped <= 1 }
+
   // Only the trowel takes a find out of the ground, and nothing doubles one.
   claim every method except [scrape] {
     every find: Find { copies_of(find, @cells) == copies_of(find, old @cells) }
@@ -91,6 +94,17 @@ fn record_at(spot: Spot, find: Find) -> Record { Record { find, layer: row_of(sp
 pub type Move = blocked | walked | dug | shoved
 
 pub fn Ground.burrow(edit self, direction: Direction) -> Move {
+  // Only the cell that the mole enters can change, and the one that it shoves a find into.
+  claim every spot in 0..cell_count {
+    @cells[spot] == (old @cells)[spot]
+      or @mole is some(now)
+        and (spot == now
+          or (old @cells)[now] is :find(_)
+            and @cells[spot] == (old @cells)[now]
+            and spot / columns == now / columns
+            and spot == now + direction.across)
+  }
+
   ahead = neighbor(@mole else return :blocked, direction) else return :blocked
   move: Move = match @cells[ahead] {
     :tunnel | :falling_soil => :walked
@@ -155,6 +169,9 @@ pub fn trowel_spot(scraped: Spot) -> Spot {
 // Clears the diggers' next cell, whatever is in it, and returns the record if that was a find.
 pub fn Ground.scrape(edit self) -> Record? {
   claim @scraped == min(old @scraped + 1, cell_count)
+  claim every spot in 0..cell_count {
+    @cells[spot] == (old @cells)[spot] or turn_of(spot) == old @scraped
+  }
 
   spot = trowel_spot(try Spot.of(@scraped))
   removed = replace(edit @cells[spot], :trench)

@@ -63,3 +63,30 @@ test "a site that the bot can't win isn't offered" {
   expect offered.site.cells != proposal(:market, u32(seed)).site.cells
   expect bot.can_win(offered, bot_tries)
 }
+
+// The mole holds a key down for some ticks, so that it digs tunnels wide enough to cave in.
+data Stroke { direction: Direction, ticks: StrokeTicks }
+type StrokeTicks = Int where 1 <= it <= 40
+
+test "whatever the mole does, no find rises, and each is recorded once, from the top down" (
+  level: Level,
+  seed: u32,
+  strokes: List<Stroke>,
+) {
+  var game = Dig.new(proposal(level, seed).site, 3)
+  for stroke in strokes {
+    before = game.forecast()
+    for _ in 0..stroke.ticks {
+      game.steer(stroke.direction)
+      game.tick()
+    }
+
+    after = game.forecast()
+    expect before.all(was => after.any(now => now.find == was.find and now.layer >= was.layer))
+  }
+
+  while not game.is_over() { game.tick() }
+  expect game.records.size == level.find_count
+  expect Set.of(game.finds()) == Set.of(proposal(level, seed).finds())
+  expect game.records.map(record => record.layer).is_sorted()
+}
