@@ -96,6 +96,9 @@ pub fn Dig.tick(edit self) {
       and @site.scraped == old @site.scraped + if @ticks % @pace == 0 { 1 } else { 0 }
   }
 
+  // A roof's warning is counted in calls of `strain`, so a second one would cut it short.
+  claim Ground.strain.calls.size <= 1
+
   if @is_over() { return }
   @ticks += 1
   if @ticks % @pace == 0 and @site.scrape() is some(record) { @records.push(record) }

@@ -70,9 +70,10 @@ spec fn turn_of(spot: Int) -> Int {
   }
 }
 
-// The mole clears the cell that it starts in.
+// A site begins at rest. The mole clears the cell that it starts in.
 pub fn Ground.new(take cells: Cells, mole: Spot) -> Ground {
-  require cells.all(cell => cell is not :trench)
+  require cells.all(cell => cell is not :trench | :falling_soil)
+  require cells.all(cell => not (cell is :soil(soil) and soil.trembled > 0))
 
   cells[mole] = :tunnel
   Ground { cells, mole }
