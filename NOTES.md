@@ -15,3 +15,22 @@
 5. The diggers take one layer after another from the top, and never skip ahead.
 6. The report tells of every find, in the order found.
 7. A new site is muddled, and there's time to put it right.
+
+## Other rules
+- A find counts as uncovered when the trowel takes its own cell, and not when the layer above goes.
+  Until then it can still be moved.
+- The diggers work along one layer and back along the next, and take stones as fast as soil. A layer
+  takes 9.6, 8.8 or 8 seconds, by level. The dig ends at the last find.
+- Being caught adds nothing to the penalty. The rest of the dig is fast-forwarded.
+- The mole can dig in any direction and never falls. A step takes 0.1 s in a tunnel or loose soil,
+  0.15 s in firm soil and 0.2 s with a shove. While it's busy, it remembers only the latest key.
+- The mole holds up a find, but not a roof. Soil that lands on it dazes it for a second.
+- A stone or a find in a roof ends the span there. Stones never move.
+- Soil stops trembling once its span is narrow enough, and starts again with the whole warning.
+  Loose soil follows the same rule as firm.
+- The clock waits for the first move, and stops while the window is too small. Moving ends a pause
+  or a fast-forward. Fast-forward runs everything 24 times as fast, trembling included.
+- A new site has at least half of its pairs muddled, and room to give each find its own layer.
+- The verdict changes at penalties of 1, 3 and 7.
+- `n` adds one to the site's number. A number gives a different site at each level.
+- It exits with 0 after `q`, 130 after Ctrl-C, 1 with no terminal and 2 for a bad option.
