@@ -4,6 +4,7 @@
 import ./finds { Find }
 import ./grid { Column, Row, cell_count, spot_at }
 import ./ground { Cell, Ground, firm_soil, loose_soil }
+import ./records { Record }
 
 const numbered: List<Find> = [:trolley_token, :fondue_pot, :viking_penny, :beaker]
 
@@ -17,6 +18,16 @@ pub fn ground_of(lines: [Str]) -> Ground {
   }
 
   Ground.new(cells, mole)
+}
+
+// Buries each find at its record's layer, in a column of its own.
+pub fn ground_holding(records: [Record]) -> Ground {
+  var cells = List.filled(cell_count, firm_soil)
+  for column, record in records {
+    cells[spot_at(column, record.layer - 1)] = :find(record.find)
+  }
+
+  Ground.new(cells, cell_count - 1)
 }
 
 // Draws the given number of columns and rows.

@@ -1,40 +1,6 @@
-// A Session runs the view with no terminal.
 import ./muddle { new_dig }
-import ./sketch { ground_of, looks_like }
-
-type Player { state: App, session: ui.Session }
-
-fn at_menu() -> Player {
-  Player { state: App { seed: 1 }, session: ui.Session.new((80, 24)) }
-}
-
-fn at_site(sketch: [Str], pace: dig.Pace) -> Player {
-  var player = at_menu()
-  player.state.screen = :digging(Dig.new(ground_of(sketch), pace))
-  player
-}
-
-fn Player.screen(edit self) -> Text {
-  edit state = @state
-  @session.render((edit provider) => with ui.View = edit provider { show(edit state) }).text()
-}
-
-fn Player.press(edit self, keys: Str) {
-  @session.send_keys(keys)
-  _ = @screen()
-}
-
-fn Player.wait(edit self, beats: Int) {
-  for _ in 0..beats {
-    @session.advance(dig.tick_time)
-    _ = @screen()
-  }
-}
-
-fn Player.game(self) -> Dig {
-  :digging(game) = @state.screen else panic("no dig is under way")
-  game
-}
+import ./player { at_menu, at_site }
+import ./sketch { looks_like }
 
 test "the arrows, WASD and HJKL all steer the mole" {
   var player = at_site(["m", "#", "1"], 100)

@@ -1,0 +1,45 @@
+// Lets a test press keys and read the screen. A Session runs the real view with no terminal.
+import extra/term_ui as ui
+import extra/tui { Frame }
+import ./app { App }
+import ./dig { Dig, Pace }
+import ./sketch { ground_of }
+import ./view
+
+pub data Player { state: App, session: ui.Session }
+
+pub fn at_menu() -> Player {
+  Player { state: App { seed: 1 }, session: ui.Session.new((80, 24)) }
+}
+
+pub fn at_dig(take game: Dig) -> Player {
+  var player = at_menu()
+  player.state.screen = :digging(game)
+  player
+}
+
+pub fn at_site(sketch: [Str], pace: Pace) -> Player { at_dig(Dig.new(ground_of(sketch), pace)) }
+
+pub fn Player.frame(edit self) -> Frame {
+  edit state = @state
+  @session.render((edit provider) => with ui.View = edit provider { view.show(edit state) })
+}
+
+pub fn Player.screen(edit self) -> Text { @frame().text() }
+
+pub fn Player.press(edit self, keys: Str) {
+  @session.send_keys(keys)
+  _ = @frame()
+}
+
+pub fn Player.wait(edit self, beats: Int) {
+  for _ in 0..beats {
+    @session.advance(dig.tick_time)
+    _ = @frame()
+  }
+}
+
+pub fn Player.game(self) -> Dig {
+  :digging(game) = @state.screen else panic("no dig is under way")
+  game
+}
