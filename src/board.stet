@@ -107,6 +107,10 @@ fn put_tile(edit frame: Frame, spot: Spot, tile: Tile) {
 }
 
 fn tile_of(cell: Cell, spot: Spot, finds: [Find]) -> Tile {
+  // Trembling is the only warning of a cave-in, so it always shows, with or without color.
+  claim (result.style == trembling_style) == is_trembling(cell)
+  claim if is_trembling(cell) { result.text == "≈~≈" or result.text == "~≈~" }
+
   match cell {
     :tunnel => Tile { text: "   ", style: Style { background: dark } }
     :soil(soil) => soil_tile(soil, row_of(spot))
@@ -119,6 +123,8 @@ fn tile_of(cell: Cell, spot: Spot, finds: [Find]) -> Tile {
     :find(find) => marker(find, finds)
   }
 }
+
+spec fn is_trembling(cell: Cell) -> Bool { cell is :soil(soil) and soil.trembled > 0 }
 
 // How a find is shown, given all of its site's finds.
 pub fn marker(find: Find, finds: [Find]) -> Tile {

@@ -33,6 +33,13 @@ pub fn Find.number_among(self, finds: [Find]) -> Int {
   1 + finds.count(other => @is_older_than(other))
 }
 
+// So a player who gets the numbers in order has the dates in order.
+pub proof fn numbers_follow_dates(a: Find, b: Find, finds: [Find]) {
+  require finds.has(a) and finds.has(b)
+  claim (a.number_among(finds) < b.number_among(finds)) == (a.year > b.year)
+  claim 1 <= a.number_among(finds) <= finds.size
+}
+
 test "a site's finds are numbered from the newest" {
   site: List<Find> = [:denarius, :teapot, :beaker]
   expect site.map(find => find.number_among(site)) == [2, 1, 3]

@@ -1,6 +1,7 @@
 // Lets a test draw the top left corner of a site, with a character for each cell. Whatever it
 // leaves out is soil. The digits are finds, from the newest: odd ones are coins, and even ones
 // pots.
+import random
 import ./finds { Find }
 import ./grid { Column, Row, cell_count, spot_at }
 import ./ground { Cell, Ground, firm_soil, loose_soil }
@@ -28,6 +29,26 @@ pub fn ground_holding(records: [Record]) -> Ground {
   }
 
   Ground.new(cells, cell_count - 1)
+}
+
+// A site that's far less stable than a real one: nine finds among stones, loose soil and tunnels,
+// many of them wide enough to cave in.
+pub fn riddled_ground(seed: u32) -> Ground {
+  var rng = random.new(seed), cells = List.filled(cell_count, firm_soil)
+  for i in 0..36 {
+    first = rng.below(cell_count)
+    for spot in first..min(first + rng.between(1, 9), cell_count) {
+      cells[spot] = if i < 12 { loose_soil } else { :tunnel }
+    }
+  }
+
+  finds = rng.sample(Find.all, 9)
+  spots = rng.sample(List.filled_by(cell_count, spot => spot), 20)
+  for i, spot in spots[1..] {
+    cells[spot] = if i < finds.size { :find(finds[i]) } else { :stone }
+  }
+
+  Ground.new(cells, spots[0])
 }
 
 // Draws the given number of columns and rows.

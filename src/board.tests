@@ -1,0 +1,95 @@
+// These tests read the board back from the whole screen, as a player sees it.
+import random
+import ./grid { Direction, spot_at }
+import ./player { at_dig, at_site }
+import ./sketch { riddled_ground }
+
+// The three characters on the screen for a cell. Rows -1 and -2 are the sky.
+fn shown_at(lines: [Str], column: Int, row: Int) -> Text {
+  chars = lines[3 + row].char_list()
+  var text = ""
+  for i in 0..3 { text.push_char(chars.get(3 + 3 * column + i) else ' ') }
+  text
+}
+
+// What a cell should look like, worked out with none of the board's own code.
+fn look_of(game: Dig, spot: Spot, newest_first: [Find]) -> Text {
+  if game.site.mole == spot {
+    if game.activity is :dazed(_) { return "x_x" }
+    return if game.is_facing_left { "<:=" } else { "=:>" }
+  }
+
+  match game.site.cells[spot] {
+    :tunnel | :trench => "   "
+    :soil(soil) if soil.trembled > 0 => if soil.trembled % 4 < 2 { "≈~≈" } else { "~≈~" }
+    :soil(soil) => if soil.is_loose { ".:." } else { "░░░" }
+    :falling_soil => ":::"
+    :stone => "▟█▙"
+    :find(find) => {
+      number = 1 + (newest_first.find(find) else panic("it isn't one of the site's finds"))
+      if find.shape is :coin { "({number})" } else { "\\{number}/" }
+    }
+  }
+}
+
+fn expect_true_picture(game: Dig, newest_first: [Find]) {
+  var player = at_dig(game)
+  screen = player.screen()
+  lines = screen.lines()
+  for row in 0..rows {
+    expect lines[3 + row].starts_with("{row + 1}".pad_start(2))
+    for column in 0..columns {
+      spot = spot_at(column, row)
+      shown = shown_at(lines, column, row)
+      is_digger = shown == "_n_" or shown.contains("Ω")
+      if is_digger and game.site.cells[spot] is :trench { continue }
+      expect shown == look_of(game, spot, newest_first)
+    }
+  }
+}
+
+test "the board shows every cell as it is, and a find keeps its number to the end" (seed: u32) {
+  var game = Dig.new(riddled_ground(seed), 1), rng = random.new(seed)
+  newest_first = Find.all.filter(find => game.site.cells.has(:find(find)))
+  while not game.is_over() {
+    expect_true_picture(game, newest_first)
+    for _ in 0..rng.between(1, 40) {
+      game.steer(Direction.all[rng.below(4)])
+      game.tick()
+    }
+  }
+}
+
+test "finds have the same numbers on the board as in the list, even after one is recorded" {
+  var player = at_site(["2###", "#4#1", "#3##"], 1)
+  player.press("p")
+  player.wait(1)
+  screen = player.screen()
+  expect screen.contains(` 2 ░░░\4/░░░(1)`) and screen.contains(" 3 ░░░(3)░░░")
+  expect screen.contains(`\4/ beaker`) and screen.contains("(1) trolley token")
+  expect screen.contains("(3) Viking penny")
+}
+
+test "firm and loose soil both shake in red for the whole warning" {
+  var player = at_site([each("#####", ".....", "#.#.#"), "     ", "1####"], 1000)
+  player.press("p")
+  var looks = Set<Text>()
+  for _ in 0..30 {
+    player.wait(1)
+    red = player.frame().runs()[3].filter(run => run.style.background == :rgb(186, 48, 36))
+    looks.add(red.map(run => copy run.text).join(""))
+  }
+
+  expect looks == Set.of(["≈~≈".repeat(5), "~≈~".repeat(5)])
+}
+
+test "a digger kneels on the cell that goes next, and faces the way that the trench is going" {
+  (ticks, column, row, body) =
+    each((2, 2, 0, " Ω/"), (3, 3, 0, ` Ω\`), (18, 13, 1, `\Ω `), (21, 10, 1, "/Ω "))
+  var player = at_site(["#", "#", "1"], 1)
+  player.press("p")
+  player.wait(ticks)
+  screen = player.screen()
+  expect shown_at(screen.lines(), column, row - 2) == "_n_"
+  expect shown_at(screen.lines(), column, row - 1) == body
+}
