@@ -2,6 +2,7 @@
 import ./finds { Find, Shape }
 import ./grid { Direction, Spot, cell_count, column_of, columns, neighbor, row_of, spot_at }
 import ./records { Record }
+import ./sinking { is_empty_tunnel, is_floor, left_behind, sunk }
 
 // The most cells of soil, side by side, that can stay up with only tunnel under them.
 pub const max_span = 4
@@ -51,6 +52,11 @@ pub type Ground {
     every find: Find { copies_of(find, @cells) == copies_of(find, old @cells) }
   }
 
+  // Nothing can be lifted: a find is where it was, or came from beside it or from just above.
+  claim every method {
+    every spot in 0..cell_count { has_not_risen(old @cells, @cells, spot) }
+  }
+
   // Only `strain` can bring soil down, or any nearer to coming down.
   claim every method except [strain] {
     @cells.count(cell => cell is :falling_soil) <= (old @cells).count(cell => cell is :falling_soil)
@@ -60,6 +66,15 @@ pub type Ground {
   }
 
 pub spec fn copies_of(find: Find, cells: [Cell]) -> Int { cells.count(cell => cell == :find(find)) }
+
+pub spec fn has_not_risen(before: Cells, after: Cells, spot: Spot) -> Bool {
+  cell = after[spot]
+  cell is not :find(_)
+    or before[spot] == cell
+    or (spot % columns > 0 and before[spot - 1] == cell)
+    or (spot % columns < columns - 1 and before[spot + 1] == cell)
+    or (spot >= columns and before[spot - columns] == cell)
+}
 
 // How many cells the trowel clears before this one.
 spec fn turn_of(spot: Int) -> Int {
@@ -142,10 +157,44 @@ pub fn Ground.sink(edit self) -> Bool {
     if (old @cells)[spot] is :soil(_) { @cells[spot] == (old @cells)[spot] }
   }
 
+  // Nothing hangs in the air, and no find goes through what it's resting on.
+  claim every spot in columns..cell_count {
+    above = (old @cells)[spot - columns]
+    if is_empty_tunnel(old @cells, @mole, spot) and above is :find(_) | :falling_soil {
+      @cells[spot] == above
+    }
+  }
+
+  claim every spot in 0..cell_count {
+    if (old @cells)[spot] is :find(_) and is_floor(old @cells, @mole, spot + columns) {
+      @cells[spot] == (old @cells)[spot]
+    }
+  }
+
+  claim every spot in 0..cell_count { @cells[spot] == sunk(old @cells, old @mole, spot) }
+  claim @mole == old @mole and @scraped == old @scraped
+  claim result
+    == (@mole is some(spot) and spot >= columns and (old @cells)[spot - columns] is :falling_soil)
+
   var is_mole_hit = false
 
   // Working upward lets a stack drop together, and moves nothing twice.
   for spot in reverse 0..cell_count {
+    invariant every done in spot..cell_count {
+      @cells[done]
+        == if done < spot + columns {
+          left_behind(old @cells, @mole, done)
+        } else {
+          sunk(old @cells, @mole, done)
+        }
+    }
+
+    invariant every waiting in 0..spot { @cells[waiting] == (old @cells)[waiting] }
+    invariant is_mole_hit
+      == (@mole is some(under)
+        and under - columns >= spot
+        and (old @cells)[under - columns] is :falling_soil)
+
     below = spot + columns
     has_room = below < cell_count and @cells[below] is :tunnel and @mole != some(below)
     if has_room and @cells[spot] is :find(_) | :falling_soil {

@@ -1,4 +1,4 @@
-import ./sketch { ground_of, looks_like }
+import ./sketch { ground_of, looks_like, riddled_ground }
 
 test "the mole digs through soil, and leaves a tunnel that it can walk back along" {
   var site = ground_of(["m##"])
@@ -128,4 +128,30 @@ test "the trowel catches a mole that's in its way" {
   var site = ground_of(["m#"])
   expect site.scrape() is none and site.mole is none
   expect site.burrow(:right) == :blocked and looks_like(site, ["_#"])
+}
+
+test "finds and falling soil end up packed on the floor of their shafts, in the same order" (
+  seed: u32,
+) {
+  var site = riddled_ground(seed)
+  strain_for(edit site, 31)
+
+  // Going up each column, whatever can fall takes the lowest place that's free above a floor.
+  var expected = copy site.cells
+  for column in 0..16 {
+    var free = 17
+    for row in reverse 0..18 {
+      cell = site.cells[spot_at(column, row)]
+      if cell is :soil(_) | :stone or site.mole == spot_at(column, row) {
+        free = row - 1
+      } else if cell is not :tunnel {
+        expected[spot_at(column, row)] = :tunnel
+        expected[spot_at(column, free)] = if cell is :falling_soil { loose_soil } else { cell }
+        free -= 1
+      }
+    }
+  }
+
+  for _ in 0..18 { _ = site.sink() }
+  expect site.cells == expected
 }
