@@ -10,6 +10,9 @@ pub const max_span = 4
 // How many ticks soil trembles for before it collapses.
 pub const warning_ticks = 30
 
+// The claims below are in terms of those two, and README.md promises these values.
+claim max_span == 4 and warning_ticks == 30
+
 pub type Tremor = Int where 0 <= it <= warning_ticks
 
 // Soil is loose once it has fallen. `trembled` is how many ticks in a row it has trembled for.
@@ -55,6 +58,13 @@ pub type Ground {
   // Nothing can be lifted: a find is where it was, or came from beside it or from just above.
   claim every method {
     every spot in 0..cell_count { has_not_risen(old @cells, @cells, spot) }
+  }
+
+  // Stones never move, and only the trowel gets rid of one.
+  claim every method {
+    every spot in 0..cell_count {
+      @cells[spot] is :trench or (@cells[spot] is :stone) == ((old @cells)[spot] is :stone)
+    }
   }
 
   // Only `strain` can bring soil down, or any nearer to coming down.
@@ -121,6 +131,15 @@ pub fn Ground.burrow(edit self, direction: Direction) -> Move {
             and spot == now + direction.across)
   }
 
+  claim result == move_from(old @cells, old @mole, direction)
+  claim if result is :blocked { identical(self, old self) }
+  claim if result is not :blocked {
+    old @mole is some(from)
+      and @mole is some(now)
+      and now == from + stride(direction)
+      and if result is :shoved { @cells[now + stride(direction)] == (old @cells)[now] }
+  }
+
   ahead = neighbor(@mole else return :blocked, direction) else return :blocked
   move: Move = match @cells[ahead] {
     :tunnel | :falling_soil => :walked
@@ -138,6 +157,36 @@ pub fn Ground.burrow(edit self, direction: Direction) -> Move {
   @cells[ahead] = :tunnel
   @mole = ahead
   move
+}
+
+// What comes of trying to go this way.
+pub spec fn move_from(cells: Cells, mole: Spot?, direction: Direction) -> Move {
+  from = mole else return :blocked
+  ahead = look(cells, from, direction, 1)
+  if ahead is :soil(soil) and not soil.is_loose { return :dug }
+  if ahead is :tunnel | :falling_soil | :soil(_) { return :walked }
+  :find(find) = ahead else return :blocked
+
+  beyond = look(cells, from, direction, 2)
+  is_open = beyond is :tunnel | :falling_soil or (beyond is :soil(soil) and soil.is_loose)
+  can_cut = find.shape is :coin and beyond is :soil(_)
+  if direction is :left | :right and (is_open or can_cut) { :shoved } else { :blocked }
+}
+
+// Returns the cell that's this many steps away. The edge of the site is as good as a stone.
+spec fn look(cells: Cells, from: Spot, direction: Direction, steps: Int) -> Cell {
+  spot = from + steps * stride(direction)
+  if direction is :left | :right and spot.floor_div(columns) != from / columns { return :stone }
+  cells.get(spot) else :stone
+}
+
+spec fn stride(direction: Direction) -> Int {
+  match direction {
+    :up => -columns
+    :down => columns
+    :left => -1
+    :right => 1
+  }
 }
 
 // A coin is thin enough to cut through firm soil, but a pot isn't.
@@ -222,6 +271,10 @@ pub fn Ground.scrape(edit self) -> Record? {
   claim every spot in 0..cell_count {
     @cells[spot] == (old @cells)[spot] or turn_of(spot) == old @scraped
   }
+
+  // The mole is caught if it's in that cell, and not otherwise.
+  claim @mole
+    == if old @mole is some(spot) and turn_of(spot) == old @scraped { none } else { old @mole }
 
   spot = trowel_spot(try Spot.of(@scraped))
   removed = replace(edit @cells[spot], :trench)
