@@ -1,7 +1,7 @@
 // One dig from start to finish: the ground, the clock that moves it, and the diggers' records.
 import ./finds { Find }
 import ./grid { Direction, cell_count, columns, row_of }
-import ./ground { Ground, Move, copies_of, trowel_spot }
+import ./ground { Cell, Ground, Move, copies_of, trowel_spot, warning_ticks }
 import ./records { Record }
 
 pub const tick_time = 50ms
@@ -32,6 +32,24 @@ pub type Dig {
   pub readonly activity: Activity = :idle,
   pub readonly is_facing_left: Bool = false,
 }
+  // The diggers are always just as far along as the clock says.
+  claim @site.scraped == @ticks / @pace
+
+  // The records run from the top down, and none is from a layer that the diggers haven't reached.
+  claim every i in 1..@records.size { @records[i - 1].layer <= @records[i].layer }
+  claim every record in @records { 1 <= record.layer <= @site.scraped.ceil_div(columns) }
+
+  // Only a tick moves the clock, and by one.
+  claim every method except [tick] { @ticks == old @ticks }
+
+  // Soil can't get nearer to falling any faster than the clock runs, or fall before its time.
+  claim every method {
+    every spot in 0..cell_count {
+      progress_of(@site.cells[spot]) <= progress_of((old @site).cells[spot]) + @ticks - old @ticks
+        or (old @site).cells[spot] is not :soil(_)
+    }
+  }
+
   // A record never changes once it's made.
   claim every method {
     @records.size >= old @records.size
@@ -58,7 +76,27 @@ spec fn total_of(find: Find, site: Ground, records: [Record]) -> Int {
   copies_of(find, site.cells) + records.count(record => record.find == find)
 }
 
-pub fn Dig.new(take site: Ground, pace: Pace) -> Dig { Dig { site, pace } }
+// How far a cell has got through its warning, where falling is the step after the last.
+spec fn progress_of(cell: Cell) -> Int {
+  match cell {
+    :soil(soil) => soil.trembled
+    :falling_soil => warning_ticks + 1
+    else => 0
+  }
+}
+
+pub fn Dig.new(take site: Ground, pace: Pace) -> Dig {
+  require site.scraped == 0
+  claim result.records.is_empty() and result.site.cells == site.cells
+
+  Dig { site, pace }
+}
+
+// The mole can't hold a dig up, so every find is recorded in the end.
+pub proof fn ends_in_time(game: Dig) {
+  require game.ticks >= cell_count * game.pace
+  claim game.is_over()
+}
 
 // Returns what the records will be if nothing more moves.
 pub fn Dig.forecast(self) -> List<Record> { @records + @site.survey() }
@@ -98,6 +136,11 @@ pub fn Dig.tick(edit self) {
 
   // A roof's warning is counted in calls of `strain`, so a second one would cut it short.
   claim Ground.strain.calls.size <= 1
+
+  // Until the dig is over, the roofs are strained at every tick, and things sink at every second
+  // one.
+  claim Ground.strain.calls.size == if (old self).is_over() { 0 } else { 1 }
+  claim Ground.sink.calls.size == if (old self).is_over() or @ticks % 2 == 1 { 0 } else { 1 }
 
   if @is_over() { return }
   @ticks += 1
