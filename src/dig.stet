@@ -1,7 +1,7 @@
 // One dig from start to finish: the ground, the clock that moves it, and the diggers' records.
 import ./finds { Find }
 import ./grid { Direction, cell_count, columns, row_of }
-import ./ground { Cell, Ground, Move, copies_of, trowel_spot, warning_ticks }
+import ./ground { Cell, Ground, Move, copies_of, move_from, trowel_spot, warning_ticks }
 import ./records { Record }
 
 pub const tick_time = 50ms
@@ -116,6 +116,24 @@ pub fn Dig.is_mole_in_danger(self) -> Bool {
 }
 
 pub fn Dig.steer(edit self, direction: Direction) {
+  // No amount of typing moves a mole that's busy or dazed, or frees it any sooner.
+  claim if old @activity is not :idle {
+    identical(@site, old @site) and free_at(self) == free_at(old self)
+  }
+
+  // An idle one moves at once if it can, and the move takes its time.
+  claim if old @activity is :idle {
+    move = move_from((old @site).cells, (old @site).mole, direction)
+    (@site.mole == (old @site).mole) == (move is :blocked)
+      and free_at(self)
+        == @ticks + match move {
+          :blocked => 0
+          :walked => 2
+          :dug => 3
+          :shoved => 4
+        }
+  }
+
   match @activity {
     :idle => {
       if direction is :left | :right { @is_facing_left = direction is :left }
@@ -124,6 +142,14 @@ pub fn Dig.steer(edit self, direction: Direction) {
     }
     :busy(until, _) => @activity = :busy(until, direction)
     :dazed(_) => {}
+  }
+}
+
+// The tick at which the mole can next move.
+spec fn free_at(game: Dig) -> Int {
+  match game.activity {
+    :idle => game.ticks
+    :busy(until, _) | :dazed(until) => until
   }
 }
 
@@ -141,6 +167,9 @@ pub fn Dig.tick(edit self) {
   // one.
   claim Ground.strain.calls.size == if (old self).is_over() { 0 } else { 1 }
   claim Ground.sink.calls.size == if (old self).is_over() or @ticks % 2 == 1 { 0 } else { 1 }
+
+  // The mole stays where it is until it's free, unless it's caught.
+  claim if @ticks < free_at(old self) { @site.mole == (old @site).mole or @site.mole is none }
 
   if @is_over() { return }
   @ticks += 1

@@ -61,6 +61,36 @@ test "the first key moves the mole at once, and a held key digs a cell every thr
   expect looks_like(game.site, ["    m#"])
 }
 
+test "a step takes 0.1 s in a tunnel or loose soil, 0.15 s in firm soil and 0.2 s with a shove" {
+  (line, time) = each(("m ", 100ms), ("m.", 100ms), ("m#", 150ms), ("m3", 200ms), ("mO", 0ms))
+  var game = Dig.new(ground_of([line, "#", "1"]), slow)
+  game.steer(:right)
+  while game.activity is not :idle { game.tick() }
+  expect tick_time * game.ticks == time
+}
+
+test "a find sinks a row every tenth of a second" {
+  var game = Dig.new(ground_of(["1", " ", " ", " "]), slow)
+  for layer in [1, 2, 2, 3, 3, 4, 4, 4, 4] {
+    game.tick()
+    expect game.forecast() == [Record { find: :trolley_token, layer }]
+  }
+}
+
+test "the mole faces the way that it last tried to go, left or right" {
+  var game = Dig.new(ground_of(["#m", "#", "1"]), slow)
+  for (direction, is_left) in [
+    (Direction.left, true),
+    (Direction.down, true),
+    (Direction.right, false),
+    (Direction.up, false),
+  ] {
+    game.steer(direction)
+    tick_for(edit game, 4)
+    expect game.is_facing_left == is_left
+  }
+}
+
 test "a busy mole takes the latest key next" {
   var game = Dig.new(ground_of(["m", "#", "1"]), slow)
   for direction in [Direction.right, :right, :down] { game.steer(direction) }
