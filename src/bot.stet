@@ -12,29 +12,42 @@ const ticks_per_key = 5
 // Sink this find to this layer, shoving it this way if need be, or give up at this tick.
 data Task { find: Find, layer: Int, side: Direction, deadline: Int }
 
+// The key that's pressed in each quarter of a second, if any.
+pub type Keys = List<Direction?>
+
 // Says whether any of this many tries at the site ends with no penalty.
-pub fn can_win(start: Dig, tries: Int) -> Bool {
+pub fn can_win(start: Dig, tries: Int) -> Bool { winning_keys(start, tries) is not none }
+
+pub fn winning_keys(start: Dig, tries: Int) -> Keys? {
   var rng = random.new(0)
   for _ in 0..tries {
     var game = copy start
-    play(edit game, edit rng)
-    if penalty(game.records) == 0 { return true }
+    keys = play(edit game, edit rng)
+    if penalty(game.records) == 0 { return keys }
   }
 
-  false
+  none
 }
 
-fn play(edit game: Dig, edit rng: Rng) {
-  var task: Task? = none
+fn play(edit game: Dig, edit rng: Rng) -> Keys {
+  // A penalty of 0 would mean nothing with finds still to come.
+  claim game.is_over()
+
+  var task: Task? = none, keys = Keys()
   while not game.is_over() {
+    var key: Direction? = none
     if task is some(current) and game.ticks < current.deadline and rows_left(game, current) > 0 {
-      if next_key(game.site, current, rows_left(game, current)) is some(key) { game.steer(key) }
+      key = next_key(game.site, current, rows_left(game, current))
     } else {
       task = choose_task(game, edit rng)
     }
 
+    keys.push(key)
+    if key is some(direction) { game.steer(direction) }
     for _ in 0..ticks_per_key { game.tick() }
   }
+
+  keys
 }
 
 // It mostly goes for the highest find that's out of order. Now and then it nudges some other find

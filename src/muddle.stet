@@ -25,6 +25,8 @@ const bot_tries = 3
 // Returns a site that the bot has put in order, so the player is never set one that can't be done.
 // The same level and seed always give the same site.
 pub fn new_dig(level: Level, seed: u32) -> Dig {
+  claim bot.can_win(result, bot_tries)
+
   var rng = random.new(seed)
   loop {
     proposed = lay_out(level, edit rng)

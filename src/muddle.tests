@@ -1,4 +1,5 @@
 import ./grid { Direction, neighbor }
+import ./player { at_menu }
 
 // This skips the bot, which takes much longer than the rest.
 fn proposal(level: Level, seed: u32) -> Dig {
@@ -62,6 +63,37 @@ test "a site that the bot can't win isn't offered" {
   offered = new_dig(:market, u32(seed))
   expect offered.site.cells != proposal(:market, u32(seed)).site.cells
   expect bot.can_win(offered, bot_tries)
+}
+
+fn bots_keys(start: Dig) -> bot.Keys {
+  bot.winning_keys(start, bot_tries) else panic("the bot can't win a site that it vouched for")
+}
+
+test "the bot's keys, at four a second, put an offered site in order" (level: Level, seed: u32) {
+  set_time_limit(120s)
+  var game = new_dig(level, seed)
+  for quarter, key in bots_keys(game) {
+    if key is some(direction) { game.steer(direction) }
+    while not game.is_over() and dig.tick_time * game.ticks < 250ms * (quarter + 1) { game.tick() }
+  }
+
+  expect game.records.size == level.find_count and penalty(game.records) == 0
+}
+
+test "a player who types the bot's keys at four a second gets a report with no penalty" {
+  set_time_limit(120s)
+  var player = at_menu()
+  player.press("\rp")
+  keys = bots_keys(player.game())
+  last = keys.find_last_where(key => key is not none) else panic("it pressed no keys")
+  for key in keys[..=last] {
+    if key is some(direction) { player.press(["w", "s", "a", "d"][Int(direction)]) }
+    player.wait(5)
+  }
+
+  player.press("f")
+  while player.state.screen is :digging(_) { player.wait(1) }
+  expect player.screen().contains("Penalty: 0 pairs")
 }
 
 // The mole holds a key down for some ticks, so that it digs tunnels wide enough to cave in.
