@@ -99,7 +99,15 @@ pub proof fn ends_in_time(game: Dig) {
 }
 
 // Returns what the records will be if nothing more moves.
-pub fn Dig.forecast(self) -> List<Record> { @records + @site.survey() }
+pub fn Dig.forecast(self) -> List<Record> {
+  claim every find: Find {
+    result.count(record => record.find == find) == total_of(find, @site, @records)
+  }
+
+  claim if @is_over() { result == @records }
+
+  @records + @site.survey()
+}
 
 // All of the site's finds, whether they've been uncovered or not.
 pub fn Dig.finds(self) -> List<Find> { @forecast().map(record => record.find) }

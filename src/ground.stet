@@ -106,6 +106,10 @@ pub fn Ground.new(take cells: Cells, mole: Spot) -> Ground {
 
 // Returns the records that the buried finds would get if they stayed where they are.
 pub fn Ground.survey(self) -> List<Record> {
+  claim result == range_list(0, cell_count).filter_map(spot => {
+    if @cells[spot] is :find(find) { Record { find, layer: spot / columns + 1 } } else { none }
+  })
+
   var buried = List<Record>()
   for spot, cell in @cells {
     if cell is :find(find) { buried.push(record_at(spot, find)) }

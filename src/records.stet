@@ -28,5 +28,8 @@ pub fn Record.contradicts(self, lower: Record) -> Bool {
 }
 
 pub fn Record.is_out_of_order(self, records: [Record]) -> Bool {
+  claim result
+    == any other in records { is_older_above(self, other) or is_older_above(other, self) }
+
   records.any(other => @contradicts(other) or other.contradicts(self))
 }

@@ -36,6 +36,13 @@ pub fn history(records: [Record]) -> List<Entry> {
   claim result.size == records.size
   claim every i in 0..records.size { result[i].record == records[i] }
 
+  // They explain away just those finds that are under an older one.
+  claim every entry in result {
+    (entry.aside is not none) == any upper in records {
+      upper.layer < entry.record.layer and upper.find.year < entry.record.find.year
+    }
+  }
+
   List.filled_by(records.size, i => Entry {
     record: records[i],
     story: "{opening(records, i)} {lore_of(records[i].find).event}.",
@@ -75,6 +82,16 @@ pub table Verdict | text: Str {
 }
 
 pub fn verdict(records: [Record]) -> Verdict {
+  // The best verdict is for a dig in which every find is strictly below all the newer ones.
+  claim (result is :flawless)
+    == (penalty(records) == 0 and every i in 0..records.size {
+      every j in 0..i { records[i].layer != records[j].layer }
+    })
+
+  claim (result is :flawless | :crowded) == (penalty(records) == 0)
+  claim (result is :doubtful) == (1 <= penalty(records) < 3)
+  claim (result is :absurd) == (penalty(records) >= 7)
+
   has_shared_layer = Set.of(records.map(record => record.layer)).size < records.size
   match penalty(records) {
     0 => if has_shared_layer { :crowded } else { :flawless }
