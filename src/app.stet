@@ -1,6 +1,7 @@
 // Which screen the player is on, and how fast the dig is going. There are no ports here.
 import ./dig { Dig }
 import ./grid { Direction }
+import ./ground { warning_ticks }
 import ./muddle { Level, new_dig }
 
 pub table Speed | ticks_per_beat: Size {
@@ -8,6 +9,9 @@ pub table Speed | ticks_per_beat: Size {
   normal        | 1
   hurried       | 24
 }
+
+// The screen is drawn once a beat, so a whole warning must never fit inside one.
+claim every speed: Speed { speed.ticks_per_beat <= warning_ticks }
 
 pub type Screen = menu | digging(Dig) | report(Dig)
 

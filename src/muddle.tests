@@ -38,6 +38,31 @@ test "every find starts with soil on both sides" (level: Level, seed: u32) {
   }
 }
 
+test "a layer takes 9.6, 8.8 or 8 seconds, by level" {
+  (level, time) = each((Level.garden, 9.6s), (Level.market, 8.8s), (Level.bypass, 8s))
+  var game = new_dig(level, 1)
+  while game.site.scraped < columns { game.tick() }
+  expect dig.tick_time * game.ticks == time
+}
+
+test "no stone touches another, or the mole's burrow" (level: Level, seed: u32) {
+  site = proposal(level, seed).site
+  spots =
+    List.filled_by(cell_count, spot => spot).filter(spot => site.cells[spot] is :stone | :tunnel)
+  for i, a in spots {
+    for b in spots[..i] {
+      expect (row_of(a) - row_of(b)).abs() > 1 or (column_of(a) - column_of(b)).abs() > 1
+    }
+  }
+}
+
+test "a new site is at rest until the mole moves" (level: Level, seed: u32) {
+  var game = proposal(level, seed)
+  lying = game.forecast()
+  while not game.is_over() { game.tick() }
+  expect game.records.sorted_by(record => record.layer) == lying
+}
+
 test "a seed repeats its site, and another gives a new one" (level: Level) {
   expect new_dig(level, 7).site.cells == new_dig(level, 7).site.cells
   expect new_dig(level, 7).site.cells != new_dig(level, 8).site.cells

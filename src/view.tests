@@ -1,5 +1,5 @@
 import ./muddle { new_dig }
-import ./player { at_menu, at_site }
+import ./player { Player, at_menu, at_site }
 import ./sketch { looks_like }
 
 test "the arrows, WASD and HJKL all steer the mole" {
@@ -79,6 +79,86 @@ test "a roof is seen to tremble for a second and a half before it comes down on 
 
   player.wait(4)
   expect player.screen().contains(" 2 .:..:.x_x.:..:.░") and player.screen().contains("Oof!")
+}
+
+test "a roof is seen to tremble even in fast-forward, whenever its warning begins" {
+  // The top layer's warning begins when the one under it has fallen, partway through a beat.
+  var player = at_site(["#####", "#####", "     ", "1####"], 1000)
+  player.press("p")
+  player.wait(each(0..24))
+  player.press("f")
+  var last_standing = ""
+  while player.game().site.cells[0] is :soil(_) {
+    last_standing = player.screen()
+    player.wait(1)
+  }
+
+  expect last_standing.contains(" 1 ≈~≈") or last_standing.contains(" 1 ~≈~")
+}
+
+test "a stall doesn't use up a roof's warning" {
+  var player = at_site(["#####", "  m  ", "1####"], 1000)
+  player.press("p")
+  player.session.advance(10s)
+  expect player.screen().contains("≈~≈") and player.game().ticks == 1
+}
+
+fn news_line(edit player: Player) -> Text {
+  screen = player.screen()
+  screen.lines()[22]
+}
+
+test "the news follows the dig, from the first prompt to the last find" {
+  var player = at_site(["4##", "1#2", "###", "#m#"], 1)
+  expect news_line(edit player)
+    == "You're the mole, =:>. Get 1 highest and 3 lowest. Press an arrow to begin."
+
+  player.press("s")
+  expect news_line(edit player) == "Dig under a find to sink it. Walk into one to shove it."
+
+  player.wait(30)
+  expect news_line(edit player) == "Uncovered in layer 2: fondue pot, 1974."
+
+  player.press("p")
+  expect news_line(edit player) == "Paused."
+
+  player.press("p")
+  player.wait(2)
+  expect news_line(edit player) == "That's the last find. The professor is writing it all up."
+}
+
+test "the report waits a second and a half after the last find" {
+  var player = at_site(["1"], 1)
+  player.press("p")
+  player.wait(30)
+  expect player.game().is_over()
+  player.wait(1)
+  expect player.state.screen is :report(_)
+}
+
+test "once the mole is caught, moving does nothing, but p still pauses" {
+  var player = at_site(["m", "#", "#", "#", "#", "1"], 1)
+  player.press("p")
+  player.wait(1)
+  player.press("ps")
+  player.wait(3)
+  expect player.game().site.mole is none and player.game().ticks == 1
+}
+
+test "r waits for the first move again, from a dig or from its report" {
+  var player = at_menu()
+  player.press("\x1b[B\rf")
+  player.wait(each(1, 200))
+  player.press("r")
+  player.wait(5)
+  expect player.game().ticks == 0 and player.game().site.cells == new_dig(:market, 1).site.cells
+}
+
+test "the site after the last number is site 0" {
+  var player = at_menu()
+  player.state.seed = u32.max_value()
+  player.press("\rn\r")
+  expect player.screen().contains("The Vicarage Garden, site 0\n")
 }
 
 test "r lays the same site out again, and n goes on to a new one" {
