@@ -179,6 +179,14 @@ pub fn Dig.tick(edit self) {
   // The mole stays where it is until it's free, unless it's caught.
   claim if @ticks < free_at(old self) { @site.mole == (old @site).mole or @site.mole is none }
 
+  // Soil that lands on the mole dazes it for a second, whatever it was doing, and nothing else
+  // does.
+  claim if Ground.sink returned true {
+    @activity is :dazed(until) and until == @ticks + 20
+  } else {
+    @activity is not :dazed(_) or @activity == old @activity
+  }
+
   if @is_over() { return }
   @ticks += 1
   if @ticks % @pace == 0 and @site.scrape() is some(record) { @records.push(record) }

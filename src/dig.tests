@@ -111,3 +111,24 @@ test "a cave-in dazes a mole that's under it for a second" {
   game.steer(:down)
   expect looks_like(game.site, ["  .  ", ".. ..", "1#m##"])
 }
+
+test "a cave-in dazes a busy mole too, and it forgets its next key" {
+  var game = Dig.new(ground_of(["#####", " m   ", "1####"]), slow)
+  tick_for(edit game, 31)
+  for direction in [Direction.right, :down] { game.steer(direction) }
+  game.tick()
+  expect game.activity is :dazed(_)
+
+  game.steer(:down)
+  tick_for(edit game, 25)
+  expect game.activity is :idle and looks_like(game.site, ["  .  ", "..m..", "1####"])
+}
+
+test "the mole is in danger only once the diggers reach its layer" {
+  var game = Dig.new(ground_of(["#", "m", "1"]), 1)
+  for ticks in 0..40 {
+    expect game.is_mole_in_danger() == (16 <= ticks < 32)
+    game.tick()
+    if game.is_over() { break }
+  }
+}

@@ -57,6 +57,16 @@ test "a pot can be shoved through loose soil, and the mole walks through it" {
   expect site.burrow(:left) == :walked and site.burrow(:left) == :shoved
 }
 
+test "falling soil is no obstacle to the mole, or to a pot" {
+  var site = ground_of(["m#####", "#     "])
+  strain_for(edit site, 31)
+  expect site.burrow(:right) == :walked
+
+  site = ground_of(["m2#####", "##     "])
+  strain_for(edit site, 31)
+  expect site.burrow(:right) == :shoved and looks_like(site, [" m2vvvv"])
+}
+
 fn strain_for(edit site: Ground, ticks: Int) {
   for _ in 0..ticks { site.strain() }
 }
