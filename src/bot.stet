@@ -9,6 +9,8 @@ import ./records { penalty }
 
 const ticks_per_key = 5
 
+claim dig.tick_time * ticks_per_key == 250ms
+
 // Sink this find to this layer, shoving it this way if need be, or give up at this tick.
 data Task { find: Find, layer: Int, side: Direction, deadline: Int }
 

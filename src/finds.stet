@@ -47,6 +47,7 @@ test "a site's finds are numbered from the newest" {
 
 test "a date says BC or AD if it could be mistaken" {
   expect [Find.beaker, :denarius, :teapot].map(find => find.date()) == ["2300 BC", "AD 120", "1765"]
+  expect Find.viking_penny.date() == "AD 870" and Find.norman_penny.date() == "1086"
 }
 
 test "no two finds share a year, so no two share a number" {

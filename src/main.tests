@@ -47,3 +47,11 @@ test "--seed chooses the site, and has to be a number" {
   Env.arguments = ["--seed", "-1"]
   expect main() == 2
 }
+
+test "with no --seed, the site is chosen at random" {
+  run_as_written()
+  Random.below.answer_next(4321)
+  Stdin.after(1s, "\r")
+  Stdin.after(2s, "q")
+  expect main() == 0 and Stdout.out.contains("site 4321")
+}

@@ -56,6 +56,31 @@ test "no stone touches another, or the mole's burrow" (level: Level, seed: u32) 
   }
 }
 
+test "finds start below the top three layers" (level: Level, seed: u32) {
+  expect proposal(level, seed).forecast().all(record => record.layer > 3)
+}
+
+// A stone is left out where it would get in the way, so a single site may have fewer.
+test "most sites have their level's stones, and a stone under the oldest find" {
+  level = each(Level.all)
+  var stones = 0, snagged = 0
+  for seed in 0..100 {
+    game = proposal(level, u32(seed))
+    cells = game.site.cells
+    oldest = game.finds().min_by(find => find.year) else panic("it has no finds")
+    spot = cells.find(:find(oldest)) else panic("it isn't buried")
+    stones += cells.count(cell => cell is :stone)
+    if [1, 2].any(down => cells[spot + down * columns] is :stone) { snagged += 1 }
+  }
+
+  expect stones * 2 > 100 * (level.stones + level.snags) and snagged > 50
+}
+
+test "every bit of a site's number matters" {
+  seed = u32(1) << each(0..32)
+  expect new_dig(:garden, seed).site.cells != new_dig(:garden, 0).site.cells
+}
+
 test "a new site is at rest until the mole moves" (level: Level, seed: u32) {
   var game = proposal(level, seed)
   lying = game.forecast()

@@ -1,6 +1,6 @@
 import random
 import ./grid { Direction, row_of }
-import ./player { at_dig }
+import ./player { at_dig, at_site }
 import ./sketch { riddled_ground }
 
 // Returns what's to the right of the board, with single spaces between its words.
@@ -58,5 +58,18 @@ test "the list has every find, its layer and the exact penalty, all through a di
     }
 
     expect panel_lines(game) == expected_lines(game, newest_first)
+  }
+}
+
+test "muddled finds and a penalty are red, and the rest are green" {
+  (sketch, green, red) = each(
+    (["1", "2", "3"], "1 2 3 Penalty as things lie: 0", ""),
+    (["1", "3", "2"], "1", "3! 2! Penalty as things lie: 1"),
+  )
+  var player = at_site(sketch, 1)
+  runs = player.frame().runs().flat_map(row => row)
+  for (color, expected) in [(tui.Color.green, green), (tui.Color.red, red)] {
+    texts = runs.filter(run => run.style.color == color).map(run => copy run.text.trim())
+    expect texts.join(" ") == expected
   }
 }

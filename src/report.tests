@@ -24,6 +24,23 @@ test "a muddled site is told as it was found, and explained away" {
   ]
 }
 
+test "the openings and asides take turns, and the nearest older find above gets the credit" {
+  found: List<(Find, Int)> = [
+    (:beaker, 1),
+    (:denarius, 2),
+    (:groat, 3),
+    (:mead_jug, 4),
+    (:teapot, 5),
+    (:sixpence, 6),
+  ]
+  expect told(found)[2..] == [
+    "Earlier still, Henry VIII closed the abbey. To the Romans, divorce must have seemed quaint.",
+    "Further back, the Saxons threw a very long feast. Sadly, the Romans lost the secret of mead.",
+    "Long before, the Georgians took up tea and gossip. No wonder the Saxons grew up tired of enormous wigs.",
+    "It all began when the Home Guard dug up the green. That's where the Georgians got the idea of powdered egg.",
+  ]
+}
+
 test "there's an aside somewhere exactly when there's a penalty" (records: List<Record>) {
   expect history(records).any(entry => entry.aside is not none) == (penalty(records) > 0)
 }

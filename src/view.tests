@@ -154,6 +154,33 @@ test "r waits for the first move again, from a dig or from its report" {
   expect player.game().ticks == 0 and player.game().site.cells == new_dig(:market, 1).site.cells
 }
 
+test "f a second time goes back to normal speed" {
+  var player = at_site(["#", "m", "1"], 1000)
+  player.press("ff")
+  player.wait(2)
+  expect player.game().ticks == 2
+}
+
+test "q quits from the menu, a dig and the report" {
+  var player = at_menu()
+  (keys, beats, sign) = each(
+    ("", 0, "MOLE AHEAD OF THE TROWELS"),
+    ("\r", 0, "Press an arrow to begin."),
+    ("\rf", 200, "The Vicarage Garden, site 1: a history of the town"),
+  )
+  player.press(keys)
+  player.wait(beats)
+  expect player.screen().contains(sign) and not player.session.has_quit()
+  player.press("q")
+  expect player.session.has_quit()
+}
+
+test "r and n do nothing at the menu" {
+  var player = at_menu()
+  player.press("rn")
+  expect player.state.screen is :menu and player.state.seed == 1
+}
+
 test "the site after the last number is site 0" {
   var player = at_menu()
   player.state.seed = u32.max_value()
