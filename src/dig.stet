@@ -179,6 +179,11 @@ pub fn Dig.tick(edit self) {
   // The mole stays where it is until it's free, unless it's caught.
   claim if @ticks < free_at(old self) { @site.mole == (old @site).mole or @site.mole is none }
 
+  // It's freed neither early nor late, and a key that it remembered takes time like any other.
+  claim if @ticks < free_at(old self) { @activity == old @activity or Ground.sink returned true }
+  claim (old self).is_over() or @activity is :idle or @ticks < free_at(self)
+  claim if @site.mole is not none and @site.mole != (old @site).mole { free_at(self) >= @ticks + 2 }
+
   // Soil that lands on the mole dazes it for a second, whatever it was doing, and nothing else
   // does.
   claim if Ground.sink returned true {
