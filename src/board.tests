@@ -93,3 +93,12 @@ test "a digger kneels on the cell that goes next, and faces the way that the tre
   expect shown_at(screen.lines(), column, row - 2) == "_n_"
   expect shown_at(screen.lines(), column, row - 1) == body
 }
+
+test "nothing is drawn in the color of its own background" {
+  var player = at_site(["1#####", "2     ", "O.m###"], 1000)
+  player.press("p")
+  player.wait(each(1, 31))
+  for row in player.frame().runs() {
+    expect row.all(run => run.style.color is :usual or run.style.color != run.style.background)
+  }
+}

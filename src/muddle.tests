@@ -76,8 +76,8 @@ test "most sites have their level's stones, and a stone under the oldest find" {
   expect stones * 2 > 100 * (level.stones + level.snags) and snagged > 50
 }
 
-test "every bit of a site's number matters" {
-  seed = u32(1) << each(0..32)
+test "every bit and every digit of a site's number matters" {
+  seed = if each(true, false) { u32(1) << each(0..32) } else { u32(Int(10).pow(each(1..10))) }
   expect new_dig(:garden, seed).site.cells != new_dig(:garden, 0).site.cells
 }
 
