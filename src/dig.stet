@@ -129,6 +129,8 @@ pub fn Dig.steer(edit self, direction: Direction) {
     identical(@site, old @site) and free_at(self) == free_at(old self)
   }
 
+  claim (@activity is :dazed(_)) == (old @activity is :dazed(_))
+
   // An idle one moves at once if it can, and the move takes its time.
   claim if old @activity is :idle {
     move = move_from((old @site).cells, (old @site).mole, direction)

@@ -60,6 +60,9 @@ pub type Ground {
     every spot in 0..cell_count { has_not_risen(old @cells, @cells, spot) }
   }
 
+  // The mole never falls, and nothing but the trowel catches it.
+  claim every method except [burrow, scrape] { @mole == old @mole }
+
   // Stones never move, and only the trowel gets rid of one.
   claim every method {
     every spot in 0..cell_count {
