@@ -102,3 +102,15 @@ test "nothing is drawn in the color of its own background" {
     expect row.all(run => run.style.color is :usual or run.style.color != run.style.background)
   }
 }
+
+test "with 16 colors, soil and stones can be seen, and only trembling soil is on red" {
+  var player = at_site(["#####.O", "     #1"], 1000)
+  player.press("p")
+  player.wait(1)
+  runs = player.frame_in(:ansi16).runs()[3]
+  expect runs.filter(run => run.style.background is :red).map(run => copy run.text)
+    == ["≈~≈".repeat(5)]
+  for run in runs.filter(run => run.text.contains("░") or run.text.contains("█")) {
+    expect run.style.color != run.style.background
+  }
+}

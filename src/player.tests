@@ -1,4 +1,5 @@
 // Lets a test press keys and read the screen. A Session runs the real view with no terminal.
+import colors { ColorSupport }
 import extra/term_ui as ui
 import extra/tui { Frame }
 import ./app { App }
@@ -23,6 +24,13 @@ pub fn at_site(sketch: [Str], pace: Pace) -> Player { at_dig(Dig.new(ground_of(s
 pub fn Player.frame(edit self) -> Frame {
   edit state = @state
   @session.render((edit provider) => with ui.View = edit provider { view.show(edit state) })
+}
+
+// Returns what's shown by a terminal that has only these colors.
+pub fn Player.frame_in(edit self, palette: ColorSupport) -> Frame {
+  var display = tui.Display.new(tui.Modes { palette }), terminal = tui.Pane.new(80, 24, 0)
+  _ = terminal.push(display.draw(@frame()))
+  terminal.frame(0)
 }
 
 pub fn Player.screen(edit self) -> Text { @frame().text() }
