@@ -1,4 +1,5 @@
 // These tests read the board back from the whole screen, as a player sees it.
+import colors { ColorSupport }
 import random
 import ./grid { Direction, spot_at }
 import ./player { at_dig, at_site }
@@ -94,13 +95,38 @@ test "a digger kneels on the cell that goes next, and faces the way that the tre
   expect shown_at(screen.lines(), column, row - 1) == body
 }
 
-test "nothing is drawn in the color of its own background" {
+// The first 16 colors are eight plain ones, and then their bright forms.
+const plain_colors: [Color; 8] = [:black, :red, :green, :yellow, :blue, :magenta, :cyan, :white]
+
+// Many terminals brighten bold text, and some can't brighten a background.
+fn could_vanish(style: Style) -> Bool {
+  var texts: List<Color> = [style.color], backgrounds: List<Color> = [style.background]
+  for i, plain in plain_colors {
+    bright: Color = :numbered(u8(i + 8))
+    if style.bold and style.color == plain { texts.push(bright) }
+    if style.background == bright { backgrounds.push(plain) }
+  }
+
+  style.color is not :usual and texts.any(color => backgrounds.has(color))
+}
+
+// The board with every kind of cell, and with soil in every layer, as a terminal shows it.
+fn board_runs(palette: ColorSupport, beats: Int) -> List<tui.Run> {
   var player = at_site(["1#####", "2     ", "O.m###"], 1000)
   player.press("p")
-  player.wait(each(1, 31))
-  for row in player.frame().runs() {
-    expect row.all(run => run.style.color is :usual or run.style.color != run.style.background)
-  }
+  player.wait(beats)
+  player.frame_in(palette).runs().flat_map(row => row)
+}
+
+test "nothing is drawn in the color of its own background, however few colors there are" {
+  runs = board_runs(each(:true_color, :ansi256, :ansi16), each(1, 31))
+  expect Set.of(runs.filter(run => could_vanish(run.style)).map(run => copy run.text)).is_empty()
+}
+
+test "nothing else has the background of trembling soil, however few colors there are" {
+  runs = board_runs(each(:true_color, :ansi256, :ansi16), 1)
+  warning = runs.first_where(run => run.text.contains("≈")) else panic("nothing is trembling")
+  expect runs.count(run => run.style.background == warning.style.background) == 1
 }
 
 test "with 16 colors, soil and stones can be seen, and only trembling soil is on red" {
