@@ -1,5 +1,5 @@
-// Draws the site in cross-section. Each kind of cell has its own characters as well as its own
-// colors, so that the game can be played without color.
+// Draws the site in cross-section. Whatever is in the ground has its own characters as well as its
+// own colors, so that the game can be played without color. Tunnel and trench are both blank.
 import extra/tui { Color, Frame, Style }
 import ./dig { Dig }
 import ./finds { Find }
@@ -13,7 +13,11 @@ const sky_height = 2
 pub const width = margin_width + columns * cell_width
 pub const height = sky_height + rows + 1
 
+// A terminal with 16 colors goes by hue, so it turns two shades of one brown into the same red or
+// yellow. These two are dull enough to become black.
 const dark: Color = :rgb(24, 17, 12)
+const shadow: Color = :rgb(60, 48, 40)
+
 const sky: Color = :rgb(150, 196, 226)
 const dust: Color = :rgb(206, 164, 112)
 
@@ -26,9 +30,12 @@ const trembling_style = Style {
 const hat_style = Style { color: :rgb(110, 60, 10), background: sky, bold: true }
 const digger_style = Style { color: :rgb(20, 30, 70), background: sky, bold: true }
 const mole_style = Style { color: :rgb(255, 225, 235), background: :rgb(112, 72, 168), bold: true }
-const coin_style = Style { color: :rgb(40, 28, 0), background: :rgb(250, 205, 70), bold: true }
-const pot_style = Style { color: :rgb(40, 12, 0), background: :rgb(240, 140, 90), bold: true }
-const stone_style = Style { color: :rgb(150, 150, 156), background: :rgb(96, 96, 104) }
+
+// A find's number isn't bold, since many terminals show bold black as gray.
+const coin_style = Style { color: dark, background: :rgb(250, 205, 70) }
+const pot_style = Style { color: dark, background: :rgb(240, 140, 90) }
+
+const stone_style = Style { color: :rgb(170, 170, 176), background: :rgb(96, 96, 104) }
 const bedrock_style = Style { color: :rgb(96, 96, 104), background: :rgb(52, 52, 60) }
 
 // A cell's three characters.
@@ -139,7 +146,7 @@ fn soil_tile(soil: Soil, row: Row) -> Tile {
   if soil.trembled > 0 {
     Tile { text: if soil.trembled / 2 % 2 == 0 { "≈~≈" } else { "~≈~" }, style: trembling_style }
   } else if soil.is_loose {
-    Tile { text: ".:.", style: Style { color: dust, background: :rgb(76, 54, 34) } }
+    Tile { text: ".:.", style: Style { color: dust, background: shadow } }
   } else {
     Tile { text: "░░░", style: soil_style(row) }
   }
@@ -148,7 +155,7 @@ fn soil_tile(soil: Soil, row: Row) -> Tile {
 // The layers are striped, so that the eye can follow one across the site, and turn to clay with
 // depth.
 fn soil_style(row: Row) -> Style {
-  red = 92 + row + row % 2 * 10
-  green = 66 + row / 2 + row % 2 * 8
-  Style { color: :rgb(u8(red + 24), u8(green + 20), 56), background: :rgb(u8(red), u8(green), 40) }
+  red = 104 + row + row % 2 * 10
+  green = 78 + row / 2 + row % 2 * 8
+  Style { color: shadow, background: :rgb(u8(red), u8(green), 44) }
 }
