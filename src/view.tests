@@ -216,3 +216,13 @@ test "every screen can be drawn at any size" (columns: u8, rows: u8) {
   player.state.screen = :report(player.game())
   _ = player.screen()
 }
+
+test "with Caps Lock on, S still digs and P still pauses" {
+  var player = at_site(["m", "#", "#1"], 100)
+  player.press("S")
+  expect looks_like(player.game().site, [" ", "m"])
+
+  player.press("P")
+  player.wait(5)
+  expect player.game().ticks == 0
+}
