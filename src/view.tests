@@ -226,3 +226,22 @@ test "with Caps Lock on, S still digs and P still pauses" {
   player.wait(5)
   expect player.game().ticks == 0
 }
+
+// Returns the screen a moment later, and whether the program has quit.
+fn after_typing(screen: app.Screen, keys: Str) -> (Text, Bool) {
+  var player = at_menu()
+  player.state.screen = screen
+  player.press(keys)
+  player.wait(1)
+  (player.screen(), player.session.has_quit())
+}
+
+test "every letter does the same in capitals, at the menu, in a dig and at the report" {
+  game = at_site(["###", "#m#", "###", "1##"], 1).game()
+  screen: app.Screen = each(:menu, :digging(game), :report(game))
+  differing = "abcdefghijklmnopqrstuvwxyz".char_list().filter(letter => {
+    after_typing(screen, "{letter}") != after_typing(screen, "{letter}".upper_ascii())
+  })
+
+  expect differing == []
+}
