@@ -22,12 +22,18 @@ table keys_for(direction: Direction) -> [Key; 3] {
   :right => [:right, :char('d'), :char('l')]
 }
 
+// A letter counts in either case, since Caps Lock may be on.
+fn is_pressed(key: Key, help: Str = "") -> Bool {
+  ui.is_pressed(key, help: help)
+    or (key is :char(letter) and ui.is_pressed(:char(letter.upper_ascii())))
+}
+
 // This runs again after every key or timer, so the state only changes inside a handler.
 pub fn show(edit state: App) {
   ui.with_size((columns, rows) => match state.screen {
     :menu => {
       state.level = pages.show_menu(state.level)
-      if ui.is_pressed(:enter, help: "dig") { state.start_dig() }
+      if is_pressed(:enter, help: "dig") { state.start_dig() }
     }
     :digging(game) => if columns >= dig_width and rows >= dig_height - 1 {
       show_dig(game, place_name(state), state.speed)
@@ -39,11 +45,11 @@ pub fn show(edit state: App) {
   })
 
   if state.screen is not :menu {
-    if ui.is_pressed(:char('r'), help: "retry") { state.start_dig() }
-    if ui.is_pressed(:char('n'), help: "new site") { state.leave_site() }
+    if is_pressed(:char('r'), help: "retry") { state.start_dig() }
+    if is_pressed(:char('n'), help: "new site") { state.leave_site() }
   }
 
-  if ui.is_pressed(:char('q'), help: "quit") { ui.quit() }
+  if is_pressed(:char('q'), help: "quit") { ui.quit() }
   ui.key_help()
 }
 
@@ -66,12 +72,12 @@ fn show_dig(game: Dig, place: Str, speed: Speed) {
 fn run_dig(edit state: App, is_over: Bool) {
   for direction in Direction.all {
     for key in keys_for(direction) {
-      if ui.is_pressed(key) { state.steer(direction) }
+      if is_pressed(key) { state.steer(direction) }
     }
   }
 
-  if ui.is_pressed(:char('p'), help: "pause") { state.toggle(:paused) }
-  if ui.is_pressed(:char('f'), help: "fast-forward") { state.toggle(:hurried) }
+  if is_pressed(:char('p'), help: "pause") { state.toggle(:paused) }
+  if is_pressed(:char('f'), help: "fast-forward") { state.toggle(:hurried) }
   if ui.every("beat", dig.tick_time) { state.beat() }
   if is_over and ui.after("report", wait_for_report) { state.open_report() }
 }
