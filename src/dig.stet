@@ -135,14 +135,14 @@ pub fn Dig.steer(edit self, direction: Direction) {
   claim if old @activity is :idle {
     move = move_from((old @site).cells, (old @site).mole, direction)
     (@site.mole == (old @site).mole) == (move is :blocked)
-      and free_at(self)
-        == @ticks + match move {
-          :blocked => 0
-          :walked => 2
-          :dug => 3
-          :shoved => 4
-        }
+      and free_at(self) == @ticks + promised_ticks(move)
   }
+
+  // A key is one move, the way that it points, and does nothing else to the ground.
+  claim if old @activity is :idle { identical(@site, burrowed(old @site, direction)) }
+
+  // Only a busy mole keeps a key for later, and then it's the latest.
+  claim remembered_key(self) == if old @activity is :busy(_, _) { some(direction) } else { none }
 
   match @activity {
     :idle => {
@@ -153,6 +153,26 @@ pub fn Dig.steer(edit self, direction: Direction) {
     :busy(until, _) => @activity = :busy(until, direction)
     :dazed(_) => {}
   }
+}
+
+spec fn burrowed(site: Ground, direction: Direction) -> Ground {
+  var after = copy site
+  _ = after.burrow(direction)
+  after
+}
+
+// README.md's times, kept apart from `ticks_for` so that a slip there can't change both.
+spec fn promised_ticks(move: Move) -> Int {
+  match move {
+    :blocked => 0
+    :walked => 2
+    :dug => 3
+    :shoved => 4
+  }
+}
+
+spec fn remembered_key(game: Dig) -> Direction? {
+  if game.activity is :busy(_, next) { next } else { none }
 }
 
 // The tick at which the mole can next move.
@@ -185,6 +205,23 @@ pub fn Dig.tick(edit self) {
   claim if @ticks < free_at(old self) { @activity == old @activity or Ground.sink returned true }
   claim (old self).is_over() or @activity is :idle or @ticks < free_at(self)
   claim if @site.mole is not none and @site.mole != (old @site).mole { free_at(self) >= @ticks + 2 }
+
+  claim every Ground.burrow(_, _) returned move { free_at(self) == @ticks + promised_ticks(move) }
+
+  // The mole only ever moves by itself for the key that it remembered, once, and as soon as it's
+  // free.
+  claim before Ground.burrow(_, direction) { remembered_key(old self) == direction }
+  claim Ground.burrow.calls.size
+    == if remembered_key(old self) is none
+        or (old self).is_over()
+        or @ticks < free_at(old self)
+        or Ground.sink returned true {
+          0
+        } else {
+          1
+        }
+
+  claim remembered_key(self) is none or @activity == old @activity
 
   // Soil that lands on the mole dazes it for a second, whatever it was doing, and nothing else
   // does.
