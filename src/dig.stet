@@ -104,6 +104,13 @@ pub fn Dig.forecast(self) -> List<Record> {
     result.count(record => record.find == find) == total_of(find, @site, @records)
   }
 
+  // Each is at the layer where it was recorded, or else where it lies now.
+  claim every record in result {
+    @records.has(record) or any spot in 0..cell_count {
+      @site.cells[spot] == :find(record.find) and record.layer == spot / columns + 1
+    }
+  }
+
   claim if @is_over() { result == @records }
 
   @records + @site.survey()
