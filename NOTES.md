@@ -1,6 +1,14 @@
 # Notes
 
 ## Open questions
+- **Should every site allow the best verdict?** A site is offered if a bot reaches a penalty of 0,
+  and it nearly always does that by putting finds side by side. So there may be no time to give each
+  find its own layer. Making the bot do that too would change the site that most numbers give.
+- **When is a find uncovered?** When the trowel takes its own cell, and not when the layer above
+  goes. So one can lie open to the sky for up to 17 seconds, and still be sunk or shoved. The other
+  reading would fix its depth as soon as it can be seen from above.
+- **Is a warning of one frame enough in fast-forward?** That runs everything 24 times as fast, so
+  soil trembles for a tenth of a second at most. A tremor could end the fast-forward instead.
 - **Do two finds in one layer cost anything?** SPEC.md counts only pairs with the older object
   *above* the newer, so they don't. That lets a player reach a penalty of 0 by lining finds up, so
   the report keeps its best verdict for a dig in which every find has a layer to itself.
@@ -14,11 +22,9 @@
 4. No find is ever lost or doubled, and each one ends up in the record.
 5. The diggers take one layer after another from the top, and never skip ahead.
 6. The report tells of every find, in the order found.
-7. A new site is muddled, and there's time to put it right.
+7. A new site is muddled, and there's time to bring its penalty down to 0.
 
 ## Other rules
-- A find counts as uncovered when the trowel takes its own cell, and not when the layer above goes.
-  Until then it can still be moved.
 - The diggers work along one layer and back along the next, and take stones as fast as soil. A layer
   takes 9.6, 8.8 or 8 seconds, by level. The dig ends at the last find.
 - Being caught adds nothing to the penalty. The rest of the dig is fast-forwarded.
@@ -28,8 +34,9 @@
 - A stone or a find in a roof ends the span there. Stones never move.
 - Soil stops trembling once its span is narrow enough, and starts again with the whole warning.
   Loose soil follows the same rule as firm.
-- The clock waits for the first move, and stops while the window is too small. Moving ends a pause
-  or a fast-forward. Fast-forward runs everything 24 times as fast, trembling included.
+- A dig begins paused, so a move, `p` or `f` starts the clock. It stops while the window is too
+  small. Moving ends a pause or a fast-forward.
+- A letter does the same in either case. `q`, `r` and `n` drop a dig at once, without asking.
 - A new site has at least half of its pairs muddled, and room to give each find its own layer.
 - The verdict changes at penalties of 1, 3 and 7.
 - `n` adds one to the site's number. A number gives a different site at each level.
