@@ -5,8 +5,8 @@
   and it nearly always does that by putting finds side by side. So there may be no time to give each
   find its own layer. Making the bot do that too would change the site that most numbers give.
 - **When is a find uncovered?** When the trowel takes its own cell, and not when the layer above
-  goes. So one can lie open to the sky for up to 17 seconds, and still be sunk or shoved. The other
-  reading would fix its depth as soon as it can be seen from above.
+  goes. So one can lie open to the sky for nearly two layers' time, and still be sunk or shoved. The
+  other reading would fix its depth as soon as it can be seen from above.
 - **Is a warning of one frame enough in fast-forward?** That runs everything 24 times as fast, so
   soil trembles for a tenth of a second at most. A tremor could end the fast-forward instead.
 - **Do two finds in one layer cost anything?** SPEC.md counts only pairs with the older object
