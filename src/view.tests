@@ -245,3 +245,11 @@ test "every letter does the same in capitals, at the menu, in a dig and at the r
 
   expect differing == []
 }
+
+test "reaching for w and hitting q doesn't end the game" {
+  var player = at_menu()
+  player.press("\rs")
+  player.wait(5)
+  player.press("q")
+  expect not player.session.has_quit()
+}
