@@ -253,3 +253,30 @@ test "reaching for w and hitting q doesn't end the game" {
   player.press("q")
   expect not player.session.has_quit()
 }
+
+// All of ASCII but Ctrl-C, then the arrows, Home, End, Delete, Page Up, Shift-Tab, F1 and Alt-Q.
+fn every_key() -> List<Text> {
+  ascii = List.filled_by(128, code => "{Char(u8(code))}").filter(key => key != "\x03")
+  ascii + "[A [B [C [D [H [F [3~ [5~ [Z OP q".words().map(rest => "\x1b{rest}")
+}
+
+// Only a dig that's given up loses the hole that the mole began in.
+fn is_same_dig(player: Player) -> Bool {
+  not player.session.has_quit()
+    and player.state.screen is :digging(game)
+    and game.site.cells[0] is :tunnel
+}
+
+test "no single key but Ctrl-C ends a dig once its clock has run, even in a small window" {
+  var player = at_site(["m", "#", "#1"], 1000)
+  player.press(each("s", "p", "f", "sp", "pp"))
+  player.wait(each(0, 1))
+  player.session.resize(each((80, 24), (60, 20)))
+  ending = every_key().filter(key => {
+    var after = copy player
+    after.press(key)
+    not is_same_dig(after)
+  })
+
+  expect ending == []
+}
