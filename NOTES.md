@@ -23,6 +23,7 @@
 5. The diggers take one layer after another from the top, and never skip ahead.
 6. The report tells of every find, in the order found.
 7. A new site is muddled, and there's time to bring its penalty down to 0.
+8. No single key but Ctrl-C ends a dig that I'm still playing.
 
 ## Other rules
 - The diggers work along one layer and back along the next, and take stones as fast as soil. A layer
@@ -36,7 +37,10 @@
   Loose soil follows the same rule as firm.
 - A dig begins paused, so a move, `p` or `f` starts the clock. It stops while the window is too
   small. Moving ends a pause or a fast-forward.
-- A letter does the same in either case. `q`, `r` and `n` drop a dig at once, without asking.
+- A letter does the same in either case.
+- `q`, `r` and `n` ask first from when the clock first runs until the mole is caught or the last
+  find is recorded, even in a window that's too small. At other times they act at once, as Ctrl-C
+  always does.
 - A new site has at least half of its pairs muddled, and room to give each find its own layer.
 - The verdict changes at penalties of 1, 3 and 7.
 - `n` adds one to the site's number. A number gives a different site at each level.

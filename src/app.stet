@@ -4,7 +4,9 @@ import ./grid { Direction }
 import ./ground { warning_ticks }
 import ./muddle { Level, new_dig }
 
+// A dig is `unstarted` until its clock first runs.
 pub table Speed | ticks_per_beat: Size {
+  unstarted     | 0
   paused        | 0
   normal        | 1
   hurried       | 24
@@ -15,12 +17,38 @@ claim every speed: Speed { speed.ticks_per_beat <= warning_ticks }
 
 pub type Screen = menu | digging(Dig) | report(Dig)
 
-pub data App { seed: u32, level: Level = :garden, screen: Screen = :menu, speed: Speed = :paused }
+// The ways to leave a dig or its report.
+pub type Exit = retry | new_site | quit
+
+pub data App {
+  seed: u32,
+  level: Level = :garden,
+  screen: Screen = :menu,
+  speed: Speed = :unstarted,
+  // The exit that the player is being asked to confirm.
+  question: Exit? = none,
+}
+
+pub fn App.is_paused(self) -> Bool { @speed is :unstarted | :paused }
+
+// Says whether there's a dig that the player would lose by leaving.
+pub fn App.is_playing(self) -> Bool {
+  @screen is :digging(game)
+    and @speed is not :unstarted
+    and game.site.mole is not none
+    and not game.is_over()
+}
+
+// The dig stays paused if the question is withdrawn.
+pub fn App.ask(edit self, exit: Exit) {
+  @question = exit
+  @speed = :paused
+}
 
 // A dig begins paused, so that the player can study it.
 pub fn App.start_dig(edit self) {
   @screen = :digging(new_dig(@level, @seed))
-  @speed = :paused
+  @speed = :unstarted
 }
 
 // The next dig will be on a new site.
@@ -37,9 +65,12 @@ pub fn App.steer(edit self, direction: Direction) {
   }
 }
 
-// Changes to this speed, or back to normal if the dig is already going at it.
-pub fn App.toggle(edit self, speed: Speed) {
-  @speed = if @speed == speed { :normal } else { speed }
+pub fn App.toggle_pause(edit self) {
+  @speed = if @is_paused() { :normal } else { :paused }
+}
+
+pub fn App.toggle_hurry(edit self) {
+  @speed = if @speed is :hurried { :normal } else { :hurried }
 }
 
 // Lets one beat of real time pass. Once the mole is caught there's nothing to wait for.

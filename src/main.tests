@@ -19,9 +19,17 @@ test "q quits, and the terminal is put back" {
   expect Stdout.out.contains("The Vicarage Garden, site ")
 }
 
-test "Ctrl-C isn't a success" {
+test "in the middle of a dig, Q and then Y quits" {
   run_as_written()
-  Stdin.after(1s, "\x03")
+  Stdin.after(1s, "\rs")
+  Stdin.after(2s, "Q")
+  Stdin.after(3s, "Y")
+  expect main() == 0 and Stdout.out.contains("quit?")
+}
+
+test "Ctrl-C isn't a success, and acts at once at the menu, in a dig or at a question" {
+  run_as_written()
+  Stdin.after(1s, each("\x03", "\rs\x03", "\rsq\x03"))
   expect main() == 130
 }
 

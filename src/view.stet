@@ -1,7 +1,7 @@
 // What the screen shows, and what each key does.
 import extra/term_ui as ui
 import extra/tui { Key, Style }
-import ./app { App, Speed }
+import ./app { App, Exit }
 import ./board
 import ./dig { Dig }
 import ./grid { Direction }
@@ -14,6 +14,8 @@ const dig_height = board.height + 3
 
 // Long enough to see the last find come up.
 const wait_for_report = 1500ms
+
+const news_style = Style { color: :yellow }
 
 table keys_for(direction: Direction) -> [Key; 3] {
   :up    => [:up, :char('w'), :char('k')]
@@ -30,32 +32,63 @@ fn is_pressed(key: Key, help: Str = "") -> Bool {
 
 // This runs again after every key or timer, so the state only changes inside a handler.
 pub fn show(edit state: App) {
+  if state.question is some(exit) { take_answer(edit state, exit) }
   ui.with_size((columns, rows) => match state.screen {
     :menu => {
       state.level = pages.show_menu(state.level)
       if is_pressed(:enter, help: "dig") { state.start_dig() }
     }
     :digging(game) => if columns >= dig_width and rows >= dig_height - 1 {
-      show_dig(game, place_name(state), state.speed)
+      show_dig(game, place_name(state), news(game, state))
       run_dig(edit state, game.is_over())
     } else {
+      if state.question is some(exit) { ui.text(question_for(exit), style: news_style) }
       ui.text("The dig is paused until the window is at least {dig_width} by {dig_height}.")
     }
     :report(game) => pages.show_report(game, place_name(state))
   })
 
   if state.screen is not :menu {
-    if is_pressed(:char('r'), help: "retry") { state.start_dig() }
-    if is_pressed(:char('n'), help: "new site") { state.leave_site() }
+    if is_pressed(:char('r'), help: "retry") { ask_or_leave(edit state, :retry) }
+    if is_pressed(:char('n'), help: "new site") { ask_or_leave(edit state, :new_site) }
   }
 
-  if is_pressed(:char('q'), help: "quit") { ui.quit() }
+  if is_pressed(:char('q'), help: "quit") { ask_or_leave(edit state, :quit) }
   ui.key_help()
+}
+
+// The keys that leave are beside those that move, so one of them alone mustn't lose a dig.
+fn ask_or_leave(edit state: App, exit: Exit) {
+  if state.is_playing() { state.ask(exit) } else { leave(edit state, exit) }
+}
+
+// Takes the next key ahead of every other handler, unless it's Ctrl-C.
+fn take_answer(edit state: App, exit: Exit) {
+  ui.intercept_keys(event => {
+    if event is not :key(_, _) or event is :key(:char('c'), :ctrl) { return false }
+    state.question = none
+    if event is :key(:char('y' | 'Y'), :plain) { leave(edit state, exit) }
+    true
+  })
+}
+
+fn leave(edit state: App, exit: Exit) {
+  match exit {
+    :retry => state.start_dig()
+    :new_site => state.leave_site()
+    :quit => ui.quit()
+  }
+}
+
+table question_for(exit: Exit) -> Str {
+  :retry    => "Give up this dig and retry this site? Press y."
+  :new_site => "Give up this dig and go on to a new site? Press y."
+  :quit     => "Give up this dig and quit? Press y."
 }
 
 fn place_name(state: App) -> Text { "{state.level.title}, site {state.seed}" }
 
-fn show_dig(game: Dig, place: Str, speed: Speed) {
+fn show_dig(game: Dig, place: Str, news_line: Str) {
   ui.label("   {place}", style: Style { bold: true })
   ui.row(gap: 1, () => {
     ui.canvas(
@@ -66,7 +99,7 @@ fn show_dig(game: Dig, place: Str, speed: Speed) {
     panel.show(game)
   })
 
-  ui.label(news(game, speed), style: Style { color: :yellow })
+  ui.label(news_line, style: news_style)
 }
 
 fn run_dig(edit state: App, is_over: Bool) {
@@ -76,22 +109,23 @@ fn run_dig(edit state: App, is_over: Bool) {
     }
   }
 
-  if is_pressed(:char('p'), help: "pause") { state.toggle(:paused) }
-  if is_pressed(:char('f'), help: "fast-forward") { state.toggle(:hurried) }
+  if is_pressed(:char('p'), help: "pause") { state.toggle_pause() }
+  if is_pressed(:char('f'), help: "fast-forward") { state.toggle_hurry() }
   if ui.every("beat", dig.tick_time) { state.beat() }
   if is_over and ui.after("report", wait_for_report) { state.open_report() }
 }
 
-fn news(game: Dig, speed: Speed) -> Text {
+fn news(game: Dig, state: App) -> Text {
+  if state.question is some(exit) { return question_for(exit) }
   if game.is_over() {
     return "That's the last find. The professor is writing it all up."
   }
 
-  if speed is :paused and game.ticks == 0 {
+  if state.speed is :unstarted {
     return "You're the mole, =:>. Get 1 highest and {game.finds().size} lowest. Press an arrow to begin."
   }
 
-  if speed is :paused { return "Paused." }
+  if state.speed is :paused { return "Paused." }
   if game.site.mole is none {
     return "Caught! You're carried off in a bucket, and the dig goes on without you."
   }

@@ -148,8 +148,9 @@ test "once the mole is caught, moving does nothing, but p still pauses" {
 test "r waits for the first move again, from a dig or from its report" {
   var player = at_menu()
   player.press("\x1b[B\rf")
-  player.wait(each(1, 200))
-  player.press("r")
+  (beats, keys) = each((1, "ry"), (200, "r"))
+  player.wait(beats)
+  player.press(keys)
   player.wait(5)
   expect player.game().ticks == 0 and player.game().site.cells == new_dig(:market, 1).site.cells
 }
@@ -192,7 +193,7 @@ test "r lays the same site out again, and n goes on to a new one" {
   var player = at_menu()
   player.press("\rs")
   player.wait(20)
-  player.press("r")
+  player.press("ry")
   expect player.game().site.cells == new_dig(:garden, 1).site.cells
 
   player.press("n\r")
@@ -279,4 +280,88 @@ test "no single key but Ctrl-C ends a dig once its clock has run, even in a smal
   })
 
   expect ending == []
+}
+
+test "q stops the clock and asks, Down withdraws the question, and Q then Y quits" {
+  var player = at_menu()
+  player.press("\rsq")
+  asked = player.screen()
+  expect news_line(edit player) == "Give up this dig and quit? Press y."
+  player.wait(200)
+  expect player.screen() == asked
+
+  mole = player.game().site.mole
+  player.press("\x1b[B")
+  player.wait(5)
+  expect news_line(edit player) == "Paused." and player.game().site.mole == mole
+
+  player.press("QY")
+  expect player.session.has_quit()
+}
+
+test "r twice keeps the dig, r then y starts it again, and n then acts at once" {
+  var player = at_menu()
+  player.press("\r")
+  beginning = player.screen()
+  player.press("s")
+  moved = player.game()
+  player.press("r")
+  expect news_line(edit player) == "Give up this dig and retry this site? Press y."
+
+  player.press("r")
+  player.wait(5)
+  expect news_line(edit player) == "Paused." and player.game().site.cells == moved.site.cells
+
+  player.press("ry")
+  expect player.screen() == beginning
+
+  player.press("n")
+  expect player.state.screen is :menu
+}
+
+test "n asks too, and y then goes on to the next site" {
+  var player = at_menu()
+  player.press("\rsn")
+  expect news_line(edit player) == "Give up this dig and go on to a new site? Press y."
+  player.press("y\r")
+  expect player.screen().contains("site 2\n") and player.screen().contains("to begin.")
+}
+
+test "any key but y only withdraws the question, and leaves the dig paused" {
+  var player = at_site(["m", "#", "#1"], 1000)
+  player.press(each("s", "sf"))
+  var paused = copy player
+  paused.press("p")
+  player.press(each("q", "r", "n"))
+  acting = (every_key() + ["\x1by"]).filter(key => {
+    var after = copy player
+    after.press(key)
+    after.wait(1)
+    not is_same_dig(after) or after.game().ticks > 0 or after.screen() != paused.screen()
+  })
+
+  expect acting == ["Y", "y"]
+}
+
+test "the question shows, and can be answered, in a window that's too small for the dig" {
+  var player = at_site(["m", "#", "#1"], 1000)
+  player.press("s")
+  player.session.resize((40, 10))
+  player.press("q")
+  expect player.screen().starts_with("Give up this dig and quit? Press y.")
+  player.press("y")
+  expect player.session.has_quit()
+}
+
+test "q, r and n act at once when the mole is caught, or the last find is recorded" {
+  var player = at_site(each(["m", "#1"], ["1", "#m"]), 1)
+  player.press("p")
+  player.wait(1)
+  key = each("q", "r", "n")
+  player.press(key)
+  expect match key {
+    "q" => player.session.has_quit()
+    "r" => player.game().ticks == 0
+    else => player.state.screen is :menu
+  }
 }
