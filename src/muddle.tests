@@ -130,11 +130,16 @@ test "the bot's keys, at four a second, put an offered site in order" (level: Le
   expect game.records.size == level.find_count and penalty(game.records) == 0
 }
 
-test "a player who types the bot's keys at four a second gets a report with no penalty" {
+test "a player who types the bot's keys at four a second gets the best verdict" {
   set_time_limit(120s)
   var player = at_menu()
+  player.state.level = each(Level.all)
+  player.state.seed = each(0, 42, u32.max_value())
+
+  // Starting the clock takes a key, so it gets a quarter of a second to itself.
   player.press("\rp")
   keys = bots_keys(player.game())
+  expect keys[0] is none
   last = keys.find_last_where(key => key is not none) else panic("it pressed no keys")
   for key in keys[..=last] {
     if key is some(direction) { player.press(["w", "s", "a", "d"][Int(direction)]) }
@@ -144,6 +149,7 @@ test "a player who types the bot's keys at four a second gets a report with no p
   player.press("f")
   while player.state.screen is :digging(_) { player.wait(1) }
   expect player.screen().contains("Penalty: 0 pairs")
+  expect player.screen().contains("A textbook dig. Nobody will ever suspect the mole.")
 }
 
 // The mole holds a key down for some ticks, so that it digs tunnels wide enough to cave in.
