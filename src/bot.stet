@@ -31,6 +31,25 @@ pub fn winning_keys(start: Dig, tries: Int) -> Keys? {
   none
 }
 
+// Returns the dig as it ends if these keys are pressed, and then no more.
+pub fn played_out(start: Dig, keys: Keys) -> Dig {
+  // A verdict would mean nothing with finds still to come.
+  claim result.is_over()
+
+  var game = copy start
+  for key in keys { press(edit game, key) }
+  while not game.is_over() { game.tick() }
+  game
+}
+
+// Lets a quarter of a second pass, with this key at the start of it.
+fn press(edit game: Dig, key: Direction?) {
+  claim game.is_over() or game.ticks == old game.ticks + ticks_per_key
+
+  if key is some(direction) { game.steer(direction) }
+  for _ in 0..ticks_per_key { game.tick() }
+}
+
 fn play(edit game: Dig, edit rng: Rng) -> Keys {
   // A penalty of 0 would mean nothing with finds still to come.
   claim game.is_over()
@@ -45,8 +64,7 @@ fn play(edit game: Dig, edit rng: Rng) -> Keys {
     }
 
     keys.push(key)
-    if key is some(direction) { game.steer(direction) }
-    for _ in 0..ticks_per_key { game.tick() }
+    press(edit game, key)
   }
 
   keys

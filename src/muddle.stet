@@ -6,6 +6,7 @@ import ./finds { Find }
 import ./grid { Spot, cell_count, column_of, columns, row_of, rows, spot_at }
 import ./ground { Cells, Ground, firm_soil }
 import ./records { Record, penalty }
+import ./report
 
 // `snags` is how many finds have a stone put in their way, so that they have to be shoved.
 pub table Level | title: Str            | find_count: Size | snags: Size | stones: Size | pace: Pace {
@@ -26,6 +27,8 @@ const bot_tries = 3
 // The same level and seed always give the same site.
 pub fn new_dig(level: Level, seed: u32) -> Dig {
   claim bot.can_win(result, bot_tries)
+  claim bot.winning_keys(result, bot_tries) is some(keys)
+    and report.verdict(bot.played_out(result, keys).records) is :flawless
 
   var rng = random.new(seed)
   loop {

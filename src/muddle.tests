@@ -119,7 +119,10 @@ fn bots_keys(start: Dig) -> bot.Keys {
   bot.winning_keys(start, bot_tries) else panic("the bot can't win a site that it vouched for")
 }
 
-test "the bot's keys, at four a second, put an offered site in order" (level: Level, seed: u32) {
+test "the bot's keys, at four a second, give each find a layer of its own, in order" (
+  level: Level,
+  seed: u32,
+) {
   set_time_limit(120s)
   var game = new_dig(level, seed)
   for quarter, key in bots_keys(game) {
@@ -128,6 +131,10 @@ test "the bot's keys, at four a second, put an offered site in order" (level: Le
   }
 
   expect game.records.size == level.find_count and penalty(game.records) == 0
+  for i in 1..game.records.size {
+    (upper, lower) = (game.records[i - 1], game.records[i])
+    expect upper.layer < lower.layer and upper.find.year > lower.find.year
+  }
 }
 
 test "a player who types the bot's keys at four a second gets the best verdict" {
