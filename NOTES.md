@@ -1,9 +1,6 @@
 # Notes
 
 ## Open questions
-- **Should every site allow the best verdict?** A site is offered if a bot reaches a penalty of 0,
-  and it nearly always does that by putting finds side by side. So there may be no time to give each
-  find its own layer. Making the bot do that too would change the site that most numbers give.
 - **When is a find uncovered?** When the trowel takes its own cell, and not when the layer above
   goes. So one can lie open to the sky for nearly two layers' time, and still be sunk or shoved. The
   other reading would fix its depth as soon as it can be seen from above.
@@ -22,7 +19,8 @@
 4. No find is ever lost or doubled, and each one ends up in the record.
 5. The diggers take one layer after another from the top, and never skip ahead.
 6. The report tells of every find, in the order found.
-7. A new site is muddled, and there's time to bring its penalty down to 0.
+7. Every site that I'm offered is muddled, and can be finished with the best verdict, at four keys a
+   second.
 8. No single key but Ctrl-C ends a dig that I'm still playing.
 
 ## Other rules
@@ -41,7 +39,8 @@
 - `q`, `r` and `n` ask first from when the clock first runs until the mole is caught or the last
   find is recorded, even in a window that's too small. At other times they act at once, as Ctrl-C
   always does.
-- A new site has at least half of its pairs muddled, and room to give each find its own layer.
+- A new site has at least half of its pairs muddled, and each find starts in a layer of its own. It
+  opens within two seconds.
 - The verdict changes at penalties of 1, 3 and 7.
 - `n` adds one to the site's number. A number gives a different site at each level.
 - It exits with 0 after `q`, 130 after Ctrl-C, 1 with no terminal and 2 for a bad option.

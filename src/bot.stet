@@ -1,11 +1,12 @@
-// A greedy player, which tries each new site to make sure that it can be put right in time. It
-// plays by the same rules as a person, at four keys a second, and pays no attention to cave-ins.
+// A greedy player, which tries each new site to make sure that the best verdict can be earned on
+// it. It plays by the same rules as a person, at four keys a second.
 import random { Rng }
 import ./dig { Dig }
 import ./finds { Find }
-import ./grid { Direction, Spot, cell_count, neighbor, row_of }
-import ./ground { Ground }
-import ./records { penalty }
+import ./grid { Direction, Row, Spot, cell_count, column_of, neighbor, rows, spot_at }
+import ./ground { Ground, max_span }
+import ./records { Record }
+import ./report
 
 const ticks_per_key = 5
 
@@ -17,15 +18,18 @@ data Task { find: Find, layer: Int, side: Direction, deadline: Int }
 // The key that's pressed in each quarter of a second, if any.
 pub type Keys = List<Direction?>
 
-// Says whether any of this many tries at the site ends with no penalty.
+// Says whether any of this many tries at the site earns the best verdict.
 pub fn can_win(start: Dig, tries: Int) -> Bool { winning_keys(start, tries) is not none }
 
 pub fn winning_keys(start: Dig, tries: Int) -> Keys? {
+  claim if result is some(keys) { report.verdict(played_out(start, keys).records) is :flawless }
+
   var rng = random.new(0)
   for _ in 0..tries {
-    var game = copy start
-    keys = play(edit game, edit rng)
-    if penalty(game.records) == 0 { return keys }
+    keys = play(start, edit rng) else continue
+
+    // Something may still be about to fall, so only the end of the dig can tell.
+    if report.verdict(played_out(start, keys).records) is :flawless { return keys }
   }
 
   none
@@ -50,45 +54,43 @@ fn press(edit game: Dig, key: Direction?) {
   for _ in 0..ticks_per_key { game.tick() }
 }
 
-fn play(edit game: Dig, edit rng: Rng) -> Keys {
-  // A penalty of 0 would mean nothing with finds still to come.
-  claim game.is_over()
+// Returns the keys that left no find too high, or none if it's too late or too deep for that.
+fn play(start: Dig, edit rng: Rng) -> Keys? {
+  var game = copy start, task: Task? = none, keys = Keys()
+  loop {
+    plan = plan_for(game)
+    if plan.any(aim => aim.layer > rows) { return none }
 
-  var task: Task? = none, keys = Keys()
-  while not game.is_over() {
     var key: Direction? = none
     if task is some(current) and game.ticks < current.deadline and rows_left(game, current) > 0 {
-      key = next_key(game.site, current, rows_left(game, current))
+      key = next_key(game.site, plan, current, rows_left(game, current))
     } else {
-      task = choose_task(game, edit rng)
+      // The highest find that has to move is the next that the trowels will reach.
+      highest = game.forecast().first_where(record => not plan.has(record)) else return keys
+      if game.records.has(highest) { return none }
+      task = Task {
+        find: highest.find,
+        layer: layer_in(plan, highest.find),
+        side: if rng.chance(0.5) { :left } else { :right },
+        deadline: game.ticks + 100,
+      }
     }
 
     keys.push(key)
     press(edit game, key)
   }
-
-  keys
 }
 
-// It mostly goes for the highest find that's out of order. Now and then it nudges some other find
-// down, which may have been in the way.
-fn choose_task(game: Dig, edit rng: Rng) -> Task? {
-  buried = game.site.survey()
-  highest = try buried.first_where(upper => buried.any(lower => upper.contradicts(lower)))
-  (find, layer) = if rng.chance(0.85) {
-    newer = buried.filter(record => highest.find.is_older_than(record.find))
-    (highest.find, try newer.map(record => record.layer).max())
-  } else {
-    other = try rng.choice(buried)
-    (other.find, other.layer + 1)
-  }
+// Gives each find the highest layer that it can have, below all the newer ones. Nothing can be
+// lifted, so that leaves the most room for the rest.
+fn plan_for(game: Dig) -> List<Record> {
+  var plan = game.forecast().sorted_by(record => -record.find.year)
+  for i in 1..plan.size { plan[i].layer = max(plan[i].layer, plan[i - 1].layer + 1) }
+  plan
+}
 
-  Task {
-    find,
-    layer,
-    side: if rng.chance(0.5) { :left } else { :right },
-    deadline: game.ticks + 100,
-  }
+fn layer_in(plan: [Record], find: Find) -> Int {
+  (plan.first_where(aim => aim.find == find) else panic("a plan has every find")).layer
 }
 
 fn rows_left(game: Dig, task: Task) -> Int {
@@ -96,34 +98,70 @@ fn rows_left(game: Dig, task: Task) -> Int {
   task.layer - record.layer
 }
 
-fn next_key(site: Ground, task: Task, rows: Int) -> Direction? {
+fn next_key(site: Ground, plan: [Record], task: Task, rows_to_go: Int) -> Direction? {
   mole = try site.mole
   spot = try site.cells.find(:find(task.find))
   below = try neighbor(spot, :down)
+  is_risky = risky_spots(site, plan)
   if mole == below {
-    keys: [Direction; 3] = if rows > 1 { [:down, :left, :right] } else { [:left, :right, :down] }
-    return keys.first_where(key => free_neighbor(site, mole, key) is not none)
+    if rows_to_go > 1 and free_neighbor(site, mole, :down) is not none { return :down }
+    return step_aside(site, mole, is_risky)
   }
 
   if site.cells[below] is :tunnel { return none }
-  if is_free(site, below) { return key_toward(site, below) }
+  if is_free(site, below) { return key_toward(site, below, is_risky) }
 
   // It's resting on something, so it has to be shoved off.
   to = try free_neighbor(site, spot, task.side)
   from = try free_neighbor(site, spot, if task.side is :left { :right } else { :left })
   if task.find.shape is :pot and site.cells[to] is :soil(soil) and not soil.is_loose {
-    return key_toward(site, to)
+    return key_toward(site, to, is_risky)
   }
 
-  if mole == from { task.side } else { key_toward(site, from) }
+  if mole == from { task.side } else { key_toward(site, from, is_risky) }
 }
 
-// Takes a shortest way, and keeps from under other finds if it can.
-fn key_toward(site: Ground, goal: Spot) -> Direction? {
-  search(site, goal, is_careful: true) else search(site, goal, is_careful: false)
+// Marks the spots where the mole would drop a find, take away the floor that one is meant to end
+// up on, or start a cave-in.
+fn risky_spots(site: Ground, plan: [Record]) -> List<Bool> {
+  var is_risky = List.filled(cell_count, false)
+  for spot, cell in site.cells {
+    if cell is :soil(_)
+        and roof_beside(site, spot, :left) + roof_beside(site, spot, :right) >= max_span {
+      is_risky[spot] = true
+    }
+
+    :find(find) = cell else continue
+    if neighbor(spot, :down) is some(below) { is_risky[below] = true }
+
+    // Layers count from 1 and rows from 0, so this is the row under that layer.
+    if Row.of(layer_in(plan, find)) is some(row) { is_risky[spot_at(column_of(spot), row)] = true }
+  }
+
+  is_risky
 }
 
-fn search(site: Ground, goal: Spot, is_careful: Bool) -> Direction? {
+// Returns how many cells of tunnel with soil over them run on from this side of the spot.
+fn roof_beside(site: Ground, spot: Spot, side: Direction) -> Int {
+  next = neighbor(spot, side) else return 0
+  above = neighbor(next, :up) else return 0
+  if site.cells[next] is not :tunnel or site.cells[above] is not :soil(_) { return 0 }
+  1 + roof_beside(site, next, side)
+}
+
+// Gets out from under a find, by a safe way if there is one.
+fn step_aside(site: Ground, mole: Spot, is_risky: [Bool]) -> Direction? {
+  keys = [Direction.left, :right, :down].filter(key => free_neighbor(site, mole, key) is not none)
+  keys.first_where(key => neighbor(mole, key) is some(next) and not is_risky[next])
+    else keys.first()
+}
+
+// Takes a shortest way, and keeps to safe spots if it can.
+fn key_toward(site: Ground, goal: Spot, is_risky: [Bool]) -> Direction? {
+  search(site, goal, is_risky) else search(site, goal, List.filled(cell_count, false))
+}
+
+fn search(site: Ground, goal: Spot, is_avoided: [Bool]) -> Direction? {
   var is_seen = List.filled(cell_count, false), queue = Deque<Spot>()
   queue.push_back(goal)
   while queue.pop_front() is some(spot) {
@@ -133,8 +171,7 @@ fn search(site: Ground, goal: Spot, is_careful: Bool) -> Direction? {
         return Direction.all.first_where(key => neighbor(next, key) == spot)
       }
 
-      is_under_find = neighbor(next, :up) is some(above) and site.cells[above] is :find(_)
-      if is_seen[next] or (is_careful and is_under_find) { continue }
+      if is_seen[next] or is_avoided[next] { continue }
       is_seen[next] = true
       queue.push_back(next)
     }

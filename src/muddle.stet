@@ -23,8 +23,8 @@ const mole_start = spot_at(0, 7)
 
 const bot_tries = 3
 
-// Returns a site that the bot has put in order, so the player is never set one that can't be done.
-// The same level and seed always give the same site.
+// Returns a site on which the bot has earned the best verdict, so the player is never set one that
+// can't be done. The same level and seed always give the same site.
 pub fn new_dig(level: Level, seed: u32) -> Dig {
   claim bot.can_win(result, bot_tries)
   claim bot.winning_keys(result, bot_tries) is some(keys)

@@ -115,6 +115,13 @@ test "a site that the bot can't win isn't offered" {
   expect bot.can_win(offered, bot_tries)
 }
 
+// That's what keeps a site quick to open. At this rate, no number is likely to need 150 layouts.
+test "the bot wins at least one layout in five, even at the hardest level" {
+  set_time_limit(120s)
+  wins = List.filled_by(100, n => u32(n)).count(n => bot.can_win(proposal(:bypass, n), bot_tries))
+  expect wins >= 20
+}
+
 fn bots_keys(start: Dig) -> bot.Keys {
   bot.winning_keys(start, bot_tries) else panic("the bot can't win a site that it vouched for")
 }
@@ -130,6 +137,7 @@ test "the bot's keys, at four a second, give each find a layer of its own, in or
     while not game.is_over() and dig.tick_time * game.ticks < 250ms * (quarter + 1) { game.tick() }
   }
 
+  while not game.is_over() { game.tick() }
   expect game.records.size == level.find_count and penalty(game.records) == 0
   for i in 1..game.records.size {
     (upper, lower) = (game.records[i - 1], game.records[i])
