@@ -154,7 +154,7 @@ test "a player who types the bot's keys at four a second gets the best verdict" 
   // Starting the clock takes a key, so it gets a quarter of a second to itself.
   player.press("\rp")
   keys = bots_keys(player.game())
-  expect keys[0] is none
+  expect keys[0] is none and player.screen().contains("Finds sharing a layer: 0")
   last = keys.find_last_where(key => key is not none) else panic("it pressed no keys")
   for key in keys[..=last] {
     if key is some(direction) { player.press(["w", "s", "a", "d"][Int(direction)]) }

@@ -19,6 +19,7 @@ pub fn show_menu(level: Level) -> Level {
         + "Put the finds in date order before the trench comes down on them. Every pair that's "
         + "found with the older one above the newer costs you a point."
     )
+    ui.text("The best verdict needs every find in a layer of its own, and no penalty.")
     ui.column(() => {
       for (tile, meaning) in board.legend() {
         ui.styled_text([Run { text: tile.text, style: tile.style }, Run { text: "  {meaning}" }])

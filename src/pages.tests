@@ -111,3 +111,8 @@ test "the menu lists each level with its number of finds, and explains what's dr
   expect page.contains("(1) A coin.") and page.contains(`\2/ A pot.`)
   expect page.contains("≈~≈ A roof that's over 4 wide") and page.contains(".:. Loose soil")
 }
+
+test "the menu says what the best verdict needs" {
+  var player = at_menu()
+  expect player.screen().contains("The best verdict needs every find in a layer of its own")
+}

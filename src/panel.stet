@@ -4,7 +4,7 @@ import extra/tui { Run, Style }
 import ./board
 import ./dig { Dig }
 import ./finds { Find }
-import ./records { Record, penalty }
+import ./records { Record, penalty, sharing_count }
 
 pub const width = 28
 const title_and_date_width = 19
@@ -25,6 +25,8 @@ pub fn show(game: Dig) {
     ui.label("")
     pairs = penalty(forecast)
     ui.label("Penalty as things lie: {pairs}", style: if pairs == 0 { good } else { bad })
+    sharing = sharing_count(forecast)
+    ui.label("Finds sharing a layer: {sharing}", style: if sharing == 0 { good } else { bad })
     ui.label("Recorded for good: {game.records.size} of {finds.size}")
     ui.label("! out of order   = recorded", style: Style { dim: true })
   })

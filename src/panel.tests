@@ -1,7 +1,7 @@
 import random
 import ./grid { Direction, row_of }
 import ./player { at_dig, at_site }
-import ./sketch { riddled_ground }
+import ./sketch { ground_holding, riddled_ground }
 
 // Returns what's to the right of the board, with single spaces between its words.
 fn panel_lines(game: Dig) -> List<Text> {
@@ -37,10 +37,13 @@ fn expected_lines(game: Dig, newest_first: [Find]) -> List<Text> {
     lines.push("{marker} {find.title} {find.date()} {recorded}{layers[i]}{warning}")
   }
 
+  alone =
+    layers.count(layer => layers.find(layer) == layers.find_last_where(other => other == layer))
   lines.append([
     "Oldest, for the bottom",
     "",
     "Penalty as things lie: {pairs}",
+    "Finds sharing a layer: {layers.size - alone}",
     "Recorded for good: {game.records.size} of {newest_first.size}",
     "! out of order = recorded",
   ])
@@ -61,10 +64,11 @@ test "the list has every find, its layer and the exact penalty, all through a di
   }
 }
 
-test "muddled finds and a penalty are red, and the rest are green" {
+test "muddled finds, a penalty and shared layers are red, and the rest are green" {
   (sketch, green, red) = each(
-    (["1", "2", "3"], "1 2 3 Penalty as things lie: 0", ""),
-    (["1", "3", "2"], "1", "3! 2! Penalty as things lie: 1"),
+    (["1", "2", "3"], "1 2 3 Penalty as things lie: 0 Finds sharing a layer: 0", ""),
+    (["1", "3", "2"], "1 Finds sharing a layer: 0", "3! 2! Penalty as things lie: 1"),
+    (["1", "23"], "1 2 2 Penalty as things lie: 0", "Finds sharing a layer: 2"),
   )
   var player = at_site(sketch, 1)
   runs = player.frame().runs().flat_map(row => row)
@@ -72,4 +76,22 @@ test "muddled finds and a penalty are red, and the rest are green" {
     texts = runs.filter(run => run.style.color == color).map(run => copy run.text.trim())
     expect texts.join(" ") == expected
   }
+}
+
+// Finds 1 to 5 lie in these layers, from left to right.
+fn dig_with(layers: [Int; 5]) -> Dig {
+  Dig.new(ground_holding(List.filled_by(5, i => Record { find: Find.all[i], layer: layers[i] })), 1)
+}
+
+test "the list counts each find that shares a layer, under the penalty" {
+  (layers, pairs, sharing) = each(([5, 5, 5, 9, 12], 0, 3), ([9, 5, 5, 9, 12], 2, 4))
+  expect panel_lines(dig_with(layers))[8..10]
+    == ["Penalty as things lie: {pairs}", "Finds sharing a layer: {sharing}"]
+}
+
+test "a find that's recorded still shares its layer with one that's buried" {
+  var game = dig_with([9, 5, 5, 9, 12])
+  while game.records.is_empty() { game.tick() }
+  expect game.records == [Record { find: Find.all[1], layer: 5 }]
+  expect panel_lines(game).has("Finds sharing a layer: 4")
 }

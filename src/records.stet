@@ -18,6 +18,23 @@ pub fn penalty(records: [Record]) -> Int {
   records.sum(upper => records.count(lower => upper.contradicts(lower)))
 }
 
+// Returns the number of finds whose layer is also another's.
+pub fn sharing_count(records: [Record]) -> Int {
+  claim result == range_list(0, records.size).count(i => shares_layer(records, i))
+
+  // It's 0 just when each find has the layer of its own that the best verdict needs.
+  claim (result == 0) == every i in 0..records.size {
+    every j in 0..i { records[i].layer != records[j].layer }
+  }
+
+  records.count(record => records.count(other => other.layer == record.layer) > 1)
+}
+
+spec fn shares_layer(records: [Record], i: Int) -> Bool {
+  0 <= i < records.size
+    and any j in 0..records.size { j != i and records[j].layer == records[i].layer }
+}
+
 spec fn is_older_above(upper: Record, lower: Record) -> Bool {
   upper.layer < lower.layer and upper.find.year < lower.find.year
 }
