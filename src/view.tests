@@ -96,6 +96,29 @@ test "a roof is seen to tremble even in fast-forward, whenever its warning begin
   expect last_standing.contains(" 1 ≈~≈") or last_standing.contains(" 1 ~≈~")
 }
 
+test "in fast-forward, each roof of a cave-in trembles for a second and a half, then it races on" {
+  var player = at_site(["#", "##O##", "#####", "#####", "m####", "#", "1"], 12)
+  for _ in 0..3 {
+    player.press("d")
+    player.wait(5)
+  }
+
+  player.press("df")
+  for layer in [4, 3] {
+    for beat in 0..30 {
+      ticks = player.game().ticks
+      player.wait(1)
+      expect player.screen().contains(" {layer} ≈~≈") or player.screen().contains(" {layer} ~≈~")
+      expect beat == 0 or player.game().ticks == ticks + 1
+    }
+  }
+
+  player.wait(1)
+  calm = player.game().ticks
+  player.wait(2)
+  expect not player.screen().contains("≈") and player.game().ticks == calm + 48
+}
+
 test "a stall doesn't use up a roof's warning" {
   var player = at_site(["#####", "  m  ", "1####"], 1000)
   player.press("p")
