@@ -1,7 +1,7 @@
 // Which screen the player is on, and how fast the dig is going. There are no ports here.
 import ./dig { Dig }
-import ./grid { Direction }
-import ./ground { warning_ticks }
+import ./grid { Direction, cell_count }
+import ./ground { Cell, warning_ticks }
 import ./muddle { Level, new_dig }
 
 // A dig is `unstarted` until its clock first runs.
@@ -75,10 +75,28 @@ pub fn App.toggle_hurry(edit self) {
 
 // Lets one beat of real time pass. Once the mole is caught there's nothing to wait for.
 pub fn App.beat(edit self) {
+  // The screen is drawn after each beat. So while the mole is free, it shows every tick of a
+  // tremor, from the first to the last.
+  claim if (old self).screen is :digging(was) {
+    @screen is :digging(now) and (now.site.mole is none or every spot in 0..cell_count {
+      tremor_of(now.site.cells[spot]) <= tremor_of(was.site.cells[spot]) + 1
+    })
+  }
+
+  claim before Dig.tick(game) {
+    not is_mole_warned(game) or ((old self).screen is :digging(was) and game.ticks == was.ticks)
+  }
+
   if edit @screen is :digging(game) {
     if game.site.mole is none and @speed is :normal { @speed = :hurried }
     for _ in 0..@speed.ticks_per_beat { game.tick() }
   }
+}
+
+spec fn tremor_of(cell: Cell) -> Int { if cell is :soil(soil) { soil.trembled } else { 0 } }
+
+spec fn is_mole_warned(game: Dig) -> Bool {
+  game.site.mole is not none and any spot in 0..cell_count { tremor_of(game.site.cells[spot]) > 0 }
 }
 
 pub fn App.open_report(edit self) {

@@ -1,6 +1,8 @@
+import random
+import ./grid { cell_count }
 import ./muddle { new_dig }
-import ./player { Player, at_menu, at_site }
-import ./sketch { looks_like }
+import ./player { Player, at_dig, at_menu, at_site }
+import ./sketch { looks_like, riddled_ground }
 
 test "the arrows, WASD and HJKL all steer the mole" {
   var player = at_site(["m", "#", "1"], 100)
@@ -117,6 +119,32 @@ test "in fast-forward, each roof of a cave-in trembles for a second and a half, 
   calm = player.game().ticks
   player.wait(2)
   expect not player.screen().contains("≈") and player.game().ticks == calm + 48
+}
+
+// Presses a key now and then, most often f, and watches each cell of soil that comes down.
+test "soil is on screen trembling for 30 beats before it falls, at any speed" (seed: u32) {
+  var player = at_dig(Dig.new(riddled_ground(seed), 3)), rng = random.new(seed)
+  var beats_shown = List.filled(cell_count, 0)
+  player.press("f")
+  for _ in 0..120 {
+    if rng.chance(0.1) {
+      player.press(["f", "f", "f", "p", "w", "a", "s", "d"][rng.below(8)])
+    }
+
+    was = player.game()
+    player.wait(1)
+    now = player.game()
+    if now.site.mole is none or now.is_over() { break }
+    for spot, cell in now.site.cells {
+      is_gone = was.site.cells[spot] is :soil(_) and cell is not :soil(_) | :trench
+      if is_gone and cell is not :find(_) and now.site.mole != spot {
+        expect beats_shown[spot] >= 30
+      }
+
+      is_trembling = cell is :soil(soil) and soil.trembled > 0
+      beats_shown[spot] = if is_trembling { beats_shown[spot] + 1 } else { 0 }
+    }
+  }
 }
 
 test "a stall doesn't use up a roof's warning" {
