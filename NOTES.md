@@ -4,8 +4,6 @@
 - **When is a find uncovered?** When the trowel takes its own cell, and not when the layer above
   goes. So one can lie open to the sky for nearly two layers' time, and still be sunk or shoved. The
   other reading would fix its depth as soon as it can be seen from above.
-- **Is a warning of one frame enough in fast-forward?** That runs everything 24 times as fast, so
-  soil trembles for a tenth of a second at most. A tremor could end the fast-forward instead.
 - **Do two finds in one layer cost anything?** SPEC.md counts only pairs with the older object
   *above* the newer, so they don't. That lets a player reach a penalty of 0 by lining finds up, so
   the report keeps its best verdict for a dig in which every find has a layer to itself.
@@ -22,11 +20,14 @@
 7. Every site that I'm offered is muddled, and can be finished with the best verdict, at four keys a
    second.
 8. No single key but Ctrl-C ends a dig that I'm still playing.
+9. While my mole is uncaught, I see a roof tremble for a second and a half before it falls, at any
+   speed.
 
 ## Other rules
 - The diggers work along one layer and back along the next, and take stones as fast as soil. A layer
   takes 9.6, 8.8 or 8 seconds, by level. The dig ends at the last find.
-- Being caught adds nothing to the penalty. The rest of the dig is fast-forwarded.
+- Being caught adds nothing to the penalty. The rest of the dig is fast-forwarded, and no tremor
+  slows it.
 - The mole can dig in any direction and never falls. A step takes 0.1 s in a tunnel or loose soil,
   0.15 s in firm soil and 0.2 s with a shove. While it's busy, it remembers only the latest key.
 - The mole holds up a find, but not a roof. Soil that lands on it dazes it for a second.

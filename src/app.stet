@@ -1,7 +1,7 @@
 // Which screen the player is on, and how fast the dig is going. There are no ports here.
 import ./dig { Dig }
 import ./grid { Direction, cell_count }
-import ./ground { Cell, warning_ticks }
+import ./ground { Cell }
 import ./muddle { Level, new_dig }
 
 // A dig is `unstarted` until its clock first runs.
@@ -11,9 +11,6 @@ pub table Speed | ticks_per_beat: Size {
   normal        | 1
   hurried       | 24
 }
-
-// The screen is drawn once a beat, so a whole warning must never fit inside one.
-claim every speed: Speed { speed.ticks_per_beat <= warning_ticks }
 
 pub type Screen = menu | digging(Dig) | report(Dig)
 
@@ -73,27 +70,46 @@ pub fn App.toggle_hurry(edit self) {
   @speed = if @speed is :hurried { :normal } else { :hurried }
 }
 
-// Lets one beat of real time pass. Once the mole is caught there's nothing to wait for.
+// Lets one beat of real time pass. It ends early at a warning, so that a fast-forward goes at
+// normal speed while soil trembles. Once the mole is caught there's nothing to wait for.
 pub fn App.beat(edit self) {
   // The screen is drawn after each beat. So while the mole is free, it shows every tick of a
   // tremor, from the first to the last.
   claim if (old self).screen is :digging(was) {
-    @screen is :digging(now) and (now.site.mole is none or every spot in 0..cell_count {
-      tremor_of(now.site.cells[spot]) <= tremor_of(was.site.cells[spot]) + 1
-    })
+    @screen is :digging(now)
+      and (now.site.mole is none or every spot in 0..cell_count {
+        tremor_of(now.site.cells[spot]) <= tremor_of(was.site.cells[spot]) + 1
+      })
   }
 
   claim before Dig.tick(game) {
     not is_mole_warned(game) or ((old self).screen is :digging(was) and game.ticks == was.ticks)
   }
 
+  // Nothing else slows it, and a tremor doesn't end a fast-forward.
+  claim if (old self).screen is :digging(was) {
+    @screen is :digging(now)
+      and (now.ticks == was.ticks + @speed.ticks_per_beat or now.is_over() or is_mole_warned(now))
+      and @speed
+        == if was.site.mole is none and old @speed is :normal { :hurried } else { old @speed }
+  }
+
   if edit @screen is :digging(game) {
     if game.site.mole is none and @speed is :normal { @speed = :hurried }
-    for _ in 0..@speed.ticks_per_beat { game.tick() }
+    spec first = game
+    for done in 0..@speed.ticks_per_beat {
+      invariant if done == 0 { identical(game, first) } else { not is_mole_warned(game) }
+      invariant game.is_over() or game.ticks == first.ticks + done
+
+      game.tick()
+      if game.has_warning() { break }
+    }
   }
 }
 
-spec fn tremor_of(cell: Cell) -> Int { if cell is :soil(soil) { soil.trembled } else { 0 } }
+spec fn tremor_of(cell: Cell) -> Int {
+  if cell is :soil(soil) { soil.trembled } else { 0 }
+}
 
 spec fn is_mole_warned(game: Dig) -> Bool {
   game.site.mole is not none and any spot in 0..cell_count { tremor_of(game.site.cells[spot]) > 0 }

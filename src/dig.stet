@@ -130,6 +130,11 @@ pub fn Dig.is_mole_in_danger(self) -> Bool {
   @site.mole is some(spot) and row_of(spot) == @site.scraped / columns
 }
 
+// Says whether any soil is trembling while there's still a mole to warn.
+pub fn Dig.has_warning(self) -> Bool {
+  @site.mole is not none and @site.cells.any(cell => cell is :soil(soil) and soil.trembled > 0)
+}
+
 pub fn Dig.steer(edit self, direction: Direction) {
   // No amount of typing moves a mole that's busy or dazed, or frees it any sooner.
   claim if old @activity is not :idle {

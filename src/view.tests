@@ -105,7 +105,7 @@ test "in fast-forward, each roof of a cave-in trembles for a second and a half, 
     player.wait(5)
   }
 
-  player.press("df")
+  player.press("dsf")  // The mole ducks, or the soil that lands on it would prop up the next roof.
   for layer in [4, 3] {
     for beat in 0..30 {
       ticks = player.game().ticks
@@ -119,6 +119,23 @@ test "in fast-forward, each roof of a cave-in trembles for a second and a half, 
   calm = player.game().ticks
   player.wait(2)
   expect not player.screen().contains("≈") and player.game().ticks == calm + 48
+}
+
+test "a fast-forward that's ended during a tremor doesn't resume after it" {
+  var player = at_site(["#####", "     ", "1###m"], 1000)
+  player.press("f")
+  player.wait(10)
+  player.press(each("f", "s", "pp"))
+  player.wait(50)
+  expect player.game().ticks == 60
+}
+
+test "once the mole is caught, a tremor doesn't slow the dig" {
+  var player = at_site(["m", "#", "#####", "     ", "1####"], 2)
+  player.press("p")
+  player.wait(3)
+  expect player.screen().contains("Caught!") and player.screen().contains("≈")
+  expect player.game().ticks == 2 + 24
 }
 
 // Presses a key now and then, most often f, and watches each cell of soil that comes down.
