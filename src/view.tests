@@ -1,8 +1,8 @@
 import random
-import ./grid { cell_count }
+import ./grid { cell_count, columns, rows }
 import ./muddle { new_dig }
 import ./player { Player, at_dig, at_menu, at_site }
-import ./sketch { looks_like, riddled_ground }
+import ./sketch { ground_of, looks_like, riddled_ground }
 
 test "the arrows, WASD and HJKL all steer the mole" {
   var player = at_site(["m", "#", "1"], 100)
@@ -277,9 +277,9 @@ test "the clock stops while the window is too small to show the dig" {
   expect player.screen().contains("at least 80 by 24") and player.game().ticks == 0
 }
 
-test "every screen can be drawn at any size" (columns: u8, rows: u8) {
+test "every screen can be drawn at any size" (width: u8, height: u8) {
   var player = at_menu()
-  player.session.resize((Int(columns), Int(rows)))
+  player.session.resize((Int(width), Int(height)))
   _ = player.screen()
   player.press("\r")
   player.state.screen = :report(player.game())
@@ -432,4 +432,24 @@ test "q, r and n act at once when the mole is caught, or the last find is record
     "r" => player.game().ticks == 0
     else => player.state.screen is :menu
   }
+}
+
+// The trowels have just reached the mole's layer, and a find is still buried in the last one.
+fn news_in_danger(layer: Int) -> Text {
+  var sketch = List<Str>()
+  for row in 0..rows {
+    sketch.push(if row == layer - 1 { "###m" } else { "#" })
+  }
+
+  sketch[rows - 1] = if layer == rows { "1##m" } else { "1" }
+  var game = Dig.new(ground_of(sketch), 1)
+  while game.site.scraped < (layer - 1) * columns { game.tick() }
+  var player = at_dig(game)
+  player.press("p")
+  news_line(edit player)
+}
+
+test "the news says to dig down in layer 17, and that there's only bedrock below layer 18" {
+  expect news_in_danger(17) == "The trowels are in your layer. Dig down!"
+  expect news_in_danger(18) == "The trowels are in your layer, and there's only bedrock below."
 }
