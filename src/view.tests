@@ -435,7 +435,7 @@ test "q, r and n act at once when the mole is caught, or the last find is record
 }
 
 // The trowels have just reached the mole's layer, and a find is still buried in the last one.
-fn news_in_danger(layer: Int) -> Text {
+fn in_danger(layer: Int) -> Player {
   var sketch = List<Str>()
   for row in 0..rows {
     sketch.push(if row == layer - 1 { "###m" } else { "#" })
@@ -446,10 +446,22 @@ fn news_in_danger(layer: Int) -> Text {
   while game.site.scraped < (layer - 1) * columns { game.tick() }
   var player = at_dig(game)
   player.press("p")
-  news_line(edit player)
+  player
 }
 
 test "the news says to dig down in layer 17, and that there's only bedrock below layer 18" {
-  expect news_in_danger(17) == "The trowels are in your layer. Dig down!"
-  expect news_in_danger(18) == "The trowels are in your layer, and there's only bedrock below."
+  (layer, expected) = each(
+    (17, "The trowels are in your layer. Dig down!"),
+    (18, "The trowels are in your layer, and there's only bedrock below."),
+  )
+  var player = in_danger(layer)
+  expect news_line(edit player) == expected
+}
+
+test "the mole is warned in every layer, and told to dig down just where that gets it away" {
+  var player = in_danger(each(1..=rows))
+  advice = news_line(edit player)
+  player.press("s")
+  expect advice.starts_with("The trowels are in your layer")
+  expect advice.contains("Dig down!") == not player.game().is_mole_in_danger()
 }
