@@ -4,7 +4,7 @@ import extra/tui { Key, Style }
 import ./app { App, Exit }
 import ./board
 import ./dig { Dig }
-import ./grid { Direction }
+import ./grid { Direction, neighbor }
 import ./pages
 import ./panel
 
@@ -131,7 +131,14 @@ fn news(game: Dig, state: App) -> Text {
   }
 
   if game.activity is :dazed(_) { return "Oof! The roof came down on you." }
-  if game.is_mole_in_danger() { return "The trowels are in your layer. Dig down!" }
+  if game.is_mole_in_danger() {
+    if game.site.mole is some(spot) and neighbor(spot, :down) is none {
+      return "The trowels are in your layer, and there's only bedrock below."
+    }
+
+    return "The trowels are in your layer. Dig down!"
+  }
+
   latest = game.records.last() else return "Dig under a find to sink it. Walk into one to shove it."
   "Uncovered in layer {latest.layer}: {latest.find.title}, {latest.find.date()}."
 }
