@@ -465,3 +465,16 @@ test "the mole is warned in every layer, and told to dig down just where that ge
   expect advice.starts_with("The trowels are in your layer")
   expect advice.contains("Dig down!") == not player.game().is_mole_in_danger()
 }
+
+fn help_line(edit player: Player) -> Text {
+  screen = player.screen()
+  screen.lines()[23]
+}
+
+test "the help begins with p play in a new dig, p pause after a move, and p play after p" {
+  var player = at_menu()
+  for (key, help) in [("\r", "p play"), ("s", "p pause"), ("p", "p play")] {
+    player.press(key)
+    expect help_line(edit player).starts_with(help)
+  }
+}
