@@ -478,3 +478,19 @@ test "the help begins with p play in a new dig, p pause after a move, and p play
     expect help_line(edit player).starts_with(help)
   }
 }
+
+test "whatever keys came before, the help says whether the clock is stopped, and p changes that" {
+  var player = at_site(["m", "#", "#1"], 1000)
+  player.press(each("", "s"))
+  if player.state.is_playing() { player.press(each("", "q")) }
+  for _ in 0..2 { player.press(each("", "s", "p", "f")) }
+  for _ in 0..2 {
+    (help, ticks) = (help_line(edit player), player.game().ticks)
+    player.wait(1)
+    expect help.starts_with(if player.game().ticks == ticks { "p play" } else { "p pause" })
+
+    is_asking = player.state.question is not none
+    player.press("p")
+    expect is_asking or help_line(edit player) != help
+  }
+}
