@@ -109,7 +109,10 @@ fn run_dig(edit state: App, is_over: Bool) {
     }
   }
 
-  if is_pressed(:char('p'), help: "pause") { state.toggle_pause() }
+  if is_pressed(:char('p'), help: if state.is_paused() { "play" } else { "pause" }) {
+    state.toggle_pause()
+  }
+
   if is_pressed(:char('f'), help: "fast-forward") { state.toggle_hurry() }
   if ui.every("beat", dig.tick_time) { state.beat() }
   if is_over and ui.after("report", wait_for_report) { state.open_report() }
