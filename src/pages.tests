@@ -116,3 +116,13 @@ test "the menu says what the best verdict needs" {
   var player = at_menu()
   expect player.screen().contains("The best verdict needs every find in a layer of its own")
 }
+
+test "the report's title has the level's name and all ten digits of the last site's number" {
+  var player = at_menu()
+  player.state.seed = u32.max_value()
+  player.press("\rf")
+  while player.state.screen is :digging(_) { player.wait(1) }
+  screen = player.screen()
+  title = screen.lines()[0]
+  expect title.contains("The Vicarage Garden, site 4294967295") and not title.contains("…")
+}
