@@ -126,3 +126,23 @@ test "the report's title has the level's name and all ten digits of the last sit
   title = screen.lines()[0]
   expect title.contains("The Vicarage Garden, site 4294967295") and not title.contains("…")
 }
+
+test "nothing is cut short at 80 by 24, on any screen, for any level and length of number" {
+  var player = at_dig(Dig.new(ground_holding(muddled_by(0)), 1))
+  player.state.level = each(Level.all)
+  player.state.seed = u32(Int(10).pow(each(0..10)))
+
+  // The first prompt, each question, a pause, the report and the menu.
+  var screens: List<Text> = [player.screen()]
+  for keys in ["pq", "xr", "xn", "x"] {
+    player.press(keys)
+    screens.push(player.screen())
+  }
+
+  player.press("f")
+  while player.state.screen is :digging(_) { player.wait(1) }
+  screens.push(player.screen())
+  player.press("n")
+  screens.push(player.screen())
+  expect screens.flat_map(screen => screen.lines().filter(line => line.contains("…"))) == []
+}
