@@ -39,23 +39,18 @@ pub fn show_menu(level: Level) -> Level {
 pub fn show_report(game: Dig, place: Str) {
   finds = game.finds()
   pairs = penalty(game.records)
-  ui.panel(
-    "{place}: a history of the town, in the order found",
-    height: :fill,
-    padding: (1, 0),
-    () => {
-      ui.scroll("history", () => {
-        for entry in report.history(game.records) { show_entry(entry, finds) }
-      })
+  ui.panel("{place}: a history of the town, as found", height: :fill, padding: (1, 0), () => {
+    ui.scroll("history", () => {
+      for entry in report.history(game.records) { show_entry(entry, finds) }
+    })
 
-      ui.separator()
-      ui.label(
-        "Penalty: {pairs.with_noun("pair", "pairs")} with the older find above the newer",
-        style: if pairs == 0 { panel.good } else { panel.bad },
-      )
-      ui.text(report.verdict(game.records).text)
-    },
-  )
+    ui.separator()
+    ui.label(
+      "Penalty: {pairs.with_noun("pair", "pairs")} with the older find above the newer",
+      style: if pairs == 0 { panel.good } else { panel.bad },
+    )
+    ui.text(report.verdict(game.records).text)
+  })
 }
 
 fn show_entry(entry: Entry, finds: [Find]) {
