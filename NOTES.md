@@ -1,14 +1,11 @@
 # Notes
 
 ## Open questions
-- **When is a find uncovered?** When the trowel takes its own cell, and not when the layer above
-  goes. So one can lie open to the sky for nearly two layers' time, and still be sunk or shoved. The
-  other reading would fix its depth as soon as it can be seen from above.
-- **Do two finds in one layer cost anything?** SPEC.md counts only pairs with the older object
-  *above* the newer, so they don't. That lets a player reach a penalty of 0 by lining finds up, so
-  the report keeps its best verdict for a dig in which every find has a layer to itself.
-- **Which way does the history run?** "In the order found" is from the top down, so the report
-  begins with what the diggers take for the latest event and works back to the town's founding.
+- **Should `f` ask too?** It's beside `d`. It doesn't end a dig, and any move undoes it, but left
+  alone it gets the mole caught within a few seconds. For now it acts at once.
+- **What should the help say at a question?** The dig is paused then, so it says "p play", as it does
+  in any pause. But `p` only withdraws the question, like any other key, and it takes a second `p`
+  to play.
 
 ## Rules that must always hold
 1. Once a find is uncovered, it's recorded at the layer where it lay, and that never changes.
@@ -42,6 +39,7 @@
   always does.
 - A new site has at least half of its pairs muddled, and each find starts in a layer of its own. It
   opens within two seconds.
+- The history runs from the top down, so it begins with what the diggers take for the latest event.
 - The verdict changes at penalties of 1, 3 and 7.
 - `n` adds one to the site's number. A number gives a different site at each level.
 - It exits with 0 after `q`, 130 after Ctrl-C, 1 with no terminal and 2 for a bad option.
