@@ -132,3 +132,14 @@ test "the mole is in danger only once the diggers reach its layer" {
     if game.is_over() { break }
   }
 }
+
+test "a find that's open to the sky can still be sunk, until the trowel takes its own cell" {
+  var game = Dig.new(ground_of(["##", "1#", "#m"]), 5)
+  tick_for(edit game, 5 * columns)
+  expect looks_like(game.site, ["__", "1#", "#m"])
+
+  game.steer(:left)
+  game.steer(:right)
+  finish(edit game)
+  expect game.records == [Record { find: :trolley_token, layer: 3 }]
+}
