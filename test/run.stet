@@ -29,7 +29,13 @@ fn main() {
   terminal = Exec.stream(child, :input) else panic("it has no terminal")
   var screen = tui.Pane.new(80, 24, 0)
   wait_for(terminal, edit screen, "MOLE AHEAD OF THE TROWELS")
-  terminal.add("\r".bytes)
+
+  // The hardest level's sites take the longest to find.
+  asked_at = Clock.monotonic()
+  terminal.add("\x1b[B\x1b[B\r".bytes)
+  wait_for(terminal, edit screen, "The New Bypass, site")
+  if Clock.monotonic() - asked_at > 2s { panic("the site took over two seconds to open") }
+
   wait_for(terminal, edit screen, " 8 =:>")
   terminal.add("s".bytes)
   wait_for(terminal, edit screen, " 9 =:>")
