@@ -1,11 +1,13 @@
 # Notes
 
 ## Open questions
-- **Should `f` ask too?** It's beside `d`. It doesn't end a dig, and any move undoes it, but left
-  alone it gets the mole caught within a few seconds. For now it acts at once.
-- **What should the help say at a question?** The dig is paused then, so it says "p play", as it does
-  in any pause. But `p` only withdraws the question, like any other key, and it takes a second `p`
-  to play.
+- **Should a game try to save again after it has failed to?** For now it leaves the file alone until
+  it's restarted, even if the fault is mended. A save that reports a failure may still have been
+  made, so trying it again could count a dig twice.
+- **Is a file with no bytes an empty diary?** Only a missing file is said to be. For now it counts as
+  damaged, since it may be a diary that was wiped.
+- **Does a digit still replace the menu's number after Backspace?** For now it adds to what's left,
+  so 42, Backspace and 7 give 47.
 
 ## Rules that must always hold
 1. Once a find is uncovered, it's recorded at the layer where it lay, and that never changes.
@@ -19,6 +21,9 @@
 8. No single key but Ctrl-C ends a dig that I'm still playing.
 9. While my mole is uncaught, I see a roof tremble for a second and a half before it falls, at any
    speed.
+10. A best is only ever replaced by a strictly better dig, and no saved entry is lost, even if the
+    game is killed while saving, or another game shares the diary.
+11. A replay records every find in the same layer as the dig that I played.
 
 ## Other rules
 - The diggers work along one layer and back along the next, and take stones as fast as soil. A layer
@@ -36,10 +41,27 @@
 - A letter does the same in either case.
 - `q`, `r` and `n` ask first from when the clock first runs until the mole is caught or the last
   find is recorded, even in a window that's too small. At other times they act at once, as Ctrl-C
-  always does.
+  always does. While a question is showing, the help says only "y yes  any other key no".
+- `f` never asks.
 - A new site has at least half of its pairs muddled, and each find starts in a layer of its own. It
   opens within two seconds.
 - The history runs from the top down, so it begins with what the diggers take for the latest event.
 - The verdict changes at penalties of 1, 3 and 7.
 - `n` adds one to the site's number. A number gives a different site at each level.
 - It exits with 0 after `q`, 130 after Ctrl-C, 1 with no terminal and 2 for a bad option.
+- A move is a cell that the mole walks, digs or shoves its way into before the last find is recorded.
+  Blocked and forgotten keys don't count, and moves don't affect the penalty or the verdict.
+- A dig is entered and saved once, when its last find is recorded. One that's left after the mole is
+  caught, even by Ctrl-C or a signal, is entered as it would have ended. No other unfinished dig is.
+- The best at a level and site number has the lowest penalty, then the fewest finds sharing a layer,
+  then the fewest moves. A tie keeps the earlier dig, but still counts as a dig and as last entered.
+- The menu's number has no leading zeros, and ignores a digit that would pass 4294967295. Looking at
+  the diary or a replay leaves it alone, but after a dig from the diary, `n` goes on from that site.
+- A replay goes by the dig's clock, so it leaves out pauses, and shows at normal speed what I
+  fast-forwarded. Its moves don't end a fast-forward. Nothing asks first, and it's never entered.
+- An entry can't be replayed unless its moves are all made on time, and put each find in its layer.
+- A game reads the diary when it starts and each time that it saves. So it shows another game's
+  entries from then on, and its report compares the dig with those too.
+- A diary that can't be read, is damaged or can't be written is left as it is. New results are kept
+  until I quit, and the menu and the report say "The diary isn't being saved", and why. A missing
+  folder isn't made.
