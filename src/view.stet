@@ -54,7 +54,7 @@ pub fn show(edit state: App) {
   }
 
   if is_pressed(:char('q'), help: "quit") { ask_or_leave(edit state, :quit) }
-  ui.key_help()
+  if state.question is none { ui.key_help() } else { ui.label("y yes  any other key no") }
 }
 
 // The keys that leave are beside those that move, so one of them alone mustn't lose a dig.

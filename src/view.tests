@@ -487,10 +487,22 @@ test "whatever keys came before, the help says whether the clock is stopped, and
   for _ in 0..2 {
     (help, ticks) = (help_line(edit player), player.game().ticks)
     player.wait(1)
-    expect help.starts_with(if player.game().ticks == ticks { "p play" } else { "p pause" })
+    if player.state.question is none {
+      expect help.starts_with(if player.game().ticks == ticks { "p play" } else { "p pause" })
+    } else {
+      expect help == "y yes  any other key no" and player.game().ticks == ticks
+    }
 
-    is_asking = player.state.question is not none
     player.press("p")
-    expect is_asking or help_line(edit player) != help
+    expect help_line(edit player) != help
   }
+}
+
+test "at a question, the help only says how to answer, even in a small window" {
+  var player = at_site(["m", "#", "#1"], 1000)
+  player.press("s")
+  player.session.resize(each((80, 24), (40, 10)))
+  player.press(each("q", "r", "n"))
+  screen = player.screen()
+  expect screen.lines().has("y yes  any other key no") and not screen.contains("n new site")
 }
