@@ -23,10 +23,15 @@ pub type Activity = idle | busy(until: Size, next: Direction?) | dazed(until: Si
 // How many ticks the diggers spend on each cell.
 pub type Pace = Int where it >= 1
 
+// The mole went one cell this way, when the clock had run for this many ticks.
+pub data TimedMove { tick: Size, direction: Direction }
+
 pub type Dig {
   pub readonly site: Ground,
   // In the order found.
   pub readonly records: List<Record> = [],
+  // Those made before the last find was recorded, in order.
+  pub readonly moves: List<TimedMove> = [],
   pub readonly pace: Pace,
   pub readonly ticks: Size = 0,
   pub readonly activity: Activity = :idle,
@@ -72,6 +77,13 @@ pub type Dig {
     }
   }
 
+  // A move is counted just when the mole gets to another cell with a find still to be recorded.
+  claim every method {
+    @moves.size
+      == (old @moves).size
+        + if @site.mole is some(now) and (old @site).mole != now and not @is_over() { 1 } else { 0 }
+  }
+
 spec fn total_of(find: Find, site: Ground, records: [Record]) -> Int {
   copies_of(find, site.cells) + records.count(record => record.find == find)
 }
@@ -87,7 +99,7 @@ spec fn progress_of(cell: Cell) -> Int {
 
 pub fn Dig.new(take site: Ground, pace: Pace) -> Dig {
   require site.scraped == 0
-  claim result.records.is_empty() and result.site.cells == site.cells
+  claim result.records.is_empty() and result.moves.is_empty() and result.site.cells == site.cells
 
   Dig { site, pace }
 }
@@ -160,7 +172,9 @@ pub fn Dig.steer(edit self, direction: Direction) {
     :idle => {
       if direction is :left | :right { @is_facing_left = direction is :left }
       move = @site.burrow(direction)
-      if move is not :blocked { @activity = :busy(@ticks + ticks_for(move), none) }
+      if move is :blocked { return }
+      @activity = :busy(@ticks + ticks_for(move), none)
+      if not @is_over() { @moves.push(TimedMove { tick: @ticks, direction }) }
     }
     :busy(until, _) => @activity = :busy(until, direction)
     :dazed(_) => {}

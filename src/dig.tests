@@ -143,3 +143,32 @@ test "a find that's open to the sky can still be sunk, until the trowel takes it
   finish(edit game)
   expect game.records == [Record { find: :trolley_token, layer: 3 }]
 }
+
+test "walking, digging and shoving are moves, each at the tick when it's made" {
+  var game = Dig.new(ground_of(["m #3", "#", "1"]), slow)
+  for _ in 0..3 {
+    game.steer(:right)
+    tick_for(edit game, 5)
+  }
+
+  expect looks_like(game.site, ["   m3"])
+  expect game.moves.map(move => (move.tick, move.direction))
+    == [(0, :right), (5, :right), (10, :right)]
+}
+
+test "a blocked or forgotten key isn't a move, and a remembered one is, once it's followed" {
+  var game = Dig.new(ground_of(["m", "#", "1"]), slow)
+  for direction in [Direction.left, :right, :right, :down] { game.steer(direction) }
+  tick_for(edit game, 10)
+  expect game.moves.map(move => (move.tick, move.direction)) == [(0, :right), (3, :down)]
+}
+
+test "moves stop counting when the last find is recorded, even in the same tick" {
+  var game = Dig.new(ground_of(["1", "#m"]), 3)
+  is_remembered = each(false, true)
+  game.steer(:right)
+  if is_remembered { game.steer(:right) }
+  finish(edit game)
+  game.steer(:right)
+  expect looks_like(game.site, ["_###", "#  m"]) and game.moves.size == 1
+}

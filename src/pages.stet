@@ -44,7 +44,12 @@ pub fn show_report(game: Dig, place: Str) {
       for entry in report.history(game.records) { show_entry(entry, finds) }
     })
 
-    ui.separator()
+    // Nine finds leave no row to spare, so this shares one with the rule.
+    ui.row(gap: 1, () => {
+      ui.label("── Moves: {game.moves.size}")
+      ui.column(width: :fill, () => ui.separator())
+    })
+
     ui.label(
       "Penalty: {pairs.with_noun("pair", "pairs")} with the older find above the newer",
       style: if pairs == 0 { panel.good } else { panel.bad },

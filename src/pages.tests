@@ -146,3 +146,23 @@ test "nothing is cut short at 80 by 24, on any screen, for any level and length 
   screens.push(player.screen())
   expect screens.flat_map(screen => screen.lines().filter(line => line.contains("…"))) == []
 }
+
+test "the moves are beside the site and on the report" {
+  var player = at_menu()
+  player.press("\r")
+  for key in ["a", "s", "w"] {
+    player.press(key)
+    player.wait(5)
+  }
+
+  expect player.screen().contains("Moves: 2\n")
+  player.press("f")
+  while player.state.screen is :digging(_) { player.wait(1) }
+  expect player.screen().contains("Moves: 2 ")
+}
+
+test "a report of nine finds still fits 80 by 24 without scrolling" {
+  records = muddled_by(0)
+  var player = at_report(records)
+  expect words_of(player.screen()).contains(words_of(expected_entries(records).join(" ")))
+}

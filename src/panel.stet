@@ -28,6 +28,7 @@ pub fn show(game: Dig) {
     sharing = sharing_count(forecast)
     ui.label("Finds sharing a layer: {sharing}", style: if sharing == 0 { good } else { bad })
     ui.label("Recorded for good: {game.records.size} of {finds.size}")
+    ui.label("Moves: {game.moves.size}")
     ui.label("! out of order   = recorded", style: Style { dim: true })
   })
 }

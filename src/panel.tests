@@ -45,6 +45,7 @@ fn expected_lines(game: Dig, newest_first: [Find]) -> List<Text> {
     "Penalty as things lie: {pairs}",
     "Finds sharing a layer: {layers.size - alone}",
     "Recorded for good: {game.records.size} of {newest_first.size}",
+    "Moves: {game.moves.size}",
     "! out of order = recorded",
   ])
   lines.grow_to(21, "")
