@@ -17,8 +17,14 @@ pub type Screen = menu | digging(Dig) | report(Dig)
 // The ways to leave a dig or its report.
 pub type Exit = retry | new_site | quit
 
+// What the player has done to the site number on the menu. While it's erased, `seed` means nothing.
+pub type Typing = untouched | typed | erased
+
+pub type Digit = Int where 0 <= it <= 9
+
 pub data App {
   seed: u32,
+  typing: Typing = :untouched,
   level: Level = :garden,
   screen: Screen = :menu,
   speed: Speed = :unstarted,
@@ -42,6 +48,22 @@ pub fn App.ask(edit self, exit: Exit) {
   @speed = :paused
 }
 
+// Returns the site number that the menu shows, or none if it has no digits.
+pub fn App.site_number(self) -> u32? {
+  if @typing is :erased { none } else { @seed }
+}
+
+pub fn App.type_digit(edit self, digit: Digit) {
+  kept = if @typing is :typed { Int(@seed) } else { 0 }
+  @seed = u32.of(kept * 10 + digit) else return
+  @typing = :typed
+}
+
+pub fn App.erase_digit(edit self) {
+  @typing = if @seed < 10 { :erased } else { :typed }
+  @seed /= 10
+}
+
 // A dig begins paused, so that the player can study it.
 pub fn App.start_dig(edit self) {
   @screen = :digging(new_dig(@level, @seed))
@@ -52,6 +74,7 @@ pub fn App.start_dig(edit self) {
 pub fn App.leave_site(edit self) {
   @screen = :menu
   @seed = @seed +% 1
+  @typing = :untouched
 }
 
 // Moving ends a pause or a hurry, so the mole only ever moves against the ordinary clock.

@@ -1,6 +1,7 @@
 // The screens that are read and not played.
 import extra/term_ui as ui
 import extra/tui { Run, Style }
+import ./app { App }
 import ./board
 import ./dig { Dig }
 import ./finds { Find }
@@ -10,8 +11,8 @@ import ./records { Record, penalty }
 import ./report { Entry }
 
 // Returns the level that's selected.
-pub fn show_menu(level: Level) -> Level {
-  var selected = level
+pub fn show_menu(state: App) -> Level {
+  var selected = state.level
   ui.column(height: :fill, gap: 1, padding: (3, 1), () => {
     ui.label("MOLE AHEAD OF THE TROWELS", style: Style { color: :yellow, bold: true })
     ui.text(
@@ -26,11 +27,22 @@ pub fn show_menu(level: Level) -> Level {
       }
     })
 
-    index = ui.list("levels", Level.all.size, Int(level), i => {
-      ui.label(" {Level.all[i].title.pad_end(22)}{Level.all[i].find_count} finds")
-    })
+    index = ui.list(
+      "levels",
+      Level.all.size,
+      Int(state.level),
+      height: :fixed(Level.all.size),
+      i => {
+        ui.label(" {Level.all[i].title.pad_end(22)}{Level.all[i].find_count} finds")
+      },
+    )
 
     selected = Level.all[index]
+    digits = if state.site_number() is some(number) { "{number}" } else { "" }
+    ui.styled_text([
+      Run { text: " Site {digits}".pad_end(23), style: Style { bold: true } },
+      Run { text: "Type a number to choose another.", style: Style { dim: true } },
+    ])
   })
 
   selected

@@ -35,8 +35,8 @@ pub fn show(edit state: App) {
   if state.question is some(exit) { take_answer(edit state, exit) }
   ui.with_size((columns, rows) => match state.screen {
     :menu => {
-      state.level = pages.show_menu(state.level)
-      if is_pressed(:enter, help: "dig") { state.start_dig() }
+      state.level = pages.show_menu(state)
+      run_menu(edit state)
     }
     :digging(game) => if columns >= dig_width and rows >= dig_height - 1 {
       show_dig(game, place_name(state), news(game, state))
@@ -84,6 +84,15 @@ table question_for(exit: Exit) -> Str {
   :retry    => "Give up this dig and retry this site? Press y."
   :new_site => "Give up this dig and go on to a new site? Press y."
   :quit     => "Give up this dig and quit? Press y."
+}
+
+fn run_menu(edit state: App) {
+  for digit in 0..=9 {
+    if is_pressed(:char(Char(u8('0' + digit)))) { state.type_digit(digit) }
+  }
+
+  if is_pressed(:backspace) { state.erase_digit() }
+  if state.site_number() is not none and is_pressed(:enter, help: "dig") { state.start_dig() }
 }
 
 fn place_name(state: App) -> Text { "{state.level.title}, site {state.seed}" }

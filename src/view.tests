@@ -506,3 +506,40 @@ test "at a question, the help only says how to answer, even in a small window" {
   screen = player.screen()
   expect screen.lines().has("y yes  any other key no") and not screen.contains("n new site")
 }
+
+// Types the keys on a menu that offers site 42, and returns the digits that it then shows.
+fn number_after(keys: Str) -> Text {
+  var player = at_menu()
+  player.state.seed = 42
+  player.press(keys.replace("<", "\x7f"))
+  screen = player.screen()
+  line = screen.lines().first_where(line => line.contains(" Site ")) else panic("it's not the menu")
+  line.words().filter(word => word.to_int() is not none).join("")
+}
+
+// A < stands for Backspace.
+test number_after {
+  ""            => "42"
+  "7"           => "7"
+  "789"         => "789"
+  "<"           => "4"
+  "<7"          => "47"
+  "7<"          => ""
+  "7<\r"        => ""
+  "<<<5"        => "5"
+  "0"           => "0"
+  "007"         => "7"
+  "4294967295"  => "4294967295"
+  "4294967296"  => "429496729"
+  "42949672950" => "4294967295"
+  "7\rn"        => "8"
+  "7\rn3"       => "3"
+}
+
+test "a number that's typed gives the same dig as --seed does" {
+  var player = at_menu(), seeded = at_menu()
+  player.press("7\x7f\r42949672965\r")
+  seeded.state.seed = u32.max_value()
+  seeded.press("\r")
+  expect player.screen() == seeded.screen() and player.screen().contains("site 4294967295")
+}
