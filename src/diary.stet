@@ -1,0 +1,110 @@
+// The mole's diary: how often it has dug each site, and its best dig there.
+import ./dig { TimedMove }
+import ./muddle { Level }
+import ./records { Record, penalty, sharing_count }
+import ./report
+
+// Names a site. A number gives a different one at each level.
+pub data Place { level: Level, seed: u32 }
+
+// How a finished dig ended, and the moves that led there.
+pub data Outcome { records: List<Record>, moves: List<TimedMove> }
+
+pub data Score { penalty: Int, sharing: Int, moves: Int }
+
+pub type Digs = Int where it >= 1
+
+pub data Entry { place: Place, digs: Digs, best: Outcome }
+
+// How a dig compares with the earlier ones at its site.
+pub type Standing = first | new_best | no_better(best: Score)
+
+pub type Diary {
+  // The last entered comes first.
+  pub readonly entries: List<Entry> = [],
+}
+  // No site has two entries.
+  claim every i in 0..@entries.size {
+    every j in 0..i { @entries[i].place != @entries[j].place }
+  }
+
+  claim every method { keeps_entries(old self, self) }
+
+// No entry is lost, no dig goes uncounted, and a best only gives way to a strictly better one.
+pub spec fn keeps_entries(before: Diary, after: Diary) -> Bool {
+  every was in before.entries {
+    any now in after.entries {
+      now.place == was.place
+        and now.digs >= was.digs
+        and (now.best == was.best or is_strictly_better(now.best, was.best))
+    }
+  }
+}
+
+// NOTES.md's order, kept apart from `Score.beats` so that a slip there can't change both.
+spec fn is_strictly_better(a: Outcome, b: Outcome) -> Bool {
+  if penalty(a.records) != penalty(b.records) {
+    penalty(a.records) < penalty(b.records)
+  } else if sharing_count(a.records) != sharing_count(b.records) {
+    sharing_count(a.records) < sharing_count(b.records)
+  } else {
+    a.moves.size < b.moves.size
+  }
+}
+
+pub fn Diary.new() -> Diary { Diary {} }
+
+pub fn Diary.enter(edit self, place: Place, take outcome: Outcome) -> Standing {
+  // The site comes first, and the others keep their entries and their order.
+  claim @entries.size > 0 and @entries[0].place == place
+  claim @entries[1..] == (old @entries).filter(entry => entry.place != place)
+
+  claim if (old @entries).all(entry => entry.place != place) {
+    result is :first and @entries[0].digs == 1 and @entries[0].best == old outcome
+  }
+
+  claim every was in old @entries {
+    if was.place == place {
+      @entries[0].digs == was.digs + 1
+        and if is_strictly_better(old outcome, was.best) {
+          result is :new_best and @entries[0].best == old outcome
+        } else {
+          result == :no_better(was.best.score()) and @entries[0].best == was.best
+        }
+    }
+  }
+
+  (standing, entry) = match @entry_at(place) {
+    none => (Standing.first, Entry { place, digs: 1, best: outcome })
+    some(was) if outcome.score().beats(was.best.score()) =>
+      (Standing.new_best, Entry { place, digs: was.digs + 1, best: outcome })
+    some(was) => (Standing.no_better(was.best.score()), Entry { ..was, digs: was.digs + 1 })
+  }
+
+  @entries.retain(other => other.place != place)
+  @entries.insert(0, entry)
+  standing
+}
+
+pub fn Diary.entry_at(self, place: Place) -> read Entry? {
+  @entries.first_where(entry => entry.place == place)
+}
+
+// Returns how many of the level's sites have earned the best verdict.
+pub fn Diary.perfect_count(self, level: Level) -> Int {
+  @entries.count(entry => entry.place.level == level and entry.best.is_perfect())
+}
+
+pub fn Outcome.is_perfect(self) -> Bool { report.verdict(@records) is :flawless }
+
+pub fn Outcome.score(self) -> Score {
+  Score { penalty: penalty(@records), sharing: sharing_count(@records), moves: @moves.size }
+}
+
+fn Score.beats(self, other: Score) -> Bool {
+  (@penalty, @sharing, @moves) < (other.penalty, other.sharing, other.moves)
+}
+
+pub fn Score.text(self) -> Text {
+  "penalty {@penalty}, {@sharing} sharing, {@moves.with_noun("move")}"
+}
