@@ -1,4 +1,5 @@
 // Which screen the player is on, and how fast the dig is going. There are no ports here.
+import ./diary { Diary, Outcome, Place, Standing }
 import ./dig { Dig }
 import ./grid { Direction, cell_count }
 import ./ground { Cell }
@@ -30,7 +31,13 @@ pub data App {
   speed: Speed = :unstarted,
   // The exit that the player is being asked to confirm.
   question: Exit? = none,
+  // Frozen, since the whole App is copied at every key and beat.
+  diary: Frozen<Diary> = Frozen.of(Diary.new()),
+  // How this dig compares with the diary's, once it has been entered.
+  standing: Standing? = none,
 }
+
+pub fn App.place(self) -> Place { Place { level: @level, seed: @seed } }
 
 pub fn App.is_paused(self) -> Bool { @speed is :unstarted | :paused }
 
@@ -68,6 +75,21 @@ pub fn App.erase_digit(edit self) {
 pub fn App.start_dig(edit self) {
   @screen = :digging(new_dig(@level, @seed))
   @speed = :unstarted
+  @standing = none
+}
+
+// Call this before leaving a dig. Once the mole is caught nothing can change how it ends, so it's
+// played out and entered.
+pub fn App.finish_if_caught(edit self) {
+  if edit @screen is :digging(game) and game.site.mole is none and not game.is_over() {
+    while not game.is_over() { game.tick() }
+    @enter(Outcome.of(game))
+  }
+}
+
+fn App.enter(edit self, outcome: Outcome) {
+  place = @place()
+  @standing = @diary.edit_value(diary => diary.enter(place, outcome))
 }
 
 // The next dig will be on a new site.
@@ -119,6 +141,7 @@ pub fn App.beat(edit self) {
 
   if edit @screen is :digging(game) {
     if game.site.mole is none and @speed is :normal { @speed = :hurried }
+    if game.is_over() { return }
     spec first = game
     for done in 0..@speed.ticks_per_beat {
       invariant if done == 0 { identical(game, first) } else { not is_mole_warned(game) }
@@ -127,6 +150,8 @@ pub fn App.beat(edit self) {
       game.tick()
       if game.has_warning() { break }
     }
+
+    if game.is_over() { @enter(Outcome.of(game)) }
   }
 }
 

@@ -1,5 +1,5 @@
 // The mole's diary: how often it has dug each site, and its best dig there.
-import ./dig { TimedMove }
+import ./dig { Dig, TimedMove }
 import ./muddle { Level }
 import ./records { Record, penalty, sharing_count }
 import ./report
@@ -94,6 +94,8 @@ pub fn Diary.entry_at(self, place: Place) -> read Entry? {
 pub fn Diary.perfect_count(self, level: Level) -> Int {
   @entries.count(entry => entry.place.level == level and entry.best.is_perfect())
 }
+
+pub fn Outcome.of(game: Dig) -> Outcome { Outcome { records: game.records, moves: game.moves } }
 
 pub fn Outcome.is_perfect(self) -> Bool { report.verdict(@records) is :flawless }
 

@@ -3,6 +3,7 @@ import extra/term_ui as ui
 import extra/tui { Run, Style }
 import ./app { App }
 import ./board
+import ./diary { Standing }
 import ./dig { Dig }
 import ./finds { Find }
 import ./muddle { Level }
@@ -33,7 +34,9 @@ pub fn show_menu(state: App) -> Level {
       Int(state.level),
       height: :fixed(Level.all.size),
       i => {
-        ui.label(" {Level.all[i].title.pad_end(22)}{Level.all[i].find_count} finds")
+        level = Level.all[i]
+        perfect = state.diary.perfect_count(level)
+        ui.label(" {level.title.pad_end(22)}{level.find_count} finds   {perfect} perfect")
       },
     )
 
@@ -48,7 +51,7 @@ pub fn show_menu(state: App) -> Level {
   selected
 }
 
-pub fn show_report(game: Dig, place: Str) {
+pub fn show_report(game: Dig, place: Str, standing: Standing?) {
   finds = game.finds()
   pairs = penalty(game.records)
   ui.panel("{place}: a history of the town, as found", height: :fill, padding: (1, 0), () => {
@@ -59,6 +62,7 @@ pub fn show_report(game: Dig, place: Str) {
     // Nine finds leave no row to spare, so this shares one with the rule.
     ui.row(gap: 1, () => {
       ui.label("── Moves: {game.moves.size}")
+      if standing is some(known) { ui.label("── {standing_text(known)}") }
       ui.column(width: :fill, () => ui.separator())
     })
 
@@ -68,6 +72,14 @@ pub fn show_report(game: Dig, place: Str) {
     )
     ui.text(report.verdict(game.records).text)
   })
+}
+
+fn standing_text(standing: Standing) -> Text {
+  match standing {
+    :first => "Your first dig here."
+    :new_best => "A new best!"
+    :no_better(best) => "Your best: {best.text()}."
+  }
 }
 
 fn show_entry(entry: Entry, finds: [Find]) {

@@ -106,7 +106,8 @@ test "the menu lists each level with its number of finds, and explains what's dr
   var player = at_menu()
   page = words_of(player.screen())
   expect page.contains(
-    "The Vicarage Garden 5 finds The Market Square 7 finds The New Bypass 9 finds"
+    "The Vicarage Garden 5 finds 0 perfect The Market Square 7 finds 0 perfect "
+      + "The New Bypass 9 finds 0 perfect"
   )
   expect page.contains("(1) A coin.") and page.contains(`\2/ A pot.`)
   expect page.contains("≈~≈ A roof that's over 4 wide") and page.contains(".:. Loose soil")
@@ -150,14 +151,9 @@ test "nothing is cut short at 80 by 24, on any screen, for any level and length 
 test "the moves are beside the site and on the report" {
   var player = at_menu()
   player.press("\r")
-  for key in ["a", "s", "w"] {
-    player.press(key)
-    player.wait(5)
-  }
-
+  player.dig("asw")
   expect player.screen().contains("Moves: 2\n")
-  player.press("f")
-  while player.state.screen is :digging(_) { player.wait(1) }
+  player.finish()
   expect player.screen().contains("Moves: 2 ")
 }
 

@@ -47,6 +47,20 @@ pub fn Player.wait(edit self, beats: Int) {
   }
 }
 
+// Types at four keys a second.
+pub fn Player.dig(edit self, keys: Str) {
+  for key in keys.chars {
+    @press("{key}")
+    @wait(5)
+  }
+}
+
+// Fast-forwards to the report.
+pub fn Player.finish(edit self) {
+  @press("f")
+  while @state.screen is :digging(_) { @wait(1) }
+}
+
 pub fn Player.game(self) -> Dig {
   :digging(game) = @state.screen else panic("no dig is under way")
   game

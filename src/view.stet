@@ -39,13 +39,13 @@ pub fn show(edit state: App) {
       run_menu(edit state)
     }
     :digging(game) => if columns >= dig_width and rows >= dig_height - 1 {
-      show_dig(game, place_name(state), news(game, state))
+      show_dig(game, state)
       run_dig(edit state, game.is_over())
     } else {
       if state.question is some(exit) { ui.text(question_for(exit), style: news_style) }
       ui.text("The dig is paused until the window is at least {dig_width} by {dig_height}.")
     }
-    :report(game) => pages.show_report(game, place_name(state))
+    :report(game) => pages.show_report(game, place_name(state), state.standing)
   })
 
   if state.screen is not :menu {
@@ -73,6 +73,7 @@ fn take_answer(edit state: App, exit: Exit) {
 }
 
 fn leave(edit state: App, exit: Exit) {
+  state.finish_if_caught()
   match exit {
     :retry => state.start_dig()
     :new_site => state.leave_site()
@@ -97,8 +98,14 @@ fn run_menu(edit state: App) {
 
 fn place_name(state: App) -> Text { "{state.level.title}, site {state.seed}" }
 
-fn show_dig(game: Dig, place: Str, news_line: Str) {
-  ui.label("   {place}", style: Style { bold: true })
+fn show_dig(game: Dig, state: App) {
+  ui.row(width: :fixed(dig_width), () => {
+    ui.label("   {place_name(state)}", style: Style { bold: true }, width: :fill)
+    if state.diary.entry_at(state.place()) is some(entry) {
+      ui.label("Best: {entry.best.score().text()}")
+    }
+  })
+
   ui.row(gap: 1, () => {
     ui.canvas(
       :fixed(board.width),
@@ -108,7 +115,7 @@ fn show_dig(game: Dig, place: Str, news_line: Str) {
     panel.show(game)
   })
 
-  ui.label(news_line, style: news_style)
+  ui.label(news(game, state), style: news_style)
 }
 
 fn run_dig(edit state: App, is_over: Bool) {
