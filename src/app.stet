@@ -13,7 +13,7 @@ pub table Speed | ticks_per_beat: Size {
   hurried       | 24
 }
 
-pub type Screen = menu | digging(Dig) | report(Dig)
+pub type Screen = menu | diary | digging(Dig) | report(Dig)
 
 // The ways to leave a dig or its report.
 pub type Exit = retry | new_site | quit
@@ -35,6 +35,8 @@ pub data App {
   diary: Frozen<Diary> = Frozen.of(Diary.new()),
   // How this dig compares with the diary's, once it has been entered.
   standing: Standing? = none,
+  // The line that's selected on the diary page.
+  selected: Size = 0,
 }
 
 pub fn App.place(self) -> Place { Place { level: @level, seed: @seed } }
@@ -76,6 +78,16 @@ pub fn App.start_dig(edit self) {
   @screen = :digging(new_dig(@level, @seed))
   @speed = :unstarted
   @standing = none
+}
+
+pub fn App.open_diary(edit self) {
+  @screen = :diary
+  @selected = 0
+}
+
+pub fn App.start_dig_at(edit self, place: Place) {
+  (@level, @seed) = (place.level, place.seed)
+  @start_dig()
 }
 
 // Call this before leaving a dig. Once the mole is caught nothing can change how it ends, so it's

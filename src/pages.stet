@@ -11,11 +11,13 @@ import ./panel
 import ./records { Record, penalty }
 import ./report { Entry }
 
+const title_style = Style { color: :yellow, bold: true }
+
 // Returns the level that's selected.
 pub fn show_menu(state: App) -> Level {
   var selected = state.level
   ui.column(height: :fill, gap: 1, padding: (3, 1), () => {
-    ui.label("MOLE AHEAD OF THE TROWELS", style: Style { color: :yellow, bold: true })
+    ui.label("MOLE AHEAD OF THE TROWELS", style: title_style)
     ui.text(
       "Archaeologists expect deeper things to be older, and you have badly muddled their site. "
         + "Put the finds in date order before the trench comes down on them. Every pair that's "
@@ -49,6 +51,32 @@ pub fn show_menu(state: App) -> Level {
   })
 
   selected
+}
+
+// Returns the line that's selected.
+pub fn show_diary(state: App) -> Size {
+  entries = state.diary.entries
+  var selected: Size = 0
+  ui.column(height: :fill, gap: 1, padding: (0, 1), () => {
+    ui.label(" THE MOLE'S DIARY", style: title_style)
+    if entries.is_empty() {
+      ui.label(" The diary is empty. Finish a dig, and it will be entered here.")
+    } else {
+      ui.label(" Your best at each site. A * marks the best verdict.", style: Style { dim: true })
+      selected =
+        ui.list("sites", entries.size, state.selected, i => ui.label(diary_line(entries[i])))
+    }
+  })
+
+  selected
+}
+
+fn diary_line(entry: diary.Entry) -> Text {
+  level = entry.place.level.title.pad_end(20)
+  number = "{entry.place.seed}".pad_start(10)
+  best = entry.best.score().text().pad_end(32)
+  mark = if entry.best.is_perfect() { " *" } else { "" }
+  " {level}{number}  {best} {entry.digs.with_noun("dig")}{mark}"
 }
 
 pub fn show_report(game: Dig, place: Str, standing: Standing?) {

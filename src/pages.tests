@@ -1,4 +1,5 @@
-import ./dig
+import ./diary { Outcome, Place, outcome_of }
+import ./dig { TimedMove }
 import ./player { Player, at_dig, at_menu }
 import ./sketch { ground_holding }
 
@@ -161,4 +162,71 @@ test "a report of nine finds still fits 80 by 24 without scrolling" {
   records = muddled_by(0)
   var player = at_report(records)
   expect words_of(player.screen()).contains(words_of(expected_entries(records).join(" ")))
+}
+
+fn diary_lines(edit player: Player) -> List<Text> {
+  screen = player.screen()
+  screen.lines().filter(line => line.contains("penalty")).map(line => words_of(line))
+}
+
+test "an empty diary says so, Enter does nothing there, and Esc goes back" {
+  var player = at_menu()
+  menu = player.screen()
+  player.press(each("d", "D"))
+  player.press("\rvrn")
+  expect player.screen().contains("The diary is empty.")
+  player.press("\x1b")
+  expect player.screen() == menu
+}
+
+test "the diary has a line for each site, last entered first, with a mark if it's perfect" {
+  var player = at_menu()
+  player.enter(Place { level: :garden, seed: 42 }, outcome_of([1, 2, 3], 56))
+  player.enter(Place { level: :market, seed: 42 }, outcome_of([2, 2, 1], 7))
+  player.enter(Place { level: :bypass, seed: 0 }, outcome_of([1, 1, 2], 1))
+  player.enter(Place { level: :garden, seed: 42 }, outcome_of([3, 2, 1], 0))
+  player.press("d")
+  expect diary_lines(edit player) == [
+    "The Vicarage Garden 42 penalty 0, 0 sharing, 56 moves 2 digs *",
+    "The New Bypass 0 penalty 0, 2 sharing, 1 move 1 dig",
+    "The Market Square 42 penalty 2, 2 sharing, 7 moves 1 dig",
+  ]
+}
+
+test "the arrows select and scroll the diary, and Enter digs that site afresh" {
+  var player = at_menu()
+  for seed in reverse 0..40 {
+    player.enter(Place { level: :market, seed: u32(seed) }, outcome_of([1, 2, 3], 5))
+  }
+
+  player.press("7\x7fd")
+  expect not player.screen().contains(" 39 ")
+  player.press("\x1b[B".repeat(50) + "\x1b[A")
+  expect player.screen().contains(" 39 ") and ui.highlighted_text(player.frame()).contains(" 38 ")
+
+  player.press("\r")
+  expect player.screen().contains("The Market Square, site 38 ") and player.game().ticks == 0
+  expect player.game().site.cells == muddle.new_dig(:market, 38).site.cells
+
+  player.press("nd")
+  expect player.state.site_number() == 39 and ui.highlighted_text(player.frame()).contains(" 0  ")
+}
+
+test "the longest lines that a diary can give aren't cut short at 80 by 24" {
+  var player = at_menu()
+  place = Place { level: each(Level.all), seed: u32.max_value() }
+
+  // A mole that never stopped would make 1,728 moves before the trench reached the bedrock.
+  moves = List.filled(1728, TimedMove { tick: 0, direction: :up })
+  records = muddled_by(each(0, most_pairs))
+  for _ in 0..999 { player.enter(place, Outcome { records, moves }) }
+  player.press("d")
+  var screens = player.screen()
+  player.press("\r")
+  screens += player.screen()
+  player.finish()
+  screens += player.screen()
+  player.press("nd")
+  screens += player.screen()
+  expect screens.contains("1,728 moves") and not screens.contains("…")
 }

@@ -3,6 +3,7 @@ import colors { ColorSupport }
 import extra/term_ui as ui
 import extra/tui { Frame }
 import ./app { App }
+import ./diary { Outcome, Place }
 import ./dig { Dig, Pace }
 import ./sketch { ground_of }
 import ./view
@@ -59,6 +60,10 @@ pub fn Player.dig(edit self, keys: Str) {
 pub fn Player.finish(edit self) {
   @press("f")
   while @state.screen is :digging(_) { @wait(1) }
+}
+
+pub fn Player.enter(edit self, place: Place, outcome: Outcome) {
+  _ = @state.diary.edit_value(diary => diary.enter(place, outcome))
 }
 
 pub fn Player.game(self) -> Dig {

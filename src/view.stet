@@ -38,6 +38,10 @@ pub fn show(edit state: App) {
       state.level = pages.show_menu(state)
       run_menu(edit state)
     }
+    :diary => {
+      state.selected = pages.show_diary(state)
+      run_diary(edit state)
+    }
     :digging(game) => if columns >= dig_width and rows >= dig_height - 1 {
       show_dig(game, state)
       run_dig(edit state, game.is_over())
@@ -48,7 +52,7 @@ pub fn show(edit state: App) {
     :report(game) => pages.show_report(game, place_name(state), state.standing)
   })
 
-  if state.screen is not :menu {
+  if state.screen is :digging(_) | :report(_) {
     if is_pressed(:char('r'), help: "retry") { ask_or_leave(edit state, :retry) }
     if is_pressed(:char('n'), help: "new site") { ask_or_leave(edit state, :new_site) }
   }
@@ -94,6 +98,15 @@ fn run_menu(edit state: App) {
 
   if is_pressed(:backspace) { state.erase_digit() }
   if state.site_number() is not none and is_pressed(:enter, help: "dig") { state.start_dig() }
+  if is_pressed(:char('d'), help: "diary") { state.open_diary() }
+}
+
+fn run_diary(edit state: App) {
+  if state.diary.entries.get(state.selected) is some(entry) {
+    if is_pressed(:enter, help: "dig") { state.start_dig_at(entry.place) }
+  }
+
+  if is_pressed(:escape, help: "back") { state.screen = :menu }
 }
 
 fn place_name(state: App) -> Text { "{state.level.title}, site {state.seed}" }

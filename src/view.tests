@@ -1,4 +1,5 @@
 import random
+import ./diary
 import ./grid { cell_count, columns, rows }
 import ./muddle { new_dig }
 import ./player { Player, at_dig, at_menu, at_site }
@@ -230,10 +231,11 @@ test "f a second time goes back to normal speed" {
   expect player.game().ticks == 2
 }
 
-test "q quits from the menu, a dig and the report" {
+test "q quits from the menu, the diary, a dig and the report" {
   var player = at_menu()
   (keys, beats, sign) = each(
     ("", 0, "MOLE AHEAD OF THE TROWELS"),
+    ("d", 0, "THE MOLE'S DIARY"),
     ("\r", 0, "Press an arrow to begin."),
     ("\rf", 200, "The Vicarage Garden, site 1: a history of the town"),
   )
@@ -282,8 +284,11 @@ test "every screen can be drawn at any size" (width: u8, height: u8) {
   player.session.resize((Int(width), Int(height)))
   _ = player.screen()
   player.press("\r")
+  player.enter(player.state.place(), diary.Outcome.of(player.game()))
+  _ = player.screen()
   player.state.screen = :report(player.game())
   _ = player.screen()
+  player.press("nd")
 }
 
 test "with Caps Lock on, S still digs and P still pauses" {
