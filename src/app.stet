@@ -1,5 +1,5 @@
 // Which screen the player is on, and how fast the dig is going. There are no ports here.
-import ./diary { Diary, Outcome, Place, Standing }
+import ./diary { Diary, Entry, Outcome, Place, Standing }
 import ./dig { Dig }
 import ./grid { Direction, cell_count }
 import ./ground { Cell }
@@ -37,15 +37,21 @@ pub data App {
   standing: Standing? = none,
   // The line that's selected on the diary page.
   selected: Size = 0,
+  // The entry whose best is on the screen, if that's a replay or its report.
+  watched: Entry? = none,
+  // The last site whose best couldn't be replayed.
+  unplayable: Place? = none,
 }
 
-pub fn App.place(self) -> Place { Place { level: @level, seed: @seed } }
+// Returns the site of the dig or the replay.
+pub fn App.place(self) -> Place { @watched?.place else Place { level: @level, seed: @seed } }
 
 pub fn App.is_paused(self) -> Bool { @speed is :unstarted | :paused }
 
 // Says whether there's a dig that the player would lose by leaving.
 pub fn App.is_playing(self) -> Bool {
   @screen is :digging(game)
+    and @watched is none
     and @speed is not :unstarted
     and game.site.mole is not none
     and not game.is_over()
@@ -78,11 +84,13 @@ pub fn App.start_dig(edit self) {
   @screen = :digging(new_dig(@level, @seed))
   @speed = :unstarted
   @standing = none
+  @watched = none
 }
 
 pub fn App.open_diary(edit self) {
   @screen = :diary
   @selected = 0
+  @unplayable = none
 }
 
 pub fn App.start_dig_at(edit self, place: Place) {
@@ -90,9 +98,29 @@ pub fn App.start_dig_at(edit self, place: Place) {
   @start_dig()
 }
 
+// The replay is tried out of sight first, so that one that would end differently is never shown.
+pub fn App.start_replay(edit self, take entry: Entry) {
+  start = new_dig(entry.place.level, entry.place.seed)
+  if not entry.best.follows_from(start) {
+    @unplayable = entry.place
+    return
+  }
+
+  @screen = :digging(start)
+  @speed = :normal
+  @standing = none
+  @watched = entry
+}
+
+pub fn App.leave_replay(edit self) {
+  @screen = :diary
+  @watched = none
+}
+
 // Call this before leaving a dig. Once the mole is caught nothing can change how it ends, so it's
 // played out and entered.
 pub fn App.finish_if_caught(edit self) {
+  if @watched is not none { return }
   if edit @screen is :digging(game) and game.site.mole is none and not game.is_over() {
     while not game.is_over() { game.tick() }
     @enter(Outcome.of(game))
@@ -113,7 +141,7 @@ pub fn App.leave_site(edit self) {
 
 // Moving ends a pause or a hurry, so the mole only ever moves against the ordinary clock.
 pub fn App.steer(edit self, direction: Direction) {
-  if edit @screen is :digging(game) and game.site.mole is not none {
+  if @watched is none and edit @screen is :digging(game) and game.site.mole is not none {
     @speed = :normal
     game.steer(direction)
   }
@@ -159,11 +187,12 @@ pub fn App.beat(edit self) {
       invariant if done == 0 { identical(game, first) } else { not is_mole_warned(game) }
       invariant game.is_over() or game.ticks == first.ticks + done
 
+      if @watched is some(entry) { game.follow(entry.best.moves) }
       game.tick()
       if game.has_warning() { break }
     }
 
-    if game.is_over() { @enter(Outcome.of(game)) }
+    if game.is_over() and @watched is none { @enter(Outcome.of(game)) }
   }
 }
 

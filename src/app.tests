@@ -1,4 +1,7 @@
-// What gets into the diary, and what the screens say of it.
+// What gets into the diary, what the screens say of it, and how it's replayed.
+import random
+import ./dig { TimedMove }
+import ./grid
 import ./player { Player, at_menu, at_site }
 
 const perfect_keys = "ddwwwdddwddsdddssssdwaasdaaaadwaasdassddwsssawwdddddwssd"
@@ -75,4 +78,137 @@ test "a dig that's given up with the mole still free isn't entered" {
   player.dig(each("", "s"))
   player.press(each("qy", "ry", "ny"))
   expect digs_of(player) == []
+}
+
+// Digs the Garden's site 42 with these keys, and then starts to watch that dig.
+fn watching(keys: Str) -> Player {
+  var player = at_garden_42()
+  player.dig(keys)
+  player.finish()
+  player.press("ndv")
+  player
+}
+
+test "a replay starts at once, and makes each move when I did, less my pauses" {
+  var player = at_garden_42()
+  player.dig("asp")
+  player.wait(100)
+  player.dig("pw")
+  player.finish()
+  player.press("ndv")
+  expect player.screen().starts_with("   Replay: The Vicarage Garden, site 42\n")
+  for beat in 1..30 {
+    player.wait(1)
+    expect player.game().site.mole == grid.spot_at(0, if 5 < beat <= 15 { 8 } else { 7 })
+  }
+}
+
+test "in a replay, p and f work, and the movement keys do nothing" {
+  var player = watching("sw")
+  (key, ticks) = each(("", 2), ("p", 0), ("f", 48), ("ff", 2), ("pp", 2))
+  player.press(key)
+  var untouched = copy player
+  player.press("wasdhjkl\x1b[A\x1b[B\x1b[C\x1b[D")
+  player.wait(2)
+  untouched.wait(2)
+  expect player.game().ticks == ticks and player.screen() == untouched.screen()
+}
+
+test "a fast-forwarded replay shows a roof tremble for a second and a half" {
+  var player = watching("wwwwwddddds")
+  player.press("f")
+  while not player.screen().contains("≈") { player.wait(1) }
+  for _ in 0..30 {
+    expect player.screen().contains("≈")
+    player.wait(1)
+  }
+}
+
+test "nothing asks first in a replay or on its report, and the diary never changes" {
+  var player = watching("sw")
+  diary = copy player.state.diary
+  match each("at once", "caught", "over", "report") {
+    "at once" => player.wait(1)
+    stage => {
+      player.press("f")
+      while player.game().site.mole is not none { player.wait(1) }
+      if stage != "caught" {
+        player.wait(if stage == "over" { 25 } else { 100 })
+      }
+
+      expect (player.state.screen is :report(_)) == (stage == "report")
+    }
+  }
+
+  expect player.screen().contains("Replay")
+  key = each("q", "r", "n", "\x1b")
+  player.press(key)
+  expect player.state.diary == diary and match key {
+    "q" => player.session.has_quit()
+    "r" => player.screen().starts_with("   The Vicarage Garden, site 42 ")
+      and player.game().ticks == 0
+    else => player.screen().contains("2 moves") and player.state.screen is :diary
+  }
+}
+
+test "a dig that's begun from a replay is mine to play, and is entered" {
+  var player = watching("sw")
+  player.press("r")
+  player.dig("s")
+  player.finish()
+  expect player.screen().contains("Moves: 1 ── A new best!") and digs_of(player) == [2]
+}
+
+test "watching leaves the menu's site alone" {
+  var player = watching("sw")
+  player.press("n")
+  player.press("\x1b")
+  expect player.screen().contains("Site 43")
+}
+
+test "an entry whose moves don't give its result can't be replayed" {
+  var honest = watching("sw"), player = at_menu()
+  var Entry { place, best, .. } = copy honest.state.diary.entries[0]
+  match each("layer", "blocked", "too soon", "too late", "site") {
+    "layer" => best.records[4].layer += 1
+    "blocked" => best.moves[0].direction = :left
+    "too soon" => best.moves[1].tick = 1
+    "too late" => best.moves.push(TimedMove { tick: 1_000_000, direction: :down })
+    else => place.seed = 43
+  }
+
+  player.enter(Place { level: :market, seed: 1 }, best)
+  player.enter(place, best)
+  player.press("dv")
+  expect player.screen().contains("can't be replayed") and player.state.screen is :diary
+  player.press("\x1b[B")
+  expect not player.screen().contains("can't be replayed")
+}
+
+// The keys come in bursts, so that some are remembered, forgotten or blocked, and roofs cave in.
+fn play_wildly(edit player: Player, edit rng: random.Rng) {
+  for _ in 0..60 {
+    key = ["w", "a", "s", "d", "d", "p", "f"][rng.below(7)]
+    for _ in 0..rng.between(1, 8) {
+      player.press(key)
+      player.wait(rng.below(4))
+    }
+  }
+
+  if player.state.speed is :hurried { player.press("f") }
+  player.finish()
+}
+
+test "a replay ends just as the dig did, whatever keys were pressed in either" (seed: u32) {
+  set_time_limit(120s)
+  var player = at_menu(), rng = random.new(seed)
+  player.state.level = muddle.Level.all[rng.below(3)]
+  player.press("{seed}\r")
+  play_wildly(edit player, edit rng)
+  :report(dug) = copy player.state.screen else panic("there's no report")
+
+  player.press("ndv")
+  play_wildly(edit player, edit rng)
+  :report(replayed) = player.state.screen else panic("it wasn't replayed")
+  expect replayed.records == dug.records and replayed.moves == dug.moves
 }

@@ -97,6 +97,17 @@ pub fn Diary.perfect_count(self, level: Level) -> Int {
 
 pub fn Outcome.of(game: Dig) -> Outcome { Outcome { records: game.records, moves: game.moves } }
 
+// Says whether replaying these moves makes every one of them on time, and gives these records.
+pub fn Outcome.follows_from(self, start: Dig) -> Bool {
+  var game = copy start
+  while not game.is_over() {
+    game.follow(@moves)
+    game.tick()
+  }
+
+  Outcome.of(game) == self
+}
+
 pub fn Outcome.is_perfect(self) -> Bool { report.verdict(@records) is :flawless }
 
 pub fn Outcome.score(self) -> Score {

@@ -181,6 +181,11 @@ pub fn Dig.steer(edit self, direction: Direction) {
   }
 }
 
+// Makes the next of an earlier dig's moves, if it's due. Call this before each tick of a replay.
+pub fn Dig.follow(edit self, moves: [TimedMove]) {
+  if moves.get(@moves.size) is some(next) and next.tick == @ticks { @steer(next.direction) }
+}
+
 spec fn burrowed(site: Ground, direction: Direction) -> Ground {
   var after = copy site
   _ = after.burrow(direction)

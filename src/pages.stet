@@ -3,7 +3,7 @@ import extra/term_ui as ui
 import extra/tui { Run, Style }
 import ./app { App }
 import ./board
-import ./diary { Standing }
+import ./diary { Place, Standing }
 import ./dig { Dig }
 import ./finds { Find }
 import ./muddle { Level }
@@ -65,6 +65,9 @@ pub fn show_diary(state: App) -> Size {
       ui.label(" Your best at each site. A * marks the best verdict.", style: Style { dim: true })
       selected =
         ui.list("sites", entries.size, state.selected, i => ui.label(diary_line(entries[i])))
+      if state.unplayable == entries[selected].place {
+        ui.label(" This dig can't be replayed: its moves don't give its result.", style: panel.bad)
+      }
     }
   })
 
@@ -79,10 +82,19 @@ fn diary_line(entry: diary.Entry) -> Text {
   " {level}{number}  {best} {entry.digs.with_noun("dig")}{mark}"
 }
 
-pub fn show_report(game: Dig, place: Str, standing: Standing?) {
+pub fn heading(state: App) -> Text {
+  Place { level, seed } = state.place()
+  "{if state.watched is none { "" } else { "Replay: " }}{level.title}, site {seed}"
+}
+
+pub fn show_report(game: Dig, state: App) {
   finds = game.finds()
   pairs = penalty(game.records)
-  ui.panel("{place}: a history of the town, as found", height: :fill, padding: (1, 0), () => {
+
+  // A replay's longer heading can leave no room for the last two words.
+  title =
+    "{heading(state)}: a history of the town{if state.watched is none { ", as found" } else { "" }}"
+  ui.panel(title, height: :fill, padding: (1, 0), () => {
     ui.scroll("history", () => {
       for entry in report.history(game.records) { show_entry(entry, finds) }
     })
@@ -90,7 +102,7 @@ pub fn show_report(game: Dig, place: Str, standing: Standing?) {
     // Nine finds leave no row to spare, so this shares one with the rule.
     ui.row(gap: 1, () => {
       ui.label("── Moves: {game.moves.size}")
-      if standing is some(known) { ui.label("── {standing_text(known)}") }
+      if state.standing is some(standing) { ui.label("── {standing_text(standing)}") }
       ui.column(width: :fill, () => ui.separator())
     })
 

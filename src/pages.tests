@@ -212,6 +212,18 @@ test "the arrows select and scroll the diary, and Enter digs that site afresh" {
   expect player.state.site_number() == 39 and ui.highlighted_text(player.frame()).contains(" 0  ")
 }
 
+test "a replay and its report aren't cut short at 80 by 24" {
+  var player = at_menu()
+  player.press("4294967295\r")
+  player.finish()
+  player.press("ndv")
+  var screens = player.screen()
+  player.finish()
+  screens += player.screen()
+  expect screens.count("Replay: The Vicarage Garden, site 4294967295") == 2
+  expect not screens.contains("…")
+}
+
 test "the longest lines that a diary can give aren't cut short at 80 by 24" {
   var player = at_menu()
   place = Place { level: each(Level.all), seed: u32.max_value() }

@@ -49,10 +49,13 @@ pub fn show(edit state: App) {
       if state.question is some(exit) { ui.text(question_for(exit), style: news_style) }
       ui.text("The dig is paused until the window is at least {dig_width} by {dig_height}.")
     }
-    :report(game) => pages.show_report(game, place_name(state), state.standing)
+    :report(game) => pages.show_report(game, state)
   })
 
-  if state.screen is :digging(_) | :report(_) {
+  if state.watched is not none {
+    if is_pressed(:char('r'), help: "dig it") { state.start_dig_at(state.place()) }
+    if is_pressed(:escape, help: "diary") or is_pressed(:char('n')) { state.leave_replay() }
+  } else if state.screen is :digging(_) | :report(_) {
     if is_pressed(:char('r'), help: "retry") { ask_or_leave(edit state, :retry) }
     if is_pressed(:char('n'), help: "new site") { ask_or_leave(edit state, :new_site) }
   }
@@ -102,19 +105,19 @@ fn run_menu(edit state: App) {
 }
 
 fn run_diary(edit state: App) {
-  if state.diary.entries.get(state.selected) is some(entry) {
+  diary = copy state.diary
+  if diary.entries.get(state.selected) is some(entry) {
     if is_pressed(:enter, help: "dig") { state.start_dig_at(entry.place) }
+    if is_pressed(:char('v'), help: "watch") { state.start_replay(entry) }
   }
 
   if is_pressed(:escape, help: "back") { state.screen = :menu }
 }
 
-fn place_name(state: App) -> Text { "{state.level.title}, site {state.seed}" }
-
 fn show_dig(game: Dig, state: App) {
   ui.row(width: :fixed(dig_width), () => {
-    ui.label("   {place_name(state)}", style: Style { bold: true }, width: :fill)
-    if state.diary.entry_at(state.place()) is some(entry) {
+    ui.label("   {pages.heading(state)}", style: Style { bold: true }, width: :fill)
+    if state.watched is none and state.diary.entry_at(state.place()) is some(entry) {
       ui.label("Best: {entry.best.score().text()}")
     }
   })
@@ -163,7 +166,9 @@ fn news(game: Dig, state: App) -> Text {
   }
 
   if game.activity is :dazed(_) { return "Oof! The roof came down on you." }
-  if game.is_mole_in_danger() {
+
+  // Advice is no use to someone who's only watching.
+  if game.is_mole_in_danger() and state.watched is none {
     if game.site.mole is some(spot) and neighbor(spot, :down) is none {
       return "The trowels are in your layer, and there's only bedrock below."
     }
@@ -171,6 +176,10 @@ fn news(game: Dig, state: App) -> Text {
     return "The trowels are in your layer. Dig down!"
   }
 
-  latest = game.records.last() else return "Dig under a find to sink it. Walk into one to shove it."
-  "Uncovered in layer {latest.layer}: {latest.find.title}, {latest.find.date()}."
+  if game.records.last() is some(latest) {
+    return "Uncovered in layer {latest.layer}: {latest.find.title}, {latest.find.date()}."
+  }
+
+  if state.watched is not none { return "You're watching your best dig at this site." }
+  "Dig under a find to sink it. Walk into one to shove it."
 }
