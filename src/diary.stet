@@ -1,4 +1,5 @@
 // The mole's diary: how often it has dug each site, and its best dig there.
+import bytes { Bytes }
 import ./dig { Dig, TimedMove }
 import ./muddle { Level }
 import ./records { Record, penalty, sharing_count }
@@ -24,11 +25,14 @@ pub type Diary {
   pub readonly entries: List<Entry> = [],
 }
   // No site has two entries.
+  // allow(slow-guard): each entry takes a whole dig to make, so there are thousands at most.
   claim every i in 0..@entries.size {
     every j in 0..i { @entries[i].place != @entries[j].place }
   }
 
   claim every method { keeps_entries(old self, self) }
+
+pub Diary is Bytes { is_saved = true }
 
 // No entry is lost, no dig goes uncounted, and a best only gives way to a strictly better one.
 pub spec fn keeps_entries(before: Diary, after: Diary) -> Bool {

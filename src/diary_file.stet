@@ -1,0 +1,75 @@
+// Keeps the diary in a file: a heading, a checksum of the rest, and then the entries.
+import bytes
+import crc
+import io
+import system { FsError }
+import ./diary { Diary, Outcome, Place, Standing }
+
+const heading = "Mole diary\n"
+
+// How long a save waits for another game's. The screen stands still meanwhile.
+const time_for_turn = 3s
+
+// Why the diary isn't being saved.
+pub type Trouble = no_home | damaged | refused(FsError)
+
+pub fn load(path: Path) -> Diary fails Trouble {
+  claim never uses files except [files.read]
+
+  contents = io.read(path) catch e {
+    if e.reason is :missing { return Diary.new() }
+    fail Trouble.refused(e.reason)
+  }
+
+  decode(contents) else fail Trouble.damaged
+}
+
+data OnlyLooking {}
+
+// Goes through the start of a save, so that the player hears of trouble before digging.
+pub fn check_writable(path: Path) fails Trouble {
+  {
+    if io.exists(path) { _ = io.open_to_write(path, create: false) }
+    io.update(path, wait: 0s, _ => fail OnlyLooking {}) catch OnlyLooking(_) {}
+  } catch e {
+    // It's only busy while another game saves.
+    if e.reason is not :busy { fail Trouble.refused(e.reason) }
+  }
+}
+
+// Enters the dig in the diary that the file holds now, which another game may have added to.
+// Returns that diary, and how the dig compares.
+pub fn save(path: Path, place: Place, outcome: Outcome) -> (Diary, Standing) fails Trouble {
+  var saved: (Diary, Standing)? = none
+  io.update(path, wait: time_for_turn, contents => {
+    var diary = if contents is some(had) {
+      decode(had) else fail Trouble.damaged
+    } else {
+      Diary.new()
+    }
+
+    standing = diary.enter(place, outcome)
+    encoded = encode(diary)
+    saved = (diary, standing)
+    encoded
+  }) catch io.Error(e) {
+    fail Trouble.refused(e.reason)
+  }
+
+  saved else panic("an update that succeeds has called its closure")
+}
+
+fn encode(diary: Diary) -> List<u8> {
+  claim decode(result) == diary
+
+  body = bytes.encode(diary)
+  concat([heading, crc.crc32(0, body).be_bytes(), body])
+}
+
+fn decode(contents: [u8]) -> Diary? {
+  rest = try contents.strip_prefix(heading)
+  checksum = try rest.be32(0)
+  body = rest[4..]
+  if crc.crc32(0, body) != checksum { return none }
+  bytes.try_decode<Diary>(body)
+}
