@@ -1,5 +1,6 @@
 // Which screen the player is on, and how fast the dig is going. There are no ports here.
 import ./diary { Diary, Entry, Outcome, Place, Standing }
+import ./diary_file { Trouble }
 import ./dig { Dig }
 import ./grid { Direction, cell_count }
 import ./ground { Cell }
@@ -33,6 +34,10 @@ pub data App {
   question: Exit? = none,
   // Frozen, since the whole App is copied at every key and beat.
   diary: Frozen<Diary> = Frozen.of(Diary.new()),
+  // A dig that's been entered, and that main has yet to save.
+  unsaved: (Place, Outcome)? = none,
+  // Once there's trouble, the file is left alone for the rest of the game.
+  trouble: Trouble? = none,
   // How this dig compares with the diary's, once it has been entered.
   standing: Standing? = none,
   // The line that's selected on the diary page.
@@ -130,6 +135,7 @@ pub fn App.finish_if_caught(edit self) {
 fn App.enter(edit self, outcome: Outcome) {
   place = @place()
   @standing = @diary.edit_value(diary => diary.enter(place, outcome))
+  if @trouble is none { @unsaved = (place, outcome) }
 }
 
 // The next dig will be on a new site.

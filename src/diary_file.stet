@@ -13,6 +13,19 @@ const time_for_turn = 3s
 // Why the diary isn't being saved.
 pub type Trouble = no_home | damaged | refused(FsError)
 
+// This is short enough for one row of any screen.
+pub fn Trouble.warning(self) -> Text {
+  why: Text = match self {
+    :no_home => "HOME isn't set, and there's no --diary"
+    :damaged => "its file is damaged, or isn't a diary"
+    :refused(:missing) => "its folder doesn't exist"
+    :refused(:not_file | :link) => "it isn't an ordinary file"
+    :refused(reason) => "{reason}"
+  }
+
+  "The diary isn't being saved: {why}."
+}
+
 pub fn load(path: Path) -> Diary fails Trouble {
   claim never uses files except [files.read]
 

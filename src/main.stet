@@ -4,17 +4,20 @@
 import cli
 import io
 import screen_io { ScreenIo }
+import settings
 import terminal
 import extra/term_ui as ui
 import ./app { App }
+import ./diary_file { Trouble }
 import ./view
 
 // Tunnel under a dig, and put the finds in date order before the trench reaches them.
 data Options {
-  seed: u32?,  // play the site that has this number
+  seed: u32?,        // play the site that has this number
+  diary: cli.File?,  // keep the diary in this file, and not in ~/.mole-diary
 }
 
-Options is cli.Cli { seed as "--seed N" }
+Options is cli.Cli { seed as "--seed N", diary as "--diary FILE" }
 
 // How long the program has to finish after a signal such as SIGTERM.
 const time_to_stop = 5s
@@ -22,12 +25,48 @@ const time_to_stop = 5s
 // A seed that's chosen for the player is short enough to pass on to a friend.
 const random_seeds = 100_000
 
+fn diary_path(options: Options) -> Path? {
+  if options.diary is some(file) { return file.path() }
+  settings.path("HOME/.mole-diary") catch _ { none }
+}
+
+fn open_diary(edit state: App, path: Path?) {
+  {
+    file = path else fail Trouble.no_home
+    state.diary = Frozen.of(diary_file.load(file))
+    diary_file.check_writable(file)
+  } catch trouble {
+    state.trouble = trouble
+  }
+}
+
+// Saves the dig that has just been entered, if there is one, even after a signal to stop.
+fn save_dig(edit state: App, path: Path?) {
+  (place, outcome) = state.unsaved.take() else return
+  {
+    file = path else fail Trouble.no_home
+    (diary, standing) = as_cleanup(() => diary_file.save(file, place, outcome))
+    state.diary = Frozen.of(diary)
+
+    // Another game may have beaten this one's best. But after a retry, a new dig is on the screen.
+    if state.standing is not none { state.standing = standing }
+  } catch trouble {
+    state.trouble = trouble
+  }
+}
+
 // Takes over the terminal, runs the view until it ends, and then puts the terminal back.
-fn run_on_screen(edit state: App) -> ui.Ending {
+fn run_on_screen(edit state: App, path: Path?) -> ui.Ending {
   (ending, received) = terminal.full_screen(time_to_stop, screen => with ScreenIo = screen.io() {
-    ui.run(edit state, (edit draft, edit provider) => with ui.View = edit provider {
+    how = ui.run(edit state, (edit draft, edit provider) => with ui.View = edit provider {
       view.show(edit draft)
+      save_dig(edit draft, path)
     })
+
+    // Ctrl-C and signals never reach the view.
+    state.finish_if_caught()
+    save_dig(edit state, path)
+    how
   })
 
   // If a signal stopped the program, it exits by that signal once main has returned.
@@ -38,7 +77,9 @@ fn run_on_screen(edit state: App) -> ui.Ending {
 fn main() -> u8 {
   options = cli.read<Options>("mole") catch e { return cli.report(e) }
   var state = App { seed: options.seed else u32(Random.below(random_seeds)) }
-  ending = run_on_screen(edit state) catch e {
+  path = diary_path(options)
+  open_diary(edit state, path)
+  ending = run_on_screen(edit state, path) catch e {
     return io.report(1, "mole: can't use the terminal: {e}")
   }
 

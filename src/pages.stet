@@ -16,7 +16,8 @@ const title_style = Style { color: :yellow, bold: true }
 // Returns the level that's selected.
 pub fn show_menu(state: App) -> Level {
   var selected = state.level
-  ui.column(height: :fill, gap: 1, padding: (3, 1), () => {
+  ui.label("")
+  ui.column(height: :fill, gap: 1, padding: (3, 0), () => {
     ui.label("MOLE AHEAD OF THE TROWELS", style: title_style)
     ui.text(
       "Archaeologists expect deeper things to be older, and you have badly muddled their site. "
@@ -44,10 +45,13 @@ pub fn show_menu(state: App) -> Level {
 
     selected = Level.all[index]
     digits = if state.site_number() is some(number) { "{number}" } else { "" }
-    ui.styled_text([
-      Run { text: " Site {digits}".pad_end(23), style: Style { bold: true } },
-      Run { text: "Type a number to choose another.", style: Style { dim: true } },
-    ])
+    ui.column(() => {
+      ui.styled_text([
+        Run { text: " Site {digits}".pad_end(23), style: Style { bold: true } },
+        Run { text: "Type a number to choose another.", style: Style { dim: true } },
+      ])
+      show_trouble(state)
+    })
   })
 
   selected
@@ -111,7 +115,12 @@ pub fn show_report(game: Dig, state: App) {
       style: if pairs == 0 { panel.good } else { panel.bad },
     )
     ui.text(report.verdict(game.records).text)
+    show_trouble(state)
   })
+}
+
+fn show_trouble(state: App) {
+  if state.trouble is some(trouble) { ui.text(trouble.warning(), style: panel.bad) }
 }
 
 fn standing_text(standing: Standing) -> Text {

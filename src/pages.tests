@@ -1,3 +1,5 @@
+import system { FsError }
+import ./diary_file { Trouble }
 import ./diary { Outcome, Place, outcome_of }
 import ./dig { TimedMove }
 import ./player { Player, at_dig, at_menu }
@@ -241,4 +243,18 @@ test "the longest lines that a diary can give aren't cut short at 80 by 24" {
   player.press("nd")
   screens += player.screen()
   expect screens.contains("1,728 moves") and not screens.contains("…")
+}
+
+test "the menu and the report say why the diary isn't being saved, and still fit" {
+  trouble = each(FsError.all.map(reason => Trouble.refused(reason)) + [:no_home, :damaged])
+  var player = at_report(muddled_by(most_pairs))
+  player.state.trouble = trouble
+  player.press("\x1b[B".repeat(5))
+  report_page = player.screen()
+  player.press("n")
+  for screen in [report_page, player.screen()] {
+    expect screen.contains(trouble.warning()) and not screen.contains("…")
+  }
+
+  expect report_page.contains("layer 11") and player.screen().contains("Site 2")
 }
