@@ -1,7 +1,10 @@
 // These tests run whole games on a simulated machine, each on a terminal of its own.
+import sim
+import unix
 import extra/tui
 import server/scenarios {
-  HostProcess, becomes_true, read_file, read_file_bytes, start_command, wait,
+  HostProcess, becomes_true, read_file, read_file_bytes, set_disk_fault, start_command, wait,
+  write_file,
 }
 import ./main
 
@@ -136,5 +139,195 @@ test "the menu says at once if the diary can't be read or written" with scenario
     var game = start_game("--diary {path}")
     expect game.shows("The diary isn't being saved: {why}.")
     game.quit()
+  })
+}
+
+// Returns the layer that the report gives for each find, from find 1.
+fn Game.layers(edit self) -> List<Int> {
+  screen = @screen()
+  List.filled_by(5, i => {
+    line = screen.lines()
+        .first_where(line => line.contains("({i + 1})") or line.contains("\\{i + 1}/"))
+      else panic("a find is missing")
+    line.words().filter_map(word => word.to_int())[0]
+  })
+}
+
+fn Game.dig(edit self, keys: Str, expected: [Str]) {
+  @press(keys)
+  @finish()
+  for text in expected { expect @screen().contains(text) }
+}
+
+fn beat_my_best() {
+  var game = start_game()
+  expect game.shows("Site 42 ") and game.screen().count(" 0 perfect") == 3
+  game.press("d")
+  expect game.shows("The diary is empty.")
+  game.dig("\x1b\rssdddd", ["Penalty: 6 ", "Moves: 6 ", "Your first dig here."])
+  expect game.layers()[..2] == [10, 10]
+
+  game.dig("rswswswsw", ["Penalty: 6 ", "Moves: 8 ", "A new best!"])
+  game.dig("rasw", ["Moves: 2 ", "A new best!"])
+  game.dig("rws", ["Your best: penalty 6, 0 sharing, 2 moves."])
+  game.quit()
+}
+
+fn watch_and_give_up() {
+  four_digs: List<Text> = ["The Vicarage Garden 42 penalty 6, 0 sharing, 2 moves 4 digs"]
+  saved = read_file_bytes("home/.mole-diary")
+  var game = start_game()
+  game.press("d")
+  expect game.diary_lines() == four_digs
+  game.press("v")
+  wait(125ms)
+  for place in [" 9 =:>", " 8 =:>"] {
+    expect game.shows(place)
+    wait(250ms)
+  }
+
+  game.press("dd")
+  expect game.shows(" 8 =:>")
+  game.finish()
+  expect game.layers() == [9, 10, 11, 4, 8]
+  game.press("\x1b")
+  expect game.diary_lines() == four_digs and read_file_bytes("home/.mole-diary") == saved
+
+  game.press("\rsq")
+  expect game.shows("y yes  any other key no")
+  game.press("y")
+  expect game.process.exit_code() == 0 and saved_lines() == four_digs
+
+  game = start_game()
+  game.press("\rf")
+  game.wait_for("Caught!")
+  game.press("\x03")
+  expect game.process.exit_code() == 130
+  expect saved_lines() == ["The Vicarage Garden 42 penalty 6, 0 sharing, 0 moves 5 digs"]
+}
+
+fn earn_the_best_verdict() {
+  ending: [Str] = ["Penalty: 0 ", "A textbook dig.", "Moves: 56 "]
+  var game = start_game()
+  game.dig("\rddwwwdddwddsdddssssdwaasdaaaadwaasdassddwsssawwdddddwssd", ending + ["A new best!"])
+  expect game.layers() == [9, 10, 11, 12, 13]
+  game.press("n")
+  expect game.shows("5 finds   1 perfect") and game.screen().count(" 0 perfect") == 2
+
+  game.press("dv")
+  match each("left alone", "paused halfway", "fast-forwarded") {
+    "fast-forwarded" => game.press("f")
+    "paused halfway" => {
+      wait(7s)
+      game.press("p")
+      wait(3s)
+      game.press("pf")
+    }
+    else => {}
+  }
+
+  game.wait_for("a history of the town")
+  expect game.layers() == [9, 10, 11, 12, 13] and ending.all(text => game.shows(text))
+  game.quit()
+}
+
+fn share_the_diary() {
+  var first = start_game(), second = start_game()
+  first.process.type_text("\x1b[B")
+  first.dig("\r", ["The Market Square"])
+  second.dig("\rsw", ["The Vicarage Garden"])
+  first.quit()
+  second.quit()
+  [garden, market] = saved_lines() else panic("there aren't two lines")
+  expect garden == "The Vicarage Garden 42 penalty 0, 0 sharing, 56 moves 7 digs *"
+  expect market.starts_with("The Market Square 42 ") and market.ends_with(" 1 dig")
+}
+
+test "one diary lasts through several games, with their digs and replays" with scenarios {
+  set_time_limit(120s)
+  on_machine(() => {
+    beat_my_best()
+    watch_and_give_up()
+    earn_the_best_verdict()
+    share_the_diary()
+  })
+}
+
+test "the report compares a dig with a best that another game has saved meanwhile" with scenarios {
+  on_machine(() => {
+    var first = start_game(), second = start_game()
+    first.dig("\r", ["Your first dig here."])
+    second.dig("\rsw", ["Your best: penalty 6, 0 sharing, 0 moves."])
+  })
+}
+
+test "after a save fails, the game keeps its results and leaves the file alone" with scenarios {
+  on_machine(() => {
+    var game = start_game()
+    game.dig("\rsw", ["Your first dig here."])
+    is_full = each(true, false)
+    if is_full { set_disk_fault(:full) } else { write_file("home/.mole-diary", "shopping list") }
+    before = read_file_bytes("home/.mole-diary")
+    game.dig("rs", ["A new best!", "The diary isn't being saved: "])
+
+    if is_full { set_disk_fault(:ok) }
+    game.dig("r", ["A new best!", "The diary isn't being saved: "])
+    game.press("n")
+    expect game.shows("The diary isn't being saved: ")
+    game.press("d")
+    expect game.diary_lines() == ["The Vicarage Garden 42 penalty 6, 0 sharing, 0 moves 3 digs"]
+    game.quit()
+    expect read_file_bytes("home/.mole-diary") == before
+  })
+}
+
+// The dig is paused, and will be saved as soon as the player leaves it.
+fn caught_game(keys: Str) -> Game {
+  var game = start_game()
+  game.press("\r{keys}f")
+  game.wait_for("Caught!")
+  game.press("p")
+  game
+}
+
+const slower_dig = "The Vicarage Garden 42 penalty 6, 0 sharing, 2 moves 1 dig"
+const both_digs = "The Vicarage Garden 42 penalty 6, 0 sharing, 0 moves 2 digs"
+
+// No save takes this many file operations.
+const most_operations = 24
+
+test "two games that save at the same time both keep their digs" with scenarios {
+  set_time_limit(120s)
+  on_machine(() => {
+    (first, second) = (caught_game(""), caught_game("sw"))
+    operation = each(1..=most_operations)
+    (_, interrupted) =
+      sim.pause_at_file_operation(operation, 500ms, () => first.quit(), _ => second.quit())
+    if interrupted is none { second.quit() }
+    expect operation < most_operations or interrupted is none
+    expect saved_lines() == [both_digs]
+  })
+}
+
+test "a game that's stopped at any point of a save loses no entry, and doubles none"
+    with scenarios {
+  set_time_limit(120s)
+  on_machine(() => {
+    caught_game("sw").quit()
+    game = caught_game("")
+    (operation, signal) = (each(1..=most_operations), each(unix.SignalKind.kill, :term))
+    _ = sim.pause_at_file_operation(
+      operation,
+      500ms,
+      () => game.press("n"),
+      _ => game.process.signal(signal),
+    )
+    if game.process.wait_for_exit(1s) is none { game.quit() }
+    lines = saved_lines()
+    expect lines == [both_digs] or (signal is :kill and lines == [slower_dig])
+
+    // Nothing that it left behind stops the next save.
+    caught_game("").quit()
+    expect saved_lines()[0].ends_with(if lines == [both_digs] { " 3 digs" } else { " 2 digs" })
   })
 }
