@@ -72,7 +72,7 @@ pub fn save(path: Path, place: Place, outcome: Outcome) -> (Diary, Standing) fai
   saved else panic("an update that succeeds has called its closure")
 }
 
-fn encode(diary: Diary) -> List<u8> {
+pub fn encode(diary: Diary) -> List<u8> {
   claim decode(result) == diary
 
   body = bytes.encode(diary)

@@ -2,10 +2,16 @@
 //
 // Keep this to starting, a key or two and quitting. Test whole screens with a ui.Session.
 import exec
+import io
 import net
 import settings
 import tasks
 import extra/tui
+import /src/diary { Diary, Outcome, Place }
+import /src/diary_file
+import /src/dig { TimedMove }
+import /src/finds { Find }
+import /src/records { Record }
 
 // Plays the program's output on `screen`, which is a terminal emulator, until that shows `text`.
 fn wait_for(terminal: net.Conn, edit screen: tui.Pane, text: Str) {
@@ -15,7 +21,23 @@ fn wait_for(terminal: net.Conn, edit screen: tui.Pane, text: Str) {
   }
 }
 
+// Each site has as many finds and moves as a dig can.
+fn thousand_sites() -> Diary {
+  outcome = Outcome {
+    records: List.filled_by(9, i => Record { find: Find.all[i], layer: i + 1 }),
+    moves: List.filled_by(1440, i => TimedMove { tick: i * 2, direction: :down }),
+  }
+
+  var diary = Diary.new()
+  for n in 0..1000 {
+    _ = diary.enter(Place { level: :bypass, seed: u32.max_value() - u32(n) }, outcome)
+  }
+
+  diary
+}
+
 fn main() {
+  io.save(".mole-diary", diary_file.encode(thousand_sites()))
   program = settings.program("PROGRAM") else panic("PROGRAM isn't set")
   options = exec.Start {
     input: :terminal,
@@ -26,9 +48,19 @@ fn main() {
     settings: [exec.EnvVar { name: "HOME", value: "." }],  // so that the real diary is left alone
   }
 
+  started_at = Clock.monotonic()
   :started(child) = exec.start(program, options) else panic("it didn't start")
   terminal = Exec.stream(child, :input) else panic("it has no terminal")
   var screen = tui.Pane.new(80, 24, 0)
+  wait_for(terminal, edit screen, "1000 perfect")
+  if Clock.monotonic() - started_at > 1s { panic("the menu took over a second to open") }
+
+  opened_at = Clock.monotonic()
+  terminal.add("d".bytes)
+  wait_for(terminal, edit screen, "1,440 moves")
+  if Clock.monotonic() - opened_at > 1s { panic("the diary took over a second to open") }
+
+  terminal.add("\x1b".bytes)
   wait_for(terminal, edit screen, "MOLE AHEAD OF THE TROWELS")
 
   // The hardest level's sites take the longest to find.
@@ -47,4 +79,5 @@ fn main() {
   // Read to the end, since it can't end while the terminal's buffer is full.
   while tasks.limit_waits(10s, () => terminal.next()) is not none {}
   if not exec.wait_for_end(child) is :exited(0) { panic("it didn't end cleanly") }
+  if diary_file.load(".mole-diary").entries.size != 1001 { panic("it didn't save the dig") }
 }
