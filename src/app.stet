@@ -104,7 +104,15 @@ pub fn App.start_dig_at(edit self, place: Place) {
 }
 
 // The replay is tried out of sight first, so that one that would end differently is never shown.
-pub fn App.start_replay(edit self, take entry: Entry) {
+pub fn App.start_replay(edit self, entry: Entry) {
+  claim if entry.best.follows_from(new_dig(entry.place.level, entry.place.seed)) {
+    @watched == entry
+      and @screen is :digging(game)
+      and identical(game, new_dig(entry.place.level, entry.place.seed))
+  } else {
+    identical(self, App { ..old self, unplayable: entry.place })
+  }
+
   start = new_dig(entry.place.level, entry.place.seed)
   if not entry.best.follows_from(start) {
     @unplayable = entry.place
@@ -125,6 +133,15 @@ pub fn App.leave_replay(edit self) {
 // Call this before leaving a dig. Once the mole is caught nothing can change how it ends, so it's
 // played out and entered.
 pub fn App.finish_if_caught(edit self) {
+  claim if (old self).screen is :digging(was)
+      and was.site.mole is none
+      and not was.is_over()
+      and old @watched is none {
+    App.enter.calls.size == 1 and @screen is :digging(now) and now.is_over()
+  } else {
+    identical(self, old self)
+  }
+
   if @watched is not none { return }
   if edit @screen is :digging(game) and game.site.mole is none and not game.is_over() {
     while not game.is_over() { game.tick() }
@@ -184,6 +201,18 @@ pub fn App.beat(edit self) {
       and @speed
         == if was.site.mole is none and old @speed is :normal { :hurried } else { old @speed }
   }
+
+  // A dig is entered just once, when its last find is recorded, and a replay never is.
+  claim App.enter.calls.size
+    == if (old self).screen is :digging(was)
+        and @screen is :digging(now)
+        and not was.is_over()
+        and now.is_over()
+        and @watched is none {
+          1
+        } else {
+          0
+        }
 
   if edit @screen is :digging(game) {
     if game.site.mole is none and @speed is :normal { @speed = :hurried }

@@ -3,7 +3,7 @@ import bytes
 import crc
 import io
 import system { FsError }
-import ./diary { Diary, Outcome, Place, Standing }
+import ./diary { Diary, Outcome, Place, Standing, keeps_entries }
 
 const heading = "Mole diary\n"
 
@@ -53,23 +53,40 @@ pub fn check_writable(path: Path) fails Trouble {
 // Enters the dig in the diary that the file holds now, which another game may have added to.
 // Returns that diary, and how the dig compares.
 pub fn save(path: Path, place: Place, outcome: Outcome) -> (Diary, Standing) fails Trouble {
+  claim never uses files except [io.update]
+
   var saved: (Diary, Standing)? = none
   io.update(path, wait: time_for_turn, contents => {
-    var diary = if contents is some(had) {
-      decode(had) else fail Trouble.damaged
-    } else {
-      Diary.new()
-    }
-
-    standing = diary.enter(place, outcome)
-    encoded = encode(diary)
+    (updated, diary, standing) = with_dig(contents, place, outcome)
     saved = (diary, standing)
-    encoded
+    updated
   }) catch io.Error(e) {
     fail Trouble.refused(e.reason)
   }
 
   saved else panic("an update that succeeds has called its closure")
+}
+
+// Returns the file's new contents, the diary that they hold, and how the dig compares.
+fn with_dig(contents: [u8]?, place: Place, outcome: Outcome) -> (List<u8>, Diary, Standing)
+    fails Trouble {
+  claim fails == (contents is some(had) and decode(had) is none)
+  claim if succeeds {
+    decode(result.0) == result.1 and result.1.entries[0].place == place
+  }
+
+  claim if succeeds and contents is some(had) and decode(had) is some(before) {
+    keeps_entries(before, result.1)
+  }
+
+  var diary = if contents is some(had) {
+    decode(had) else fail Trouble.damaged
+  } else {
+    Diary.new()
+  }
+
+  standing = diary.enter(place, outcome)
+  (encode(diary), diary, standing)
 }
 
 pub fn encode(diary: Diary) -> List<u8> {

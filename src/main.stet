@@ -25,6 +25,9 @@ const time_to_stop = 5s
 // A seed that's chosen for the player is short enough to pass on to a friend.
 const random_seeds = 100_000
 
+// There's no other way to change a file.
+claim never uses files except [files.read, diary_file.check_writable, diary_file.save]
+
 fn diary_path(options: Options) -> Path? {
   if options.diary is some(file) { return file.path() }
   settings.path("HOME/.mole-diary") catch _ { none }
