@@ -29,7 +29,16 @@ pub fn Trouble.warning(self) -> Text {
 pub fn load(path: Path) -> Diary fails Trouble {
   claim never uses files except [files.read]
 
-  contents = io.read(path) catch e {
+  contents = {
+    // The path could name anything, such as a pipe that would never open, or a huge file.
+    if io.stat(path)?.kind is some(kind) and kind is not :file | :folder {
+      fail Trouble.refused(:not_file)
+    }
+
+    file = io.open(path)
+    if file.read_exact(0, heading.size) != heading.bytes { fail Trouble.damaged }
+    file.read_all()
+  } catch io.Error(e) {
     if e.reason is :missing { return Diary.new() }
     fail Trouble.refused(e.reason)
   }
@@ -42,7 +51,7 @@ data OnlyLooking {}
 // Goes through the start of a save, so that the player hears of trouble before digging.
 pub fn check_writable(path: Path) fails Trouble {
   {
-    if io.exists(path) { _ = io.open_to_write(path, create: false) }
+    { _ = io.open_to_write(path, create: false) } catch io.Error { reason: :missing, .. } {}
     io.update(path, wait: 0s, _ => fail OnlyLooking {}) catch OnlyLooking(_) {}
   } catch e {
     // It's only busy while another game saves.

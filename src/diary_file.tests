@@ -1,3 +1,4 @@
+import file_details
 import system { FakeDisk, FakeLog }
 import ./diary { outcome_of }
 
@@ -36,6 +37,14 @@ test "a file with any byte changed, cut short or added to is damaged, and is lef
     expect save("diary", market, outcome_of([1, 2, 3], 1)) fails :damaged
     expect io.read("diary") == sample
   }
+}
+
+test "the diary may be a link, even to a file that's yet to be made" {
+  file_details.make_symlink("elsewhere", "diary")
+  expect load("diary").entries == []
+  check_writable("diary")
+  (diary, _) = save("diary", garden, outcome_of([2, 1, 3], 2))
+  expect load("elsewhere") == diary
 }
 
 test "a full disk leaves the file as it was" {
