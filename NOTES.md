@@ -41,7 +41,8 @@
 - A letter does the same in either case.
 - `q`, `r` and `n` ask first from when the clock first runs until the mole is caught or the last
   find is recorded, even in a window that's too small. At other times they act at once, as Ctrl-C
-  always does. While a question is showing, the help says only "y yes  any other key no".
+  always does, once any save is done.
+- While a question is showing, the help says only "y yes  any other key no".
 - `f` never asks.
 - A new site has at least half of its pairs muddled, and each find starts in a layer of its own. It
   opens within two seconds.
@@ -65,3 +66,5 @@
 - A diary that can't be read, is damaged or can't be written is left as it is. New results are kept
   until I quit, and the menu and the report say "The diary isn't being saved", and why. A missing
   folder isn't made.
+- A save waits up to three seconds for another game's, and then fails. Keys wait with it, even Ctrl-C.
+  If the save of a caught dig fails as I quit, there's no screen left to say so.
