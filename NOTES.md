@@ -1,13 +1,10 @@
 # Notes
 
 ## Open questions
-- **Should a game try to save again after it has failed to?** For now it leaves the file alone until
-  it's restarted, even if the fault is mended. A save that reports a failure may still have been
-  made, so trying it again could count a dig twice.
-- **Is a file with no bytes an empty diary?** Only a missing file is said to be. For now it counts as
-  damaged, since it may be a diary that was wiped.
-- **Does a digit still replace the menu's number after Backspace?** For now it adds to what's left,
-  so 42, Backspace and 7 give 47.
+- **Should `u` go back past the uncovering of a find?** The ticket has it go back as far as my first
+  move, but that would wipe a record, and SPEC.md and rule 1 say that a record never changes. For now
+  the rule wins: a move that was made before the latest find was recorded can't be taken back, and
+  `u` says "Nothing to take back. Paused." Later moves still can.
 
 ## Rules that must always hold
 1. Once a find is uncovered, it's recorded at the layer where it lay, and that never changes.
@@ -24,6 +21,8 @@
 10. A best is only ever replaced by a strictly better dig, and no saved entry is lost, even if the
     game is killed while saving, or another game shares the diary.
 11. A replay records every find in the same layer as the dig that I played.
+12. Once a move is taken back, the dig goes on just as if I had never made it.
+13. The replay of a dig shows only the moves that I kept, and ends as the dig did.
 
 ## Other rules
 - The diggers work along one layer and back along the next, and take stones as fast as soil. A layer
@@ -51,13 +50,22 @@
 - `n` adds one to the site's number. A number gives a different site at each level.
 - It exits with 0 after `q`, 130 after Ctrl-C, 1 with no terminal and 2 for a bad option.
 - A move is a cell that the mole walks, digs or shoves its way into before the last find is recorded.
-  Blocked and forgotten keys don't count, and moves don't affect the penalty or the verdict.
+  Blocked and forgotten keys don't count, nor do moves that I took back, and moves don't affect the
+  penalty or the verdict.
+- `u` puts the whole dig back to the moment just before my last move, and the mole forgets any key
+  that it was remembering. A roof that was trembling then has only the rest of its warning left, as
+  after a pause.
+- `u` works just when `q` would ask first, except in a window that's too small, and the help shows
+  "u undo" just then. At a question it's just another key.
+- `u` always pauses, and says "Move taken back. Paused." or "Nothing to take back. Paused." That
+  lasts until the clock runs or another message replaces it, so a withdrawn question leaves "Paused."
 - A dig is entered and saved once, when its last find is recorded. One that's left after the mole is
   caught, even by Ctrl-C or a signal, is entered as it would have ended. No other unfinished dig is.
 - The best at a level and site number has the lowest penalty, then the fewest finds sharing a layer,
   then the fewest moves. A tie keeps the earlier dig, but still counts as a dig and as last entered.
 - The menu's number has no leading zeros, and ignores a digit that would pass 4294967295. Looking at
   the diary or a replay leaves it alone, but after a dig from the diary, `n` goes on from that site.
+- After Backspace, a digit adds to what's left of the menu's number, so 42, Backspace and 7 give 47.
 - A replay goes by the dig's clock, so it leaves out pauses, and shows at normal speed what I
   fast-forwarded. Its moves don't end a fast-forward. Nothing asks first, and it's never entered.
 - An entry can't be replayed unless its moves are all made on time, and put each find in its layer.
@@ -65,6 +73,7 @@
   entries from then on, and its report compares the dig with those too.
 - A diary that can't be read, is damaged or can't be written is left as it is. New results are kept
   until I quit, and the menu and the report say "The diary isn't being saved", and why. A missing
-  folder isn't made.
+  folder isn't made. After a failed save, the game leaves the file alone until it's restarted.
+- A missing file is an empty diary, and so is a file with no bytes.
 - A save waits up to three seconds for another game's, and then fails. Keys wait with it, even Ctrl-C.
   If the save of a caught dig fails as I quit, there's no screen left to say so.
