@@ -36,7 +36,8 @@ pub fn load(path: Path) -> Diary fails Trouble {
     }
 
     file = io.open(path)
-    if file.read_exact(0, heading.size) != heading.bytes { fail Trouble.damaged }
+    is_empty = file.read_exact(0, 1) is none
+    if not is_empty and file.read_exact(0, heading.size) != heading.bytes { fail Trouble.damaged }
     file.read_all()
   } catch io.Error(e) {
     if e.reason is :missing { return Diary.new() }
@@ -80,6 +81,7 @@ pub fn save(path: Path, place: Place, outcome: Outcome) -> (Diary, Standing) fai
 fn with_dig(contents: [u8]?, place: Place, outcome: Outcome) -> (List<u8>, Diary, Standing)
     fails Trouble {
   claim fails == (contents is some(had) and decode(had) is none)
+  claim if contents is some(had) and had.is_empty() { succeeds and result.1.entries.size == 1 }
   claim if succeeds {
     decode(result.0) == result.1 and result.1.entries[0].place == place
   }
@@ -106,6 +108,8 @@ pub fn encode(diary: Diary) -> List<u8> {
 }
 
 fn decode(contents: [u8]) -> Diary? {
+  // A file with no bytes has nothing to lose.
+  if contents.is_empty() { return Diary.new() }
   rest = try contents.strip_prefix(heading)
   checksum = try rest.be32(0)
   body = rest[4..]

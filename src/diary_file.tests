@@ -12,6 +12,15 @@ test "a missing file is an empty diary, and looking doesn't make one" {
   expect load("diary").entries == [] and Fs.files.is_empty()
 }
 
+test "a file with no bytes is an empty diary, which looking leaves alone and a save fills" {
+  Fs.files["diary"] = []
+  check_writable("diary")
+  expect load("diary").entries == [] and io.read("diary").is_empty()
+
+  (diary, standing) = save("diary", garden, outcome_of([2, 1, 3], 4))
+  expect standing == :first and diary.entries.size == 1 and load("diary") == diary
+}
+
 test "a save adds to what the file holds, and reads back" {
   expect save("diary", garden, outcome_of([2, 1, 3], 4)).1 == :first
   expect save("diary", market, outcome_of([1, 2, 3], 9)).1 == :first
@@ -28,7 +37,8 @@ test "a file with any byte changed, cut short or added to is damaged, and is lef
   for at in 0..whole.size {
     var changed = copy whole
     changed[at] ^= 1
-    samples.append([changed, copy whole[..at]])
+    samples.push(changed)
+    if at > 0 { samples.push(copy whole[..at]) }
   }
 
   for sample in samples {

@@ -133,6 +133,18 @@ test "a file that isn't a diary is left alone, and the game plays on" with scena
   })
 }
 
+test "a file with no bytes is an empty diary, and a dig is saved in it" with scenarios {
+  on_machine(() => {
+    write_file("home/blank", "")
+    var game = start_game("--diary home/blank")
+    expect not game.shows("isn't being saved")
+    game.dig("\rs", ["Your first dig here."])
+    game.quit()
+    expect saved_lines("--diary home/blank")
+      == ["The Vicarage Garden 42 penalty 6, 0 sharing, 1 move 1 dig"]
+  })
+}
+
 test "the menu says at once if the diary can't be read or written" with scenarios {
   on_machine(() => {
     (path, why) = each(("home", "it's a folder"), ("away/diary", "its folder doesn't exist"))
