@@ -36,6 +36,9 @@ pub type Dig {
   pub readonly ticks: Size = 0,
   pub readonly activity: Activity = :idle,
   pub readonly is_facing_left: Bool = false,
+  // The dig just before the last move, unless a find has been recorded since: a record is for good.
+  // Frozen, so that copying a dig doesn't copy all the earlier ones that this leads back to.
+  pub readonly before_last_move: Frozen<Dig>? = none,
 }
   // The diggers are always just as far along as the clock says.
   claim @site.scraped == @ticks / @pace
@@ -44,11 +47,11 @@ pub type Dig {
   claim every i in 1..@records.size { @records[i - 1].layer <= @records[i].layer }
   claim every record in @records { 1 <= record.layer <= @site.scraped.ceil_div(columns) }
 
-  // Only a tick moves the clock, and by one.
-  claim every method except [tick] { @ticks == old @ticks }
+  // Only a tick moves the clock on, and by one.
+  claim every method except [tick, take_back] { @ticks == old @ticks }
 
   // Soil can't get nearer to falling any faster than the clock runs, or fall before its time.
-  claim every method {
+  claim every method except [take_back] {
     every spot in 0..cell_count {
       progress_of(@site.cells[spot]) <= progress_of((old @site).cells[spot]) + @ticks - old @ticks
         or (old @site).cells[spot] is not :soil(_)
@@ -78,7 +81,7 @@ pub type Dig {
   }
 
   // A move is counted just when the mole gets to another cell with a find still to be recorded.
-  claim every method {
+  claim every method except [take_back] {
     @moves.size
       == (old @moves).size
         + if @site.mole is some(now) and (old @site).mole != now and not @is_over() { 1 } else { 0 }
@@ -170,15 +173,25 @@ pub fn Dig.steer(edit self, direction: Direction) {
 
   match @activity {
     :idle => {
+      before = Frozen.of(self)
       if direction is :left | :right { @is_facing_left = direction is :left }
       move = @site.burrow(direction)
       if move is :blocked { return }
       @activity = :busy(@ticks + ticks_for(move), none)
-      if not @is_over() { @moves.push(TimedMove { tick: @ticks, direction }) }
+      if @is_over() { return }
+      @moves.push(TimedMove { tick: @ticks, direction })
+      @before_last_move = before
     }
     :busy(until, _) => @activity = :busy(until, direction)
     :dazed(_) => {}
   }
+}
+
+// Goes back to the moment just before the last move. Returns false if there's none to take back.
+pub fn Dig.take_back(edit self) -> Bool {
+  before = @before_last_move else return false
+  self = copy before.value
+  true
 }
 
 // Makes the next of an earlier dig's moves, if it's due. Call this before each tick of a replay.
@@ -264,7 +277,11 @@ pub fn Dig.tick(edit self) {
 
   if @is_over() { return }
   @ticks += 1
-  if @ticks % @pace == 0 and @site.scrape() is some(record) { @records.push(record) }
+  if @ticks % @pace == 0 and @site.scrape() is some(record) {
+    @records.push(record)
+    @before_last_move = none
+  }
+
   if @ticks % ticks_per_sink == 0 and @site.sink() { @activity = :dazed(@ticks + dazed_ticks) }
   @site.strain()
 

@@ -1,4 +1,5 @@
-import ./sketch { ground_of, looks_like }
+import random
+import ./sketch { ground_of, looks_like, riddled_ground }
 
 fn tick_for(edit game: Dig, ticks: Int) {
   for _ in 0..ticks { game.tick() }
@@ -171,4 +172,81 @@ test "moves stop counting when the last find is recorded, even in the same tick"
   finish(edit game)
   game.steer(:right)
   expect looks_like(game.site, ["_###", "#  m"]) and game.moves.size == 1
+}
+
+test "moves are taken back one at a time, each to the moment before it, as far as the first" {
+  var game = Dig.new(ground_of(["###", "#3#", "m##", "#", "1"]), 4), earlier = List<Dig>()
+  for direction in [Direction.right, :down, :left] {
+    tick_for(edit game, 5)
+    earlier.push(game)
+    game.steer(direction)
+  }
+
+  tick_for(edit game, 7)
+  for was in reverse earlier { expect game.take_back() and game == was }
+  expect not game.take_back() and game == earlier[0]
+}
+
+test "a blocked key isn't taken back, and the mole faces as it did before its move" {
+  var game = Dig.new(ground_of(["mO", "#O", "#", "1"]), slow)
+  for direction in [Direction.left, :down, :right] {
+    game.steer(direction)
+    tick_for(edit game, 5)
+  }
+
+  expect game.take_back() and game.ticks == 5 and game.moves.is_empty() and game.is_facing_left
+}
+
+test "taking back forgets a remembered key, whether or not it has been followed" {
+  var game = Dig.new(ground_of(["m", "#", "1"]), slow)
+  for direction in [Direction.right, :down] { game.steer(direction) }
+  (ticks, back_to, line) = each((2, 0, "m#"), (3, 3, " m"), (9, 3, " m"))
+  tick_for(edit game, ticks)
+  expect game.take_back() and game.ticks == back_to and game.activity is :idle
+
+  tick_for(edit game, 10)
+  expect looks_like(game.site, [line, "##"])
+}
+
+test "a move from before a find was recorded can't be taken back, but a later one can" {
+  var game = Dig.new(ground_of(["3", "#", "m", "#1"]), 3)
+  game.steer(:right)
+  var with_no_key = copy game
+  game.steer(:right)  // This is followed in the tick that records the find, just after it.
+  tick_for(edit with_no_key, 3)
+  tick_for(edit game, 5)
+  expect game.moves.size == 2 and game.take_back() and game == with_no_key
+  expect not game.take_back() and game == with_no_key and game.records.size == 1
+}
+
+// The slow way to the moment before the last move: dig afresh, and stop when that's due.
+fn dug_until_last(start: Dig, moves: [TimedMove]) -> Dig {
+  var game = copy start
+  while game.ticks < moves[moves.size - 1].tick {
+    game.follow(moves)
+    game.tick()
+  }
+
+  game
+}
+
+test "taking back gives the dig that never had that move, unless a record would go" (seed: u32) {
+  start = Dig.new(riddled_ground(seed), 3)
+  var game = copy start, rng = random.new(seed)
+  for _ in 0..60 {
+    for _ in 0..rng.below(3) { game.steer(Direction.all[rng.below(4)]) }
+    tick_for(edit game, rng.below(8))
+    while rng.chance(0.25) {
+      was = copy game
+      expected = if was.moves.is_empty() { was } else { dug_until_last(start, was.moves) }
+      if was.moves.is_empty() or expected.records != was.records {
+        expect not game.take_back() and game.site == was.site and game.ticks == was.ticks
+      } else {
+        expect game.take_back() and game.site == expected.site and game.moves == expected.moves
+        expect game.ticks == expected.ticks and game.activity == expected.activity
+      }
+
+      expect game.records == was.records
+    }
+  }
 }
