@@ -7,11 +7,19 @@ import ./ground { Cell }
 import ./muddle { Level, new_dig }
 
 // A dig is `unstarted` until its clock first runs.
-pub table Speed | ticks_per_beat: Size {
-  unstarted     | 0
-  paused        | 0
-  normal        | 1
-  hurried       | 24
+pub type Speed = unstarted | paused(Pause) | normal | hurried
+
+table Speed.ticks_per_beat(self) -> Size {
+  :unstarted or :paused(_) => 0
+  :normal                  => 1
+  :hurried                 => 24
+}
+
+// What the news says of a pause. It's part of the speed, so it can't outlast that pause.
+pub table Pause        | news: Str {
+  plain                | "Paused."
+  move_taken_back      | "Move taken back. Paused."
+  nothing_to_take_back | "Nothing to take back. Paused."
 }
 
 pub type Screen = menu | diary | digging(Dig) | report(Dig)
@@ -51,7 +59,7 @@ pub data App {
 // Returns the site of the dig or the replay.
 pub fn App.place(self) -> Place { @watched?.place else Place { level: @level, seed: @seed } }
 
-pub fn App.is_paused(self) -> Bool { @speed is :unstarted | :paused }
+pub fn App.is_paused(self) -> Bool { @speed is :unstarted | :paused(_) }
 
 // Says whether there's a dig that the player would lose by leaving.
 pub fn App.is_playing(self) -> Bool {
@@ -65,7 +73,7 @@ pub fn App.is_playing(self) -> Bool {
 // The dig stays paused if the question is withdrawn.
 pub fn App.ask(edit self, exit: Exit) {
   @question = exit
-  @speed = :paused
+  @speed = :paused(:plain)
 }
 
 // Returns the site number that the menu shows, or none if it has no digits.
@@ -170,8 +178,14 @@ pub fn App.steer(edit self, direction: Direction) {
   }
 }
 
+pub fn App.undo(edit self) {
+  if @is_playing() and edit @screen is :digging(game) {
+    @speed = :paused(if game.take_back() { :move_taken_back } else { :nothing_to_take_back })
+  }
+}
+
 pub fn App.toggle_pause(edit self) {
-  @speed = if @is_paused() { :normal } else { :paused }
+  @speed = if @is_paused() { :normal } else { :paused(:plain) }
 }
 
 pub fn App.toggle_hurry(edit self) {
@@ -197,7 +211,7 @@ pub fn App.beat(edit self) {
   // Nothing else slows it, and a tremor doesn't end a fast-forward.
   claim if (old self).screen is :digging(was) {
     @screen is :digging(now)
-      and (now.ticks == was.ticks + @speed.ticks_per_beat or now.is_over() or is_mole_warned(now))
+      and (now.ticks == was.ticks + @speed.ticks_per_beat() or now.is_over() or is_mole_warned(now))
       and @speed
         == if was.site.mole is none and old @speed is :normal { :hurried } else { old @speed }
   }
@@ -218,7 +232,7 @@ pub fn App.beat(edit self) {
     if game.site.mole is none and @speed is :normal { @speed = :hurried }
     if game.is_over() { return }
     spec first = game
-    for done in 0..@speed.ticks_per_beat {
+    for done in 0..@speed.ticks_per_beat() {
       invariant if done == 0 { identical(game, first) } else { not is_mole_warned(game) }
       invariant game.is_over() or game.ticks == first.ticks + done
 

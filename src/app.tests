@@ -2,15 +2,9 @@
 import random
 import ./dig { TimedMove }
 import ./grid
-import ./player { Player, at_menu, at_site }
+import ./player { Player, at_garden_42, at_menu, at_site }
 
 const perfect_keys = "ddwwwdddwddsdddssssdwaasdaaaadwaasdassddwsssawwdddddwssd"
-
-fn at_garden_42() -> Player {
-  var player = at_menu()
-  player.press("42\r")
-  player
-}
 
 fn digs_of(player: Player) -> List<Int> { player.state.diary.entries.map(entry => Int(entry.digs)) }
 

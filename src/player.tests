@@ -14,6 +14,12 @@ pub fn at_menu() -> Player {
   Player { state: App { seed: 1 }, session: ui.Session.new((80, 24)) }
 }
 
+pub fn at_garden_42() -> Player {
+  var player = at_menu()
+  player.press("42\r")
+  player
+}
+
 pub fn at_dig(take game: Dig) -> Player {
   var player = at_menu()
   player.state.screen = :digging(game)
@@ -35,6 +41,16 @@ pub fn Player.frame_in(edit self, palette: ColorSupport) -> Frame {
 }
 
 pub fn Player.screen(edit self) -> Text { @frame().text() }
+
+pub fn Player.news(edit self) -> Text {
+  screen = @screen()
+  screen.lines()[22]
+}
+
+pub fn Player.help(edit self) -> Text {
+  screen = @screen()
+  screen.lines()[23]
+}
 
 pub fn Player.press(edit self, keys: Str) {
   @session.send_keys(keys)

@@ -146,6 +146,7 @@ fn run_dig(edit state: App, is_over: Bool) {
   }
 
   if is_pressed(:char('f'), help: "fast-forward") { state.toggle_hurry() }
+  if state.is_playing() and is_pressed(:char('u'), help: "undo") { state.undo() }
   if ui.every("beat", dig.tick_time) { state.beat() }
   if is_over and ui.after("report", wait_for_report) { state.open_report() }
 }
@@ -160,7 +161,7 @@ fn news(game: Dig, state: App) -> Text {
     return "You're the mole, =:>. Get 1 highest and {game.finds().size} lowest. Press an arrow to begin."
   }
 
-  if state.speed is :paused { return "Paused." }
+  if state.speed is :paused(pause) { return pause.news }
   if game.site.mole is none {
     return "Caught! You're carried off in a bucket, and the dig goes on without you."
   }

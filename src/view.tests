@@ -172,28 +172,23 @@ test "a stall doesn't use up a roof's warning" {
   expect player.screen().contains("≈~≈") and player.game().ticks == 1
 }
 
-fn news_line(edit player: Player) -> Text {
-  screen = player.screen()
-  screen.lines()[22]
-}
-
 test "the news follows the dig, from the first prompt to the last find" {
   var player = at_site(["4##", "1#2", "###", "#m#"], 1)
-  expect news_line(edit player)
+  expect player.news()
     == "You're the mole, =:>. Get 1 highest and 3 lowest. Press an arrow to begin."
 
   player.press("s")
-  expect news_line(edit player) == "Dig under a find to sink it. Walk into one to shove it."
+  expect player.news() == "Dig under a find to sink it. Walk into one to shove it."
 
   player.wait(30)
-  expect news_line(edit player) == "Uncovered in layer 2: fondue pot, 1974."
+  expect player.news() == "Uncovered in layer 2: fondue pot, 1974."
 
   player.press("p")
-  expect news_line(edit player) == "Paused."
+  expect player.news() == "Paused."
 
   player.press("p")
   player.wait(2)
-  expect news_line(edit player) == "That's the last find. The professor is writing it all up."
+  expect player.news() == "That's the last find. The professor is writing it all up."
 }
 
 test "the report waits a second and a half after the last find" {
@@ -359,14 +354,14 @@ test "q stops the clock and asks, Down withdraws the question, and Q then Y quit
   var player = at_menu()
   player.press("\rsq")
   asked = player.screen()
-  expect news_line(edit player) == "Give up this dig and quit? Press y."
+  expect player.news() == "Give up this dig and quit? Press y."
   player.wait(200)
   expect player.screen() == asked
 
   mole = player.game().site.mole
   player.press("\x1b[B")
   player.wait(5)
-  expect news_line(edit player) == "Paused." and player.game().site.mole == mole
+  expect player.news() == "Paused." and player.game().site.mole == mole
 
   player.press("QY")
   expect player.session.has_quit()
@@ -379,11 +374,11 @@ test "r twice keeps the dig, r then y starts it again, and n then acts at once" 
   player.press("s")
   moved = player.game()
   player.press("r")
-  expect news_line(edit player) == "Give up this dig and retry this site? Press y."
+  expect player.news() == "Give up this dig and retry this site? Press y."
 
   player.press("r")
   player.wait(5)
-  expect news_line(edit player) == "Paused." and player.game().site.cells == moved.site.cells
+  expect player.news() == "Paused." and player.game().site.cells == moved.site.cells
 
   player.press("ry")
   expect player.screen() == beginning
@@ -395,7 +390,7 @@ test "r twice keeps the dig, r then y starts it again, and n then acts at once" 
 test "n asks too, and y then goes on to the next site" {
   var player = at_menu()
   player.press("\rsn")
-  expect news_line(edit player) == "Give up this dig and go on to a new site? Press y."
+  expect player.news() == "Give up this dig and go on to a new site? Press y."
   player.press("y\r")
   expect player.screen().contains("site 2\n") and player.screen().contains("to begin.")
 }
@@ -460,27 +455,22 @@ test "the news says to dig down in layer 17, and that there's only bedrock below
     (18, "The trowels are in your layer, and there's only bedrock below."),
   )
   var player = in_danger(layer)
-  expect news_line(edit player) == expected
+  expect player.news() == expected
 }
 
 test "the mole is warned in every layer, and told to dig down just where that gets it away" {
   var player = in_danger(each(1..=rows))
-  advice = news_line(edit player)
+  advice = player.news()
   player.press("s")
   expect advice.starts_with("The trowels are in your layer")
   expect advice.contains("Dig down!") == not player.game().is_mole_in_danger()
-}
-
-fn help_line(edit player: Player) -> Text {
-  screen = player.screen()
-  screen.lines()[23]
 }
 
 test "the help begins with p play in a new dig, p pause after a move, and p play after p" {
   var player = at_menu()
   for (key, help) in [("\r", "p play"), ("s", "p pause"), ("p", "p play")] {
     player.press(key)
-    expect help_line(edit player).starts_with(help)
+    expect player.help().starts_with(help)
   }
 }
 
@@ -490,7 +480,7 @@ test "whatever keys came before, the help says whether the clock is stopped, and
   if player.state.is_playing() { player.press(each("", "q")) }
   for _ in 0..2 { player.press(each("", "s", "p", "f")) }
   for _ in 0..2 {
-    (help, ticks) = (help_line(edit player), player.game().ticks)
+    (help, ticks) = (player.help(), player.game().ticks)
     player.wait(1)
     if player.state.question is none {
       expect help.starts_with(if player.game().ticks == ticks { "p play" } else { "p pause" })
@@ -499,7 +489,7 @@ test "whatever keys came before, the help says whether the clock is stopped, and
     }
 
     player.press("p")
-    expect help_line(edit player) != help
+    expect player.help() != help
   }
 }
 

@@ -1,0 +1,192 @@
+// Taking moves back, at the keyboard.
+import ./grid { spot_at }
+import ./ground { firm_soil }
+import ./player { Player, at_garden_42, at_site }
+
+const taken_back = "Move taken back. Paused."
+const nothing_taken = "Nothing to take back. Paused."
+
+fn after_digging(keys: Str) -> Player {
+  var player = at_garden_42()
+  player.dig(keys)
+  player
+}
+
+fn shows(edit player: Player, texts: [Str]) -> Bool {
+  screen = player.screen()
+  texts.all(text => screen.contains(text))
+}
+
+// Returns the screen without the news and the help.
+fn site_and_list(edit player: Player) -> Text {
+  screen = player.screen()
+  screen.lines()[..22].join("\n")
+}
+
+test "u lifts a find that sank too far back onto the mole, and the screen then stands still" {
+  var player = after_digging("ssdddd")
+  expect shows(edit player, ["Finds sharing a layer: 2", "Moves: 6\n"])
+  :find(newest) = player.game().site.cells[spot_at(3, 9)] else panic("it isn't in layer 10")
+  expect newest.number_among(player.game().finds()) == 1
+
+  player.press("u")
+  site = player.game().site
+  expect site.cells[spot_at(3, 8)] == :find(newest) and site.mole == spot_at(3, 9)
+  expect site.cells[spot_at(4, 9)] == firm_soil
+  expect shows(edit player, ["Moves: 5\n", "Finds sharing a layer: 0", taken_back])
+
+  paused = player.screen()
+  player.wait(40)
+  expect player.screen() == paused
+}
+
+test "u takes the diggers back too, and the dig is still being played with no moves left" {
+  var player = at_garden_42()
+  beginning = site_and_list(edit player)
+  player.dig("s")
+  player.wait(100)
+  expect player.game().site.scraped == 8
+
+  player.press("u")
+  expect site_and_list(edit player) == beginning and player.news() == taken_back
+  player.press("u")
+  expect site_and_list(edit player) == beginning and player.news() == nothing_taken
+  player.press("q")
+  expect player.news() == "Give up this dig and quit? Press y."
+  player.press("u")
+  expect player.news() == "Paused." and not player.session.has_quit()
+}
+
+test "u passes over a blocked key" {
+  var player = after_digging("sddd")
+  expect shows(edit player, ["Moves: 3\n"])
+  player.press("u")
+  expect shows(edit player, ["Moves: 2\n"]) and player.game().site.mole == spot_at(1, 8)
+}
+
+test "U takes back a shove, and puts back the soil that the coin cut through" {
+  var player = after_digging("wdddsddd")
+  :find(coin) = player.game().site.cells[spot_at(7, 7)] else panic("it isn't in the eighth cell")
+  expect coin.number_among(player.game().finds()) == 5
+
+  player.press("U")
+  cells = player.game().site.cells
+  expect cells[spot_at(6, 7)] == :find(coin) and cells[spot_at(7, 7)] == firm_soil
+  expect shows(edit player, ["Moves: 7\n"])
+}
+
+fn is_all_firm_and_still(edit player: Player) -> Bool {
+  screen = player.screen()
+  not ["≈", ":::", ".:.", "x_x"].any(tile => screen.contains(tile))
+}
+
+test "u works while the mole is dazed, and puts the roof back for good" {
+  var player = after_digging("dddd")
+  while not player.screen().contains("x_x") { player.wait(1) }
+  player.press("u")
+  expect is_all_firm_and_still(edit player) and shows(edit player, ["Moves: 3\n"])
+  expect player.game().site.cells == after_digging("ddd").game().site.cells
+
+  player.press("p")
+  for _ in 0..60 {
+    player.wait(1)
+    expect is_all_firm_and_still(edit player)
+  }
+}
+
+test "a roof that was trembling before the move trembles for the rest of its warning" {
+  var player = at_site(["#####", "  m  ", "1####"], 1000)
+  player.press("p")
+  player.wait(20)
+  player.press("s")
+  player.wait(40)
+  player.press("uf")
+  for _ in 20..=30 {
+    expect player.screen().contains("≈")
+    player.wait(1)
+  }
+
+  expect not player.screen().contains("≈")
+}
+
+test "u goes back no further than the uncovering of a find" {
+  var player = after_digging("sssssssssd")
+  player.press("f")
+  while player.game().records.is_empty() { player.wait(1) }
+  recorded = site_and_list(edit player)
+  player.press("u")
+  player.wait(5)
+  expect site_and_list(edit player) == recorded and player.news() == nothing_taken
+
+  player.dig("w")
+  player.press("u")
+  expect site_and_list(edit player) == recorded and player.news() == taken_back
+  player.press("u")
+  expect site_and_list(edit player) == recorded and player.news() == nothing_taken
+}
+
+test "u pauses from any speed, and its news lasts until the clock runs or a question is asked" {
+  (keys, news) = each(("s", taken_back), ("a", nothing_taken))
+  var player = after_digging("{keys}{each("", "p", "f")}")
+  player.press("u")
+  ticks = player.game().ticks
+  player.wait(40)
+  expect player.news() == news and player.game().ticks == ticks
+  expect player.help() == "p play  f fast-forward  u undo  r retry  n new site  q quit"
+
+  player.press(each("pp", "fp", "sp", "ap", "qx"))
+  expect player.news() == "Paused."
+}
+
+test "at a question, u takes nothing back" {
+  var player = after_digging("s")
+  player.press("{each("q", "r", "n")}u")
+  expect player.news() == "Paused." and player.game().moves.size == 1
+}
+
+test "a retry has none of the last dig's moves to take back" {
+  var player = after_digging("ss")
+  player.press("rypu")
+  expect player.news() == nothing_taken
+}
+
+fn expect_no_undo(edit player: Player) {
+  var untouched = copy player
+  expect not player.screen().contains("u undo")
+  player.press("u")
+  for _ in 0..2 {
+    expect player.state == untouched.state and player.screen() == untouched.screen()
+    player.wait(1)
+    untouched.wait(1)
+  }
+}
+
+test "u does nothing once the mole is caught, and the report has all of its moves" {
+  var player = after_digging("wwwwww")
+  while not player.screen().contains("Caught!") { player.wait(1) }
+  expect_no_undo(edit player)
+  player.finish()
+  expect shows(edit player, ["Penalty: 6 ", "Moves: 6 "])
+}
+
+test "u does nothing before the clock runs, or in a small window" {
+  var player = at_garden_42()
+  expect_no_undo(edit player)
+  player.dig("s")
+  player.session.resize(each((79, 24), (80, 23)))
+  expect_no_undo(edit player)
+}
+
+test "u does nothing after the last find, on a report, or in a replay" {
+  var player = after_digging("ssssssssss")
+  player.press("f")
+  while not player.game().is_over() { player.wait(1) }
+  expect player.game().site.mole is not none
+  expect_no_undo(edit player)
+  player.finish()
+  expect_no_undo(edit player)
+
+  player.press("ndv")
+  player.wait(10)
+  expect_no_undo(edit player)
+}
