@@ -2,9 +2,7 @@
 import random
 import ./dig { TimedMove }
 import ./grid
-import ./player { Player, at_garden_42, at_menu, at_site }
-
-const perfect_keys = "ddwwwdddwddsdddssssdwaasdaaaadwaasdassddwsssawwdddddwssd"
+import ./player { Player, at_garden_42, at_menu, at_site, perfect_keys }
 
 fn digs_of(player: Player) -> List<Int> { player.state.diary.entries.map(entry => Int(entry.digs)) }
 
@@ -180,9 +178,9 @@ test "an entry whose moves don't give its result can't be replayed" {
 }
 
 // The keys come in bursts, so that some are remembered, forgotten or blocked, and roofs cave in.
-fn play_wildly(edit player: Player, edit rng: random.Rng) {
+fn play_wildly(edit player: Player, keys: [Str], edit rng: random.Rng) {
   for _ in 0..60 {
-    key = ["w", "a", "s", "d", "d", "p", "f"][rng.below(7)]
+    key = keys[rng.below(keys.size)]
     for _ in 0..rng.between(1, 8) {
       player.press(key)
       player.wait(rng.below(4))
@@ -193,16 +191,25 @@ fn play_wildly(edit player: Player, edit rng: random.Rng) {
   player.finish()
 }
 
-test "a replay ends just as the dig did, whatever keys were pressed in either" (seed: u32) {
-  set_time_limit(120s)
+fn expect_replay_to_match(seed: u32, keys: [Str]) {
   var player = at_menu(), rng = random.new(seed)
   player.state.level = muddle.Level.all[rng.below(3)]
   player.press("{seed}\r")
-  play_wildly(edit player, edit rng)
+  play_wildly(edit player, keys, edit rng)
   :report(dug) = copy player.state.screen else panic("there's no report")
 
   player.press("ndv")
-  play_wildly(edit player, edit rng)
+  play_wildly(edit player, keys, edit rng)
   :report(replayed) = player.state.screen else panic("it wasn't replayed")
   expect replayed.records == dug.records and replayed.moves == dug.moves
+}
+
+test "a replay ends just as the dig did, whatever keys were pressed in either" (seed: u32) {
+  set_time_limit(120s)
+  expect_replay_to_match(seed, ["w", "a", "s", "d", "d", "p", "f"])
+}
+
+test "a replay ends just as the dig did, whatever moves were taken back" (seed: u32) {
+  set_time_limit(120s)
+  expect_replay_to_match(seed, ["w", "a", "s", "d", "d", "p", "f", "u", "su", "dup"])
 }

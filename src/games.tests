@@ -7,6 +7,7 @@ import server/scenarios {
   write_file,
 }
 import ./main
+import ./player { perfect_keys }
 
 fn on_machine(scene: fn()) {
   scenarios.run(
@@ -221,7 +222,7 @@ fn watch_and_give_up() {
 fn earn_the_best_verdict() {
   ending: [Str] = ["Penalty: 0 ", "A textbook dig.", "Moves: 56 "]
   var game = start_game()
-  game.dig("\rddwwwdddwddsdddssssdwaasdaaaadwaasdassddwsssawwdddddwssd", ending + ["A new best!"])
+  game.dig("\r{perfect_keys}", ending + ["A new best!"])
   expect game.layers() == [9, 10, 11, 12, 13]
   game.press("n")
   expect game.shows("5 finds   1 perfect") and game.screen().count(" 0 perfect") == 2
@@ -262,6 +263,29 @@ test "one diary lasts through several games, with their digs and replays" with s
     watch_and_give_up()
     earn_the_best_verdict()
     share_the_diary()
+  })
+}
+
+test "a dig is entered and replayed with only the moves that were kept" with scenarios {
+  set_time_limit(120s)
+  on_machine(() => {
+    ending: [Str] = ["Penalty: 0 ", "A textbook dig.", "Moves: 56 "]
+    var game = start_game()
+    game.press("\rssdddduuuuuu")
+    game.dig(perfect_keys, ending + ["Your first dig here."])
+    expect game.layers() == [9, 10, 11, 12, 13]
+    game.quit()
+
+    game = start_game()
+    game.press("d")
+    expect game.diary_lines() == ["The Vicarage Garden 42 penalty 0, 0 sharing, 56 moves 1 dig *"]
+    game.process.type_text("v")
+    game.wait_for("Moves: 1\n")
+    expect game.shows(" 8    =:>")
+    game.press("u")
+    game.wait_for("a history of the town")
+    expect game.layers() == [9, 10, 11, 12, 13] and ending.all(text => game.shows(text))
+    game.quit()
   })
 }
 

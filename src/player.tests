@@ -14,6 +14,9 @@ pub fn at_menu() -> Player {
   Player { state: App { seed: 1 }, session: ui.Session.new((80, 24)) }
 }
 
+// These earn the best verdict at the Garden's site 42.
+pub const perfect_keys = "ddwwwdddwddsdddssssdwaasdaaaadwaasdassddwsssawwdddddwssd"
+
 pub fn at_garden_42() -> Player {
   var player = at_menu()
   player.press("42\r")

@@ -1,7 +1,10 @@
 // Taking moves back, at the keyboard.
+import random
+import ./dig { Dig }
 import ./grid { spot_at }
 import ./ground { firm_soil }
-import ./player { Player, at_garden_42, at_site }
+import ./player { Player, at_dig, at_garden_42, at_site }
+import ./sketch { riddled_ground }
 
 const taken_back = "Move taken back. Paused."
 const nothing_taken = "Nothing to take back. Paused."
@@ -189,4 +192,37 @@ test "u does nothing after the last find, on a report, or in a replay" {
   player.press("ndv")
   player.wait(10)
   expect_no_undo(edit player)
+}
+
+// The diggers are too slow to uncover anything, so every move can be taken back.
+test "after a detour is taken back, every beat is as it is for a player who made none" (seed: u32) {
+  set_time_limit(120s)
+  var rng = random.new(seed), direct = at_dig(Dig.new(riddled_ground(seed), 100_000))
+  direct.press("p")
+  var erring = copy direct
+  for _ in 0..12 {
+    kept = direct.game().moves.size
+    key = ["w", "a", "s", "d"][rng.below(4)]
+    var trial = copy direct
+    trial.press(key)
+    if trial.game().moves.size > kept {
+      erring.press(key)
+      for _ in 0..rng.below(8) {
+        erring.press(["w", "a", "s", "d", "p", "f"][rng.below(6)])
+        erring.wait(rng.below(4))
+      }
+
+      while erring.game().moves.size > kept { erring.press("u") }
+      erring.press("p")
+    }
+
+    next = ["w", "a", "s", "d"][rng.below(4)]
+    direct.press(next)
+    erring.press(next)
+    for _ in 0..rng.between(1, 8) {
+      direct.wait(1)
+      erring.wait(1)
+      expect erring.screen() == direct.screen() and erring.game() == direct.game()
+    }
+  }
 }
