@@ -179,6 +179,26 @@ pub fn App.steer(edit self, direction: Direction) {
 }
 
 pub fn App.undo(edit self) {
+  // It changes only a dig that's being played, and its speed. So it never touches the diary.
+  claim if not (old self).is_playing() { identical(self, old self) }
+  claim identical(self, App { ..old self, screen: @screen, speed: @speed })
+
+  claim if (old self).is_playing() and (old self).screen is :digging(was) {
+    @screen is :digging(now)
+      and if was.before_last_move is some(before) {
+        identical(now, before.value) and @speed == :paused(:move_taken_back)
+      } else {
+        identical(now, was) and @speed == :paused(:nothing_to_take_back)
+      }
+  }
+
+  // It can't wipe a record, or end the dig.
+  claim if (old self).screen is :digging(was) {
+    @screen is :digging(now) and now.records == was.records
+  }
+
+  claim @is_playing() == (old self).is_playing()
+
   if @is_playing() and edit @screen is :digging(game) {
     @speed = :paused(if game.take_back() { :move_taken_back } else { :nothing_to_take_back })
   }

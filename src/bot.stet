@@ -51,7 +51,11 @@ fn press(edit game: Dig, key: Direction?) {
   claim game.is_over() or game.ticks == old game.ticks + ticks_per_key
 
   if key is some(direction) { game.steer(direction) }
-  for _ in 0..ticks_per_key { game.tick() }
+  for done in 0..ticks_per_key {
+    invariant game.is_over() or game.ticks == old game.ticks + done
+
+    game.tick()
+  }
 }
 
 // Returns the keys that left no find too high, or none if it's too late or too deep for that.

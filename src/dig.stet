@@ -87,6 +87,35 @@ pub type Dig {
         + if @site.mole is some(now) and (old @site).mole != now and not @is_over() { 1 } else { 0 }
   }
 
+  // The dig to go back to lacks just the last move, and its mole is free and about to make it.
+  claim if @before_last_move is some(before) {
+    @moves.last() is some(last)
+      and before.pace == @pace
+      and before.moves == @moves[..@moves.size - 1]
+      and before.ticks == last.tick
+      and before.activity is :idle
+      and before.site.mole is not none
+      and not before.is_over()
+  }
+
+  // It has the same records, and the same finds still to come.
+  claim if @before_last_move is some(before) {
+    before.records == @records and every find: Find {
+      copies_of(find, before.site.cells) == copies_of(find, @site.cells)
+    }
+  }
+
+  // The last move can be taken back until the next is made or a find is recorded, and no longer.
+  claim every method except [take_back] {
+    if @moves.size > (old @moves).size {
+      @before_last_move is not none
+    } else if @records.size > (old @records).size {
+      @before_last_move is none
+    } else {
+      identical(@before_last_move, old @before_last_move)
+    }
+  }
+
 spec fn total_of(find: Find, site: Ground, records: [Record]) -> Int {
   copies_of(find, site.cells) + records.count(record => record.find == find)
 }
@@ -171,6 +200,11 @@ pub fn Dig.steer(edit self, direction: Direction) {
   // Only a busy mole keeps a key for later, and then it's the latest.
   claim remembered_key(self) == if old @activity is :busy(_, _) { some(direction) } else { none }
 
+  // Taking the move back will give this very dig, with its own moves to take back.
+  claim if @moves.size > (old @moves).size {
+    @before_last_move is some(before) and identical(before.value, old self)
+  }
+
   match @activity {
     :idle => {
       before = Frozen.of(self)
@@ -189,6 +223,9 @@ pub fn Dig.steer(edit self, direction: Direction) {
 
 // Goes back to the moment just before the last move. Returns false if there's none to take back.
 pub fn Dig.take_back(edit self) -> Bool {
+  claim result == (old @before_last_move is not none)
+  claim identical(self, if old @before_last_move is some(was) { was.value } else { old self })
+
   before = @before_last_move else return false
   self = copy before.value
   true
@@ -196,12 +233,23 @@ pub fn Dig.take_back(edit self) -> Bool {
 
 // Makes the next of an earlier dig's moves, if it's due. Call this before each tick of a replay.
 pub fn Dig.follow(edit self, moves: [TimedMove]) {
+  claim @is_over() == (old self).is_over()
+
   if moves.get(@moves.size) is some(next) and next.tick == @ticks { @steer(next.direction) }
 }
 
 spec fn burrowed(site: Ground, direction: Direction) -> Ground {
   var after = copy site
   _ = after.burrow(direction)
+  after
+}
+
+// The ground after this tick, if the mole stays still.
+spec fn ticked(site: Ground, tick: Size, pace: Pace) -> Ground {
+  var after = copy site
+  if tick % pace == 0 { _ = after.scrape() }
+  if tick % 2 == 0 { _ = after.sink() }
+  after.strain()
   after
 }
 
@@ -266,6 +314,23 @@ pub fn Dig.tick(edit self) {
         }
 
   claim remembered_key(self) is none or @activity == old @activity
+
+  // Taking back a remembered key's move gives the dig that this tick leaves when there's no key.
+  claim if not (old self).is_over() and remembered_key(old self) is none {
+    identical(@site, ticked(old @site, @ticks, @pace))
+  }
+
+  claim if @moves.size > (old @moves).size {
+    @before_last_move is some(before)
+      and identical(before.site, ticked(old @site, @ticks, @pace))
+      and before.ticks == @ticks
+      and before.moves == old @moves
+      and before.is_facing_left == old @is_facing_left
+      and identical(
+        before.before_last_move,
+        if @records == old @records { old @before_last_move } else { none },
+      )
+  }
 
   // Soil that lands on the mole dazes it for a second, whatever it was doing, and nothing else
   // does.
