@@ -219,6 +219,21 @@ test "a move from before a find was recorded can't be taken back, but a later on
   expect not game.take_back() and game == with_no_key and game.records.size == 1
 }
 
+test "every move of a whole dig at full speed can be taken back" {
+  var sketch = List.filled(17, "#"[..])
+  sketch.push("1m ")
+  start = Dig.new(ground_of(sketch), 12)
+  var game = copy start
+  for move in 0..1720 {
+    game.steer(if move % 2 == 0 { :right } else { :left })
+    tick_for(edit game, 2)
+  }
+
+  expect game.moves.size == 1716  // The trench blocked the last few keys.
+  for _ in 0..1716 { expect game.take_back() }
+  expect game == start
+}
+
 // The slow way to the moment before the last move: dig afresh, and stop when that's due.
 fn dug_until_last(start: Dig, moves: [TimedMove]) -> Dig {
   var game = copy start
