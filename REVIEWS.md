@@ -1,5 +1,54 @@
 # Reviews
 
+## 2027-01-09, at 63dfa36 (a second look: the terminal, signals and paths)
+**One small bug.** Everything here was seen in the built program, in the Garden with `--seed 42`,
+unless it says otherwise.
+
+### Bug: a signal loses a caught dig if the terminal has stopped taking output
+- **Input.** Run it on a pseudo-terminal with `COLORTERM=truecolor` and a new diary. Dig `wwwwww`,
+  press `f`, and press `p` once caught. Stop reading the terminal's output, as a frozen connection
+  would, but keep it open. Press Ctrl-L six times, 0.3 s apart, which fills its buffer. Send SIGTERM
+  or SIGHUP, and read again seven seconds later.
+- **The right answer.** The diary has the Garden, 42, penalty 6, 0 sharing, 6 moves, 1 dig. NOTES.md
+  says that a dig that's left after the mole is caught, "even by Ctrl-C or a signal, is entered as
+  it would have ended", and README.md says so too. That's what happens if the output is being read.
+- **What it did.** It saved nothing, in four runs of four, and the next game said "The diary is
+  empty." It stayed alive until the output was read again, printed "stopped: the grace period after
+  a signal ran out" and a stack trace, and died by the signal.
+- **How far it goes.** It needs no pause or Ctrl-L: dig `s`, press `f`, stop reading, and send
+  SIGTERM 4.3 s later, between the catch and the last find. Only that one dig is lost. Closing the
+  stalled terminal does save it, and so does Ctrl-C, once the output is read again.
+
+### For the owner to decide
+1. **The dig goes on unseen behind a stalled terminal.** Dig `ddd`, stop the terminal's output
+   (`tcflow`), press `d`, and let it flow three seconds later. Two frames arrive, and the roof has
+   already dazed the mole. Rule 9 promises a second and a half of trembling. Should the clock wait?
+2. **A finished dig can go unsaved without a word, too.** This widens item 3 of the review below,
+   since NOTES.md names only a caught dig. Start with `--diary d`, dig `ssssssss`, make a folder
+   called `d`, and press `f`. Press `q` at "That's the last find", before the report. No warning is
+   ever shown, and the exit code is 0.
+3. **The menu ignores a pasted site number.** Paste `12345`, and it still says "Site 42". It also
+   ignores Backspace from a terminal that sends it as Ctrl-H.
+
+### What was tried, and held
+- **Keys:** 31 odd inputs in a dig, such as function keys, Alt, kitty's codes, bytes that aren't
+  UTF-8, pastes and the mouse. Esc twice in quick succession. 18,000 random keys, clicks and resizes,
+  from 0 by 0 to 500 by 200, over all the screens, with no panic.
+- **Whole digs:** 30 random ones in real time, on random sites at all three levels, half with
+  `NO_COLOR`. In about 47,000 readings of the screen, the list and the penalty matched the board.
+  Each report matched the records, and each replay after a restart gave the same report. Every roof
+  that fell with the mole free had trembled for at least 1.49 s, with fast-forwards among the keys.
+- **Leaving once caught:** SIGINT, SIGQUIT and SIGTERM. After Ctrl-Z in a shell: `kill`, `bg`, `exit`
+  and closing the terminal. A signal, Ctrl-C, `q` or `r` while another process held the diary's
+  lock. Each entered the dig once.
+- **Paths:** a `HOME` that's empty, missing, relative, a link or not UTF-8. A diary that's linked from
+  another folder, a link loop, a name of 255 or 256 bytes, a limit on file size, and junk left by an
+  earlier save. Each one saved, or said that it wasn't saving.
+- **Sites,** in scratch code: all 100,000 numbers that the game can choose by itself, at each level.
+  Each had its finds in separate layers, with half the pairs or more muddled. The slowest took 224 ms.
+
+Not tried: a diary that the player has no permission to read or write, and a full disk.
+
 ## 2027-01-09, at 97c903b (after the undo key)
 **No bug found.**
 
