@@ -1,0 +1,150 @@
+// These tests run the real main on a fake terminal that can stop taking output.
+import sim
+import sockets { FakeSignals }
+import system { FakeDisk, FakeEnv, FakeLog, FakeStdin, FakeStdout }
+import tasks
+import unix { FakeTerminal }
+import extra/tui
+import ./diary_file
+import ./main
+
+// How a terminal stops: between two frames, as with tcflow, or in one, as when its buffer fills.
+type Stall = between_frames | in_a_frame
+
+shared port Glass = GlassState { freeze, thaw, is_frozen, take_some, note_hang, has_hung, text }
+
+type GlassState {
+  pane: tui.Pane = tui.Pane.new(80, 24, 0),
+  stall: Stall? = none,
+  is_hung: Bool = false,
+}
+
+fn GlassState.freeze(edit self, stall: Stall) { @stall = stall }
+fn GlassState.thaw(edit self) { @stall = none }
+fn GlassState.is_frozen(self) -> Bool { @stall is not none }
+fn GlassState.note_hang(edit self) { @is_hung = true }
+fn GlassState.has_hung(self) -> Bool { @is_hung }
+fn GlassState.text(self) -> Text { @pane.frame(0).text() }
+
+// Shows as much of the output as there's room for, and returns how much that was.
+fn GlassState.take_some(edit self, output: [u8]) -> Size {
+  size = match @stall {
+    none => output.size
+    some(:in_a_frame) => output.size / 2
+    some(:between_frames) => 0
+  }
+
+  if @stall is not none { @stall = :between_frames }
+  _ = @pane.push(output[..size])
+  size
+}
+
+// Sends what's left of the output as the terminal takes it, until the wait is interrupted. Returns
+// how much has been sent in all.
+fn send_from(sent: Size, output: [u8]) -> Size {
+  var total = sent + Glass.take_some(output[sent..])
+  while total < output.size and tasks.sleep(5ms) is :woke {
+    total += Glass.take_some(output[total..])
+  }
+
+  total
+}
+
+data GlassStdout {}
+
+GlassStdout is Stdout {
+  // A real one would block the whole program, and no signal would get it going again.
+  fn write(self, data: [u8]) {
+    if Glass.take_some(data) < data.size { Glass.note_hang() }
+  }
+
+  fn flush(self) -> Stdout.flush { :done }
+
+  fn write_unbuffered(self, data: [u8], more_ms: Int) -> Stdout.write_unbuffered {
+    begun = send_from(0, data)
+    if begun == data.size { return :done }
+    if begun == 0 { return :canceled }
+    sent = tasks.uncanceled(Duration.from_ms(more_ms), () => send_from(begun, data))
+    if sent == data.size { :done } else { :torn(sent) }
+  }
+}
+
+with Env = FakeEnv.new(),
+  Fs, Disk, FileInfo, FileControl = FakeDisk.new(),
+  Log = FakeLog.new(),
+  Signals = FakeSignals.new(),
+  Stdin = FakeStdin { input: [], stays_open: true },
+  Console = FakeStdout.new(),
+  Glass = GlassState {},
+  Stdout = GlassStdout {},
+  Terminal = FakeTerminal.new()
+
+// Runs the game beside `player`, who has to end it.
+fn play(player: concurrent fn()) {
+  run_as_written()
+  sim.set_max_delay(0ms)
+  Env.arguments = ["--seed", "42", "--diary", "diary"]
+  _ = tasks.all(() => main.main(), player)
+}
+
+fn wait(time: Duration) { _ = tasks.sleep(time) }
+
+fn wait_for(text: Str) {
+  while not Glass.text().contains(text) { wait(50ms) }
+}
+
+// Types at four keys a second.
+fn press(keys: Str) {
+  for key in keys.bytes {
+    Stdin.after(0s, [key])
+    wait(250ms)
+  }
+}
+
+// Everything that makes the game write to its terminal.
+type Disturbance = key(WritingKey) | resize | resume
+
+table WritingKey | text: Str {
+  redraw         | "\x0c"
+  interrupt      | "\x03"
+  suspend        | "\x1a"
+  quit           | "q"
+  retry          | "r"
+  new_site       | "n"
+  play           | "p"
+}
+
+type Disturbances = List<Disturbance> where it.size <= 3
+
+fn disturb(disturbance: Disturbance) {
+  match disturbance {
+    :key(key) => Stdin.after(0s, key.text)
+    :resize => {
+      Terminal.columns += 1
+      Signals.after(0s, :winch)
+    }
+    :resume => Signals.after(0s, :cont)
+  }
+
+  wait(250ms)
+}
+
+test "whatever a frozen terminal is sent, a signal saves a caught dig once, and nothing hangs" (
+  stall: Stall,
+  disturbances: Disturbances,
+  is_hangup: Bool,
+) {
+  play(() => {
+    press("\rf")
+    wait_for("Caught!")
+    press("p")
+    Glass.freeze(stall)
+    for disturbance in disturbances { disturb(disturbance) }
+    Signals.after(0s, if is_hangup { :hup } else { :term })
+    wait(5s)
+    expect not Glass.has_hung()
+    expect diary_file.load("diary").entries.map(entry => entry.digs) == [1]
+  })
+
+  expect not Glass.has_hung() and Log.lines == []
+}
