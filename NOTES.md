@@ -61,6 +61,8 @@
   lasts until the clock runs or another message replaces it, so a withdrawn question leaves "Paused."
 - A dig is entered and saved once, when its last find is recorded. One that's left after the mole is
   caught, even by Ctrl-C or a signal, is entered as it would have ended. No other unfinished dig is.
+- After a signal, a caught dig is saved within five seconds, even if the terminal never takes output
+  again. The game then waits up to eight seconds to put the terminal back, and ends either way.
 - The best at a level and site number has the lowest penalty, then the fewest finds sharing a layer,
   then the fewest moves. A tie keeps the earlier dig, but still counts as a dig and as last entered.
 - The menu's number has no leading zeros, and ignores a digit that would pass 4294967295. Looking at

@@ -3,13 +3,15 @@ import sim
 import sockets { FakeSignals }
 import system { FakeDisk, FakeEnv, FakeLog, FakeStdin, FakeStdout }
 import tasks
-import unix { FakeTerminal }
+import unix { FakeTerminal, InputMode }
 import extra/tui
 import ./diary_file
 import ./main
 
 // How a terminal stops: between two frames, as with tcflow, or in one, as when its buffer fills.
 type Stall = between_frames | in_a_frame
+
+const thawed = tasks.Notify.new()
 
 shared port Glass = GlassState { freeze, thaw, is_frozen, take_some, note_hang, has_hung, text }
 
@@ -20,11 +22,15 @@ type GlassState {
 }
 
 fn GlassState.freeze(edit self, stall: Stall) { @stall = stall }
-fn GlassState.thaw(edit self) { @stall = none }
 fn GlassState.is_frozen(self) -> Bool { @stall is not none }
 fn GlassState.note_hang(edit self) { @is_hung = true }
 fn GlassState.has_hung(self) -> Bool { @is_hung }
 fn GlassState.text(self) -> Text { @pane.frame(0).text() }
+
+fn GlassState.thaw(edit self) {
+  @stall = none
+  thawed.wake_all()
+}
 
 // Shows as much of the output as there's room for, and returns how much that was.
 fn GlassState.take_some(edit self, output: [u8]) -> Size {
@@ -43,7 +49,7 @@ fn GlassState.take_some(edit self, output: [u8]) -> Size {
 // how much has been sent in all.
 fn send_from(sent: Size, output: [u8]) -> Size {
   var total = sent + Glass.take_some(output[sent..])
-  while total < output.size and tasks.sleep(5ms) is :woke {
+  while total < output.size and thawed.wait_until(forever, () => not Glass.is_frozen()) {
     total += Glass.take_some(output[total..])
   }
 
@@ -134,17 +140,43 @@ test "whatever a frozen terminal is sent, a signal saves a caught dig once, and 
   disturbances: Disturbances,
   is_hangup: Bool,
 ) {
+  // FakeSignals only wakes a waiting task for a signal that was scheduled before the wait began.
+  Signals.after(6s, if is_hangup { :hup } else { :term })
+  deadline = Clock.monotonic() + 6s + 5s
   play(() => {
     press("\rf")
     wait_for("Caught!")
     press("p")
     Glass.freeze(stall)
     for disturbance in disturbances { disturb(disturbance) }
-    Signals.after(0s, if is_hangup { :hup } else { :term })
-    wait(5s)
+    wait(deadline - Clock.monotonic())
     expect not Glass.has_hung()
     expect diary_file.load("diary").entries.map(entry => entry.digs) == [1]
   })
 
   expect not Glass.has_hung() and Log.lines == []
+}
+
+// Freezes while the game is stopped, if the shell's screen is back by then.
+data FreezingWhenStopped {}
+
+FreezingWhenStopped is Terminal {
+  forward is_terminal, size, set_exit_sequence, redirect_output, restore_output
+
+  fn set_input_mode(self, mode: InputMode) -> Terminal.set_input_mode {
+    if mode is :stopped and Glass.text().is_blank() { Glass.freeze(:between_frames) }
+    Terminal.set_input_mode(mode)
+  }
+}
+
+test "Ctrl-Z puts the terminal back before it stops, and resuming on a frozen one doesn't hang" {
+  with Terminal = FreezingWhenStopped {} {
+    play(() => {
+      press("\r\x1a")
+      expect Glass.is_frozen() and not Glass.has_hung()
+      Glass.thaw()
+      wait_for("Press an arrow to begin.")
+      press("q")
+    })
+  }
 }

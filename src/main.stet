@@ -5,10 +5,12 @@ import cli
 import io
 import screen_io { ScreenIo }
 import settings
+import tasks
 import terminal
 import extra/term_ui as ui
 import ./app { App }
 import ./diary_file { Trouble }
+import ./output { Backlog }
 import ./view
 
 // Tunnel under a dig, and put the finds in date order before the trench reaches them.
@@ -19,8 +21,11 @@ data Options {
 
 Options is cli.Cli { seed as "--seed N", diary as "--diary FILE" }
 
-// How long the program has to finish after a signal such as SIGTERM.
-const time_to_stop = 5s
+// How long a frozen terminal is waited for after a signal such as SIGTERM. Then it's left as it is.
+const time_to_thaw = 8s
+
+// How long the program has to finish after a signal: enough for a slow save, and then that wait.
+const time_to_stop = 12s
 
 // A seed that's chosen for the player is short enough to pass on to a friend.
 const random_seeds = 100_000
@@ -58,19 +63,26 @@ fn save_dig(edit state: App, path: Path?) {
   }
 }
 
+fn run_view(edit state: App, path: Path?) -> ui.Ending {
+  ending = ui.run(edit state, (edit draft, edit provider) => with ui.View = edit provider {
+    view.show(edit draft)
+    save_dig(edit draft, path)
+  })
+
+  // Ctrl-C and signals never reach the view. Save first, since the terminal may be frozen.
+  state.finish_if_caught()
+  save_dig(edit state, path)
+  _ = output.get_ready_to_leave() or tasks.uncanceled(time_to_thaw, output.get_ready_to_leave)
+  ending
+}
+
 // Takes over the terminal, runs the view until it ends, and then puts the terminal back.
 fn run_on_screen(edit state: App, path: Path?) -> ui.Ending {
-  (ending, received) = terminal.full_screen(time_to_stop, screen => with ScreenIo = screen.io() {
-    how = ui.run(edit state, (edit draft, edit provider) => with ui.View = edit provider {
-      view.show(edit draft)
-      save_dig(edit draft, path)
+  (ending, received) = with Backlog = output.Unsent.new(), Stdout = output.QueuedStdout {} {
+    terminal.full_screen(time_to_stop, screen => {
+      with ScreenIo = screen.io(), ScreenIo = output.QueuedScreen {} { run_view(edit state, path) }
     })
-
-    // Ctrl-C and signals never reach the view.
-    state.finish_if_caught()
-    save_dig(edit state, path)
-    how
-  })
+  }
 
   // If a signal stopped the program, it exits by that signal once main has returned.
   if received is some(signal) { Signals.exit_with_signal(signal) }

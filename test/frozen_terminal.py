@@ -3,7 +3,7 @@
 import signal, time
 from concurrent.futures import ThreadPoolExecutor
 
-from terminal_games import Game, saved_lines
+from terminal_games import LEAVE_SCREEN, Game, saved_lines
 
 CAUGHT_DIG = "The Vicarage Garden 42 penalty 6, 0 sharing, 6 moves 1 dig"
 
@@ -19,6 +19,21 @@ def fill_the_buffer(game):
         time.sleep(0.1)
 
 
+def freeze_and_interrupt(game):
+    game.freeze()
+    game.send("\x03")
+
+
+def freeze_and_suspend(game):
+    game.freeze()
+    game.send("\x1a")
+
+
+def freeze_and_resume(game):
+    game.freeze()
+    game.process.send_signal(signal.SIGCONT)
+
+
 def a_signal_saves_a_caught_dig(stall, number):
     with Game() as game:
         game.get_caught()
@@ -27,13 +42,33 @@ def a_signal_saves_a_caught_dig(stall, number):
         game.process.send_signal(number)
         time.sleep(5)
         assert saved_lines(game.diary) == [CAUGHT_DIG], (stall, number)
+        assert game.end(reads=False) == (-number, ""), (stall, number)
 
 
-with ThreadPoolExecutor(16) as pool:
-    runs = [
-        pool.submit(a_signal_saves_a_caught_dig, stall, number)
-        for stall in [freeze_and_redraw, fill_the_buffer]
-        for number in [signal.SIGTERM, signal.SIGHUP]
-    ]
+def a_terminal_that_thaws_after_a_signal_is_put_back(stall):
+    with Game() as game:
+        game.get_caught()
+        stall(game)
+        time.sleep(0.25)
+        game.process.terminate()
+        time.sleep(3)
+        game.thaw()
+        assert game.end() == (-signal.SIGTERM, "") and game.output.endswith(LEAVE_SCREEN), stall
+
+
+STALLS = [
+    freeze_and_redraw,
+    fill_the_buffer,
+    freeze_and_interrupt,
+    freeze_and_suspend,
+    freeze_and_resume,
+]
+
+with ThreadPoolExecutor(20) as pool:
+    runs = []
+    for stall in STALLS:
+        runs.append(pool.submit(a_signal_saves_a_caught_dig, stall, signal.SIGTERM))
+        runs.append(pool.submit(a_signal_saves_a_caught_dig, stall, signal.SIGHUP))
+        runs.append(pool.submit(a_terminal_that_thaws_after_a_signal_is_put_back, stall))
     for run in runs:
         run.result()

@@ -2,6 +2,7 @@
 import codecs, os, pty, re, select, subprocess, tempfile, termios, time
 
 SEQUENCE = re.compile(r"\x1b\[([^A-Za-z]*)([A-Za-z])|([^\x1b])", re.S)
+LEAVE_SCREEN = b"\x1b[?1049l"
 
 
 class Game:
@@ -14,9 +15,10 @@ class Game:
         self.output, self.unplayed = b"", ""
         self.decoder = codecs.getincrementaldecoder("utf-8")()
         self.cells, self.row, self.column = {}, 0, 0
+        # Opening it by name makes it the new session's controlling terminal, which Ctrl-Z needs.
+        on_terminal = ["/bin/sh", "-c", 'exec "$@" <"$0"', os.ttyname(self.theirs)]
         self.process = subprocess.Popen(
-            [os.environ["PROGRAM"], "--seed", "42", "--diary", self.diary],
-            stdin=self.theirs,
+            on_terminal + [os.environ["PROGRAM"], "--seed", "42", "--diary", self.diary],
             stdout=self.theirs,
             stderr=self.theirs if shows_errors else subprocess.PIPE,
             env={"TERM": "xterm", "COLORTERM": "truecolor"},
@@ -48,7 +50,7 @@ class Game:
                 self.cells[self.row, self.column] = character
                 self.column += 1
             elif command == "H":
-                self.row, self.column = (int(number) - 1 for number in numbers.split(";"))
+                self.row, self.column = (int(n) - 1 for n in (numbers or "1;1").split(";"))
             elif command == "K":
                 self.cells.update({(self.row, column): " " for column in range(self.column, 80)})
             elif command == "J":
@@ -61,11 +63,14 @@ class Game:
     def screen(self):
         return "\n".join(self.lines())
 
-    def wait_for(self, text):
+    def wait_until(self, test, what, reads=True):
         deadline = time.monotonic() + 20
-        while text not in self.screen():
-            assert time.monotonic() < deadline, f"it didn't show {text}, but\n{self.screen()}"
-            self.read(0.01)
+        while not test():
+            assert time.monotonic() < deadline, f"it didn't {what}, and showed\n{self.screen()}"
+            (self.read if reads else time.sleep)(0.01)
+
+    def wait_for(self, text):
+        self.wait_until(lambda: text in self.screen(), f"show {text}")
 
     def send(self, keys):
         os.write(self.ours, keys.encode())
@@ -93,12 +98,9 @@ class Game:
     def thaw(self):
         termios.tcflow(self.theirs, termios.TCOON)
 
-    def end(self):
+    def end(self, reads=True):
         """Waits for it to end, and returns its exit code and what it printed as errors."""
-        deadline = time.monotonic() + 20
-        while self.process.poll() is None:
-            assert time.monotonic() < deadline, f"it didn't end, and showed\n{self.screen()}"
-            self.read(0.01)
+        self.wait_until(lambda: self.process.poll() is not None, "end", reads)
         self.read(0.1)
         return self.process.returncode, self.process.stderr and self.process.stderr.read().decode()
 
