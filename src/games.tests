@@ -3,8 +3,8 @@ import sim
 import unix
 import extra/tui
 import server/scenarios {
-  HostProcess, becomes_true, read_file, read_file_bytes, set_disk_fault, start_command, wait,
-  write_file,
+  HostProcess, becomes_true, read_file, read_file_bytes, remove_file, set_disk_fault, start_command,
+  wait, write_file,
 }
 import ./main
 import ./player { perfect_keys }
@@ -318,8 +318,8 @@ test "after a save fails, the game keeps its results and leaves the file alone" 
 }
 
 // The dig is paused, and will be saved as soon as the player leaves it.
-fn caught_game(keys: Str) -> Game {
-  var game = start_game()
+fn caught_game(keys: Str, options: Str = "") -> Game {
+  var game = start_game(options)
   game.press("\r{keys}f")
   game.wait_for("Caught!")
   game.press("p")
@@ -365,5 +365,39 @@ test "a game that's stopped at any point of a save loses no entry, and doubles n
     // Nothing that it left behind stops the next save.
     caught_game("").quit()
     expect saved_lines()[0].ends_with(if lines == [both_digs] { " 3 digs" } else { " 2 digs" })
+  })
+}
+
+test "if a caught dig's save fails as I quit, standard error says so" with scenarios {
+  on_machine(() => {
+    write_file("gone/other", "")
+    remove_file("gone/other")
+    game = caught_game("wwwwww", "--diary gone/d")
+    is_removed = each(true, false)
+    if is_removed { remove_file("gone") }
+    (key, code) = each(("q", 0), ("\x03", 130))
+    game.press(key)
+    expect game.process.exit_code() == code
+    if is_removed {
+      expect game.process.stderr() == "The diary isn't being saved: its folder doesn't exist.\n"
+    } else {
+      expect game.process.stderr() == "" and saved_lines("--diary gone/d").size == 1
+    }
+  })
+}
+
+test "quitting before the report warns of a failed save, but only after a dig" with scenarios {
+  on_machine(() => {
+    var game = start_game("--diary d")
+    game.press("\rssssssss")
+    write_file("d/other", "")
+    game.press("f")
+    game.wait_for("That's the last find.")
+    game.quit()
+    expect game.process.stderr() == "The diary isn't being saved: it's a folder.\n"
+
+    game = start_game("--diary d")
+    game.quit()
+    expect game.process.stderr() == ""
   })
 }
