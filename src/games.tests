@@ -401,3 +401,36 @@ test "quitting before the report warns of a failed save, but only after a dig" w
     expect game.process.stderr() == ""
   })
 }
+
+// How far the player gets before the game ends.
+table Progress     | keys: Str | sign: Str               | digs: Int {
+  still_digging    | "s"       | "Moves: 1"              | 0
+  caught           | "f"       | "Caught!"               | 1
+  at_the_last_find | "f"       | "the last find"         | 1
+  at_the_report    | "f"       | "a history of the town" | 1
+}
+
+type Spoiling = never_spoiled | before_the_game | during_the_dig
+
+test "however a game ends, it warns once if a dig that it entered isn't saved, and else is silent"
+    with scenarios {
+  set_time_limit(120s)
+  on_machine(() => {
+    (spoiling, progress) = (each(Spoiling.all), each(Progress.all))
+    if spoiling is :before_the_game { write_file("home/.mole-diary", "shopping list") }
+    var game = start_game()
+    game.press("\r")
+    if spoiling is :during_the_dig { write_file("home/.mole-diary", "shopping list") }
+    game.press(progress.keys)
+    game.wait_for(progress.sign)
+
+    // The last two go on to the menu, and to another dig.
+    (ending, code) = each(("qy", 0), ("\x03", 130), ("term", 143), ("nyq", 0), ("ry\x03", 130))
+    if ending == "term" { game.process.signal(:term) } else { game.process.type_text(ending) }
+    expect game.process.wait_for_exit(1s) == code
+
+    saved = if spoiling is :never_spoiled { saved_lines().size } else { 0 }
+    warning = "The diary isn't being saved: its file is damaged, or isn't a diary.\n"
+    expect game.process.stderr() == if saved == progress.digs { "" } else { warning }
+  })
+}
