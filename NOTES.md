@@ -23,6 +23,8 @@
 11. A replay records every find in the same layer as the dig that I played.
 12. Once a move is taken back, the dig goes on just as if I had never made it.
 13. The replay of a dig shows only the moves that I kept, and ends as the dig did.
+14. A dig that I finished, or left once caught, is saved, or else I'm warned on any terminal that
+    still works.
 
 ## Other rules
 - The diggers work along one layer and back along the next, and take stones as fast as soil. A layer
@@ -78,4 +80,3 @@
   folder isn't made. After a failed save, the game leaves the file alone until it's restarted.
 - A missing file is an empty diary, and so is a file with no bytes.
 - A save waits up to three seconds for another game's, and then fails. Keys wait with it, even Ctrl-C.
-  If the save of a caught dig fails as I quit, there's no screen left to say so.

@@ -42,7 +42,7 @@ pub data App {
   question: Exit? = none,
   // Frozen, since the whole App is copied at every key and beat.
   diary: Frozen<Diary> = Frozen.of(Diary.new()),
-  // A dig that's been entered, and that main has yet to save.
+  // The last dig that was entered, until main has saved it. If there's trouble, it stays here.
   unsaved: (Place, Outcome)? = none,
   // Once there's trouble, the file is left alone for the rest of the game.
   trouble: Trouble? = none,
@@ -160,7 +160,7 @@ pub fn App.finish_if_caught(edit self) {
 fn App.enter(edit self, outcome: Outcome) {
   place = @place()
   @standing = @diary.edit_value(diary => diary.enter(place, outcome))
-  if @trouble is none { @unsaved = (place, outcome) }
+  @unsaved = (place, outcome)
 }
 
 // The next dig will be on a new site.

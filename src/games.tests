@@ -3,7 +3,7 @@ import sim
 import unix
 import extra/tui
 import server/scenarios {
-  HostProcess, becomes_true, read_file, read_file_bytes, remove_file, set_disk_fault, start_command,
+  HostProcess, becomes_true, main_host, read_file, read_file_bytes, set_disk_fault, start_command,
   wait, write_file,
 }
 import ./main
@@ -370,11 +370,13 @@ test "a game that's stopped at any point of a save loses no entry, and doubles n
 
 test "if a caught dig's save fails as I quit, standard error says so" with scenarios {
   on_machine(() => {
-    write_file("gone/other", "")
-    remove_file("gone/other")
+    _ = main_host().edit_disk((edit disk) => disk.folders.put("gone", true))
     game = caught_game("wwwwww", "--diary gone/d")
     is_removed = each(true, false)
-    if is_removed { remove_file("gone") }
+    if is_removed {
+      _ = main_host().edit_disk((edit disk) => disk.folders.swap_remove("gone"))
+    }
+
     (key, code) = each(("q", 0), ("\x03", 130))
     game.press(key)
     expect game.process.exit_code() == code

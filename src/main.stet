@@ -5,6 +5,7 @@ import cli
 import io
 import screen_io { ScreenIo }
 import settings
+import system
 import tasks
 import terminal
 import extra/term_ui as ui
@@ -50,11 +51,19 @@ fn open_diary(edit state: App, path: Path?) {
 
 // Saves the dig that has just been entered, if there is one, even after a signal to stop.
 fn save_dig(edit state: App, path: Path?) {
-  (place, outcome) = state.unsaved.take() else return
+  // A dig is only let go once it's in the file. One that's kept has a reason to give the player.
+  claim state.unsaved == if diary_file.save returned _ { none } else { old state.unsaved }
+  claim state.unsaved is none or state.trouble is not none
+
+  claim if old state.trouble is not none { diary_file.save never called }
+
+  if state.trouble is not none { return }
+  (place, outcome) = state.unsaved else return
   {
     file = path else fail Trouble.no_home
     (diary, standing) = as_cleanup(() => diary_file.save(file, place, outcome))
     state.diary = Frozen.of(diary)
+    state.unsaved = none
 
     // Another game may have beaten this one's best. But after a retry, a new dig is on the screen.
     if state.standing is not none { state.standing = standing }
@@ -89,17 +98,23 @@ fn run_on_screen(edit state: App, path: Path?) -> ui.Ending {
   ending
 }
 
+table exit_code(ending: ui.Ending) -> u8 {
+  :quit        => 0
+  :interrupted => 130  // as a shell reports Ctrl-C
+}
+
 fn main() -> u8 {
   options = cli.read<Options>("mole") catch e { return cli.report(e) }
   var state = App { seed: options.seed else u32(Random.below(random_seeds)) }
   path = diary_path(options)
   open_diary(edit state, path)
-  ending = run_on_screen(edit state, path) catch e {
-    return io.report(1, "mole: can't use the terminal: {e}")
+  code = exit_code(run_on_screen(edit state, path)) catch e {
+    io.report(1, "mole: can't use the terminal: {e}")
   }
 
-  match ending {
-    :quit => 0
-    :interrupted => 130  // as a shell reports Ctrl-C
+  if state.unsaved is not none and state.trouble is some(trouble) {
+    Log.line(system.unquoted_line(trouble.warning()))
   }
+
+  code
 }

@@ -1,11 +1,12 @@
 #!/usr/bin/env python3
 # A real terminal that stops taking output mustn't cost the player anything.
-import signal, time
+import os, signal, time
 from concurrent.futures import ThreadPoolExecutor
 
 from terminal_games import LEAVE_SCREEN, Game, saved_lines
 
 CAUGHT_DIG = "The Vicarage Garden 42 penalty 6, 0 sharing, 6 moves 1 dig"
+WARNING = "The diary isn't being saved: it's a folder."
 
 
 def freeze_and_redraw(game):
@@ -56,6 +57,28 @@ def a_terminal_that_thaws_after_a_signal_is_put_back(stall):
         assert game.end() == (-signal.SIGTERM, "") and game.output.endswith(LEAVE_SCREEN), stall
 
 
+def the_warning_follows_the_screen(stall):
+    with Game(shows_errors=True) as game:
+        game.get_caught()
+        os.mkdir(game.diary)
+        stall(game)
+        time.sleep(0.25)
+        game.process.terminate()
+        time.sleep(3)
+        game.thaw()
+        game.end()
+        assert game.output.endswith(LEAVE_SCREEN + f"{WARNING}\r\n".encode()), stall
+
+
+def the_warning_gets_past_a_terminal_that_never_thaws():
+    with Game() as game:
+        game.get_caught()
+        os.mkdir(game.diary)
+        freeze_and_redraw(game)
+        game.process.terminate()
+        assert game.end() == (-signal.SIGTERM, f"{WARNING}\n")
+
+
 STALLS = [
     freeze_and_redraw,
     fill_the_buffer,
@@ -64,11 +87,12 @@ STALLS = [
     freeze_and_resume,
 ]
 
-with ThreadPoolExecutor(20) as pool:
-    runs = []
+with ThreadPoolExecutor(32) as pool:
+    runs = [pool.submit(the_warning_gets_past_a_terminal_that_never_thaws)]
     for stall in STALLS:
         runs.append(pool.submit(a_signal_saves_a_caught_dig, stall, signal.SIGTERM))
         runs.append(pool.submit(a_signal_saves_a_caught_dig, stall, signal.SIGHUP))
         runs.append(pool.submit(a_terminal_that_thaws_after_a_signal_is_put_back, stall))
+        runs.append(pool.submit(the_warning_follows_the_screen, stall))
     for run in runs:
         run.result()
