@@ -79,6 +79,27 @@ def the_warning_gets_past_a_terminal_that_never_thaws():
         assert game.end() == (-signal.SIGTERM, f"{WARNING}\n")
 
 
+def cells_cleared(game):
+    return 16 - game.lines()[3][3:51].count("░░░")
+
+
+def the_dig_waits():
+    with Game() as game:
+        game.dig("ddd")
+        game.freeze()
+        game.read(0.05)
+        cleared = cells_cleared(game)
+        game.send("d")
+        time.sleep(3)
+        thawed_at = time.monotonic()
+        game.thaw()
+        game.wait_for("Moves: 4")
+        assert cells_cleared(game) <= cleared + 1 and "x_x" not in game.screen(), game.screen()
+        game.wait_for("≈")
+        game.wait_for("x_x")
+        assert time.monotonic() - thawed_at >= 1.5
+
+
 STALLS = [
     freeze_and_redraw,
     fill_the_buffer,
@@ -96,3 +117,6 @@ with ThreadPoolExecutor(32) as pool:
         runs.append(pool.submit(the_warning_follows_the_screen, stall))
     for run in runs:
         run.result()
+
+# This one watches the clock, so it runs alone.
+the_dig_waits()
