@@ -6,6 +6,7 @@ import tasks
 import unix { FakeTerminal, InputMode }
 import extra/tui
 import ./diary_file
+import ./dig
 import ./main
 
 // How a terminal stops: between two frames, as with tcflow, or in one, as when its buffer fills.
@@ -13,12 +14,25 @@ type Stall = between_frames | in_a_frame
 
 const thawed = tasks.Notify.new()
 
-shared port Glass = GlassState { freeze, thaw, is_frozen, take_some, note_hang, has_hung, text }
+shared port Glass = GlassState {
+  freeze,
+  thaw,
+  is_frozen,
+  take_some,
+  note_hang,
+  has_hung,
+  text,
+  note_picture,
+  pictures,
+}
+
+data Picture { text: Text, shown_at: MonotonicTime }
 
 type GlassState {
   pane: tui.Pane = tui.Pane.new(80, 24, 0),
   stall: Stall? = none,
   is_hung: Bool = false,
+  shown: List<Picture> = [],
 }
 
 fn GlassState.freeze(edit self, stall: Stall) { @stall = stall }
@@ -26,6 +40,11 @@ fn GlassState.is_frozen(self) -> Bool { @stall is not none }
 fn GlassState.note_hang(edit self) { @is_hung = true }
 fn GlassState.has_hung(self) -> Bool { @is_hung }
 fn GlassState.text(self) -> Text { @pane.frame(0).text() }
+fn GlassState.pictures(self) -> List<Picture> { @shown }
+
+fn GlassState.note_picture(edit self, now: MonotonicTime) {
+  @shown.push(Picture { text: @text(), shown_at: now })
+}
 
 fn GlassState.thaw(edit self) {
   @stall = none
@@ -53,6 +72,7 @@ fn send_from(sent: Size, output: [u8]) -> Size {
     total += Glass.take_some(output[total..])
   }
 
+  if total == output.size { Glass.note_picture(Clock.monotonic()) }
   total
 }
 
@@ -179,4 +199,60 @@ test "Ctrl-Z puts the terminal back before it stops, and resuming on a frozen on
       press("q")
     })
   }
+}
+
+type Milliseconds = Int where 0 <= it <= 1500
+data Freeze { stall: Stall, after: Milliseconds, length: Milliseconds }
+type Freezes = List<Freeze> where 1 <= it.size <= 3
+
+// Long enough for a roof to tremble and fall, and for the dig to go on.
+const pictures_watched = 35
+
+// Digs out from under a roof, and returns the pictures from then on.
+fn watch_cave_in(last_keys: Str, freezes: [Freeze]) -> List<Picture> {
+  with Glass = GlassState {}, Stdout = GlassStdout {} {
+    play(() => {
+      press("\rddd")
+      Stdin.after(0s, last_keys)
+      wait(10ms)  // The keys are read before any freeze, so that both digs have the same moves.
+      for freeze in freezes {
+        wait(Duration.from_ms(freeze.after))
+        Glass.freeze(freeze.stall)
+        wait(Duration.from_ms(freeze.length))
+        Glass.thaw()
+      }
+
+      while since_last_move().size < pictures_watched { wait(250ms) }
+      press("\x03")
+    })
+
+    since_last_move()[..pictures_watched]
+  }
+}
+
+fn since_last_move() -> List<Picture> {
+  Glass.pictures().filter(picture => picture.text.contains("Moves: 4"))
+}
+
+// A wait for the terminal that's shorter than this can't be told from a busy machine.
+const too_short_to_notice = 25ms
+
+test "whenever the terminal freezes, I see each picture of the dig, and for as long, at any speed" (
+  freezes: Freezes,
+  is_hurried: Bool,
+) {
+  set_time_limit(120s)
+  keys = if is_hurried { "df" } else { "d" }
+  (usual, seen) = (watch_cave_in(keys, []), watch_cave_in(keys, freezes))
+  expect usual.any(picture => picture.text.contains("≈"))
+  expect seen.map(picture => picture.text) == usual.map(picture => picture.text)
+  for i in 1..pictures_watched {
+    usual_time = usual[i].shown_at - usual[i - 1].shown_at
+    expect seen[i].shown_at - seen[i - 1].shown_at >= usual_time - too_short_to_notice
+  }
+
+  // Afterwards it goes on at the speed that it had.
+  frozen = Duration.from_ms(freezes.sum(freeze => freeze.length)) + 2 * dig.tick_time * freezes.size
+  expect seen[pictures_watched - 1].shown_at - seen[0].shown_at
+    <= usual[pictures_watched - 1].shown_at - usual[0].shown_at + frozen
 }
