@@ -25,6 +25,7 @@
 13. The replay of a dig shows only the moves that I kept, and ends as the dig did.
 14. A dig that I finished, or left once caught, is saved, or else I'm warned on any terminal that
     still works.
+15. While the terminal refuses the game's output, I lose no time and no warning.
 
 ## Other rules
 - The diggers work along one layer and back along the next, and take stones as fast as soil. A layer
@@ -39,6 +40,8 @@
   Loose soil follows the same rule as firm.
 - A dig begins paused, so a move, `p` or `f` starts the clock. It stops while the window is too
   small. Moving ends a pause or a fast-forward.
+- A replay, and a dig whose mole is caught, wait for a frozen terminal too. Keys that I type once the
+  game is waiting for it, even Ctrl-C, take effect when it thaws.
 - A letter does the same in either case.
 - `q`, `r` and `n` ask first from when the clock first runs until the mole is caught or the last
   find is recorded, even in a window that's too small. At other times they act at once, as Ctrl-C

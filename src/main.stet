@@ -11,6 +11,7 @@ import terminal
 import extra/term_ui as ui
 import ./app { App }
 import ./diary_file { Trouble }
+import ./dig
 import ./output { Backlog }
 import ./view
 
@@ -74,7 +75,7 @@ fn save_dig(edit state: App, path: Path?) {
 
 fn run_view(edit state: App, path: Path?) -> ui.Ending {
   ending = ui.run(edit state, (edit draft, edit provider) => with ui.View = edit provider {
-    view.show(edit draft)
+    view.show(edit draft, is_held_up: output.was_refused_within(dig.tick_time))
     save_dig(edit draft, path)
   })
 

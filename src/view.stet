@@ -31,7 +31,8 @@ fn is_pressed(key: Key, help: Str = "") -> Bool {
 }
 
 // This runs again after every key or timer, so the state only changes inside a handler.
-pub fn show(edit state: App) {
+// `is_held_up` says that the terminal froze, and hasn't yet shown the last picture for a beat.
+pub fn show(edit state: App, is_held_up: Bool = false) {
   if state.question is some(exit) { take_answer(edit state, exit) }
   ui.with_size((columns, rows) => match state.screen {
     :menu => {
@@ -44,7 +45,7 @@ pub fn show(edit state: App) {
     }
     :digging(game) => if columns >= dig_width and rows >= dig_height - 1 {
       show_dig(game, state)
-      run_dig(edit state, game.is_over())
+      run_dig(edit state, game.is_over(), is_held_up)
     } else {
       if state.question is some(exit) { ui.text(question_for(exit), style: news_style) }
       ui.text("The dig is paused until the window is at least {dig_width} by {dig_height}.")
@@ -134,7 +135,7 @@ fn show_dig(game: Dig, state: App) {
   ui.label(news(game, state), style: news_style)
 }
 
-fn run_dig(edit state: App, is_over: Bool) {
+fn run_dig(edit state: App, is_over: Bool, is_held_up: Bool) {
   for direction in Direction.all {
     for key in keys_for(direction) {
       if is_pressed(key) { state.steer(direction) }
@@ -147,7 +148,7 @@ fn run_dig(edit state: App, is_over: Bool) {
 
   if is_pressed(:char('f'), help: "fast-forward") { state.toggle_hurry() }
   if state.is_playing() and is_pressed(:char('u'), help: "undo") { state.undo() }
-  if ui.every("beat", dig.tick_time) { state.beat() }
+  if ui.every("beat", dig.tick_time) and not is_held_up { state.beat() }
   if is_over and ui.after("report", wait_for_report) { state.open_report() }
 }
 
