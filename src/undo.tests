@@ -8,6 +8,7 @@ import ./sketch { riddled_ground }
 
 const taken_back = "Move taken back. Paused."
 const nothing_taken = "Nothing to take back. Paused."
+const move_stays = "A find was recorded after your last move, so it stays. Paused."
 
 fn after_digging(keys: Str) -> Player {
   var player = at_garden_42()
@@ -119,18 +120,48 @@ test "u goes back no further than the uncovering of a find" {
   recorded = site_and_list(edit player)
   player.press("u")
   player.wait(5)
-  expect site_and_list(edit player) == recorded and player.news() == nothing_taken
+  expect site_and_list(edit player) == recorded and player.news() == move_stays
 
   player.dig("w")
   player.press("u")
   expect site_and_list(edit player) == recorded and player.news() == taken_back
   player.press("u")
-  expect site_and_list(edit player) == recorded and player.news() == nothing_taken
+  expect site_and_list(edit player) == recorded and player.news() == move_stays
+}
+
+// Digs, and fast-forwards until the first find is recorded.
+fn at_leech_jar(keys: Str) -> Player {
+  var player = after_digging(keys)
+  player.press("f")
+  while player.news() != "Uncovered in layer 4: leech jar, 1349." { player.wait(1) }
+  player
+}
+
+test "u says why a move that came before a record stays" {
+  var player = at_leech_jar("s")
+  player.press("p")
+  for (keys, news) in [("", move_stays), ("s", taken_back), ("", move_stays)] {
+    player.dig(keys)
+    player.press("u")
+    expect player.news() == news and shows(edit player, ["Moves: 1\n", "leech jar      1349  =4"])
+  }
+}
+
+test "with no moves, there's nothing to take back even after a record" {
+  var player = at_leech_jar("")
+  player.press("u")
+  expect player.news() == nothing_taken
 }
 
 test "u pauses from any speed, and its news lasts until the clock runs or a question is asked" {
-  (keys, news) = each(("s", taken_back), ("a", nothing_taken))
-  var player = after_digging("{keys}{each("", "p", "f")}")
+  (keys, news) = each(("s", taken_back), ("a", nothing_taken), ("s", move_stays))
+  var player = after_digging(keys)
+  if news == move_stays {
+    player = at_leech_jar(keys)
+    player.press("f")
+  }
+
+  player.dig(each("", "p", "f"))
   player.press("u")
   ticks = player.game().ticks
   player.wait(40)
