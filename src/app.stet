@@ -192,6 +192,11 @@ pub fn App.undo(edit self) {
       }
   }
 
+  // The news never denies a move that's counted beside it.
+  claim if (old self).is_playing() and @screen is :digging(now) and not now.moves.is_empty() {
+    @speed != :paused(:nothing_to_take_back)
+  }
+
   // It can't wipe a record, or end the dig.
   claim if (old self).screen is :digging(was) {
     @screen is :digging(now) and now.records == was.records
