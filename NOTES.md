@@ -1,10 +1,7 @@
 # Notes
 
 ## Open questions
-- **Should `u` go back past the uncovering of a find?** The ticket has it go back as far as my first
-  move, but that would wipe a record, and SPEC.md and rule 1 say that a record never changes. For now
-  the rule wins: a move that was made before the latest find was recorded can't be taken back, and
-  `u` says "Nothing to take back. Paused." Later moves still can.
+None.
 
 ## Rules that must always hold
 1. Once a find is uncovered, it's recorded at the layer where it lay, and that never changes.
@@ -17,7 +14,7 @@
    second.
 8. No single key but Ctrl-C ends a dig that I'm still playing.
 9. While my mole is uncaught, I see a roof tremble for a second and a half before it falls, at any
-   speed.
+   speed. The exception is after `u`: a roof that was trembling has only the rest of its warning left.
 10. A best is only ever replaced by a strictly better dig, and no saved entry is lost, even if the
     game is killed while saving, or another game shares the diary.
 11. A replay records every find in the same layer as the dig that I played.
@@ -58,12 +55,12 @@
   Blocked and forgotten keys don't count, nor do moves that I took back, and moves don't affect the
   penalty or the verdict.
 - `u` puts the whole dig back to the moment just before my last move, and the mole forgets any key
-  that it was remembering. A roof that was trembling then has only the rest of its warning left, as
-  after a pause.
+  that it was remembering. It never goes back past a record.
 - `u` works just when `q` would ask first, except in a window that's too small, and the help shows
   "u undo" just then. At a question it's just another key.
-- `u` always pauses, and says "Move taken back. Paused." or "Nothing to take back. Paused." That
-  lasts until the clock runs or another message replaces it, so a withdrawn question leaves "Paused."
+- `u` always pauses. It says "Move taken back. Paused.", or "Nothing to take back. Paused." if I've
+  no moves, or else "A find was recorded after your last move, so it stays. Paused." That lasts until
+  the clock runs or another message replaces it, so a withdrawn question leaves "Paused."
 - A dig is entered and saved once, when its last find is recorded. One that's left after the mole is
   caught, even by Ctrl-C or a signal, is entered as it would have ended. No other unfinished dig is.
 - After a signal, a caught dig is saved within five seconds, even if the terminal never takes output

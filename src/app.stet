@@ -19,6 +19,7 @@ table Speed.ticks_per_beat(self) -> Size {
 pub table Pause        | news: Str {
   plain                | "Paused."
   move_taken_back      | "Move taken back. Paused."
+  move_stays           | "A find was recorded after your last move, so it stays. Paused."
   nothing_to_take_back | "Nothing to take back. Paused."
 }
 
@@ -188,7 +189,9 @@ pub fn App.undo(edit self) {
       and if was.before_last_move is some(before) {
         identical(now, before.value) and @speed == :paused(:move_taken_back)
       } else {
-        identical(now, was) and @speed == :paused(:nothing_to_take_back)
+        identical(now, was)
+          and @speed
+            == :paused(if was.moves.is_empty() { :nothing_to_take_back } else { :move_stays })
       }
   }
 
@@ -205,7 +208,15 @@ pub fn App.undo(edit self) {
   claim @is_playing() == (old self).is_playing()
 
   if @is_playing() and edit @screen is :digging(game) {
-    @speed = :paused(if game.take_back() { :move_taken_back } else { :nothing_to_take_back })
+    @speed = :paused(
+      if game.take_back() {
+        :move_taken_back
+      } else if game.moves.is_empty() {
+        :nothing_to_take_back
+      } else {
+        :move_stays
+      }
+    )
   }
 }
 
