@@ -1,4 +1,5 @@
 // Pasting, and the menu's site number.
+import ./app { Digit }
 import ./player { Player, at_garden_42, at_menu }
 
 fn paste(edit player: Player, text: Str) { player.press("\x1b[200~{text}\x1b[201~") }
@@ -42,4 +43,78 @@ test "Ctrl-H and a paste do nothing in a dig, and a pasted y doesn't answer a qu
   player.press("q")
   paste(edit player, "y")
   expect player.news() == "Give up this dig and quit? Press y." and not player.session.has_quit()
+}
+
+table Piece    | text: Str {
+  zero         | "0"
+  many_zeros   | "000000000000000000000000"
+  seven        | "7"
+  almost_most  | "429496729"
+  five         | "5"
+  space        | " "
+  line_feed    | "\n"
+  line_return  | "\r"
+  tab          | "\t"
+  plus         | "+"
+  minus        | "-"
+  underscore   | "_"
+  diary_key    | "d"
+  arabic_digit | "٣"
+}
+
+type Pieces = List<Piece> where it.size <= 4
+type Input = digit(Digit) | backspace | control_h | paste(Pieces)
+
+fn joined(pieces: [Piece]) -> Text { pieces.map(piece => piece.text).join("") }
+
+// The ticket's rules, worked on the text that the menu shows. Returns none for what it ignores.
+fn as_number(text: Str) -> Text? {
+  if text.is_empty() or not text.bytes.all(byte => byte.is_digit()) { return none }
+  var digits = text
+  while digits.size > 1 and digits.starts_with("0") { digits = digits[1..] }
+  if (digits.size, digits) <= (10, "4294967295") { digits } else { none }
+}
+
+test "the menu's number follows any digits, pastes and either Backspace" (inputs: List<Input>) {
+  var player = at_menu(), shown: Text = "1", is_touched = false
+  for input in inputs {
+    next: Text? = match input {
+      :digit(digit) => {
+        player.press("{digit}")
+        as_number(if is_touched { "{shown}{digit}" } else { "{digit}" })
+      }
+      :backspace | :control_h => {
+        player.press(if input is :backspace { "\x7f" } else { "\x08" })
+        shown.first_bytes(max(shown.size - 1, 0))
+      }
+      :paste(pieces) => {
+        text = joined(pieces)
+        paste(edit player, text)
+        words = text.replace("\r", " ").replace("\n", " ")
+        if words.split(' ').filter(word => word != "") is [word] { as_number(word) } else { none }
+      }
+    }
+
+    if next is some(number) { (shown, is_touched) = (number, true) }
+    expect site_number(edit player) == shown
+  }
+}
+
+// Keys that lead from the menu to a dig, a question, a record, the report, the diary and a replay.
+const tour = [("\r", 0), ("sq", 0), ("xf", 35), ("q", 0), ("xf", 200), ("nd", 0), ("v", 5)]
+
+test "anywhere but on the menu, a paste or Ctrl-H changes nothing" {
+  var player = at_menu()
+  for (keys, beats) in tour {
+    player.press(keys)
+    player.wait(beats)
+    before = copy player.state
+    for text in ["12", "y", "q", "u", "s", "\r"] { paste(edit player, text) }
+
+    // At a question, it's a key like any other.
+    if before.question is none { player.press("\x08") }
+    expect player.state == before and not player.session.has_quit()
+  }
+
+  expect player.state.watched is not none
 }
