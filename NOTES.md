@@ -23,6 +23,7 @@ None.
 14. A dig that I finished, or left once caught, is saved, or else I'm warned on any terminal that
     still works.
 15. While the terminal refuses the game's output, I lose no time and no warning.
+16. No key or paste changes a record.
 
 ## Other rules
 - The diggers work along one layer and back along the next, and take stones as fast as soil. A layer
@@ -70,6 +71,8 @@ None.
 - The menu's number has no leading zeros, and ignores a digit that would pass 4294967295. Looking at
   the diary or a replay leaves it alone, but after a dig from the diary, `n` goes on from that site.
 - After Backspace, a digit adds to what's left of the menu's number, so 42, Backspace and 7 give 47.
+- Typing and Backspace go on from a pasted number. A tab beside it makes it a paste that's ignored. A
+  paste never starts a dig, and is ignored on every other screen and at a question.
 - A replay goes by the dig's clock, so it leaves out pauses, and shows at normal speed what I
   fast-forwarded. Its moves don't end a fast-forward. Nothing asks first, and it's never entered.
 - An entry can't be replayed unless its moves are all made on time, and put each find in its layer.

@@ -88,6 +88,17 @@ pub fn App.type_digit(edit self, digit: Digit) {
   @typing = :typed
 }
 
+const around_pasted_number = ascii_set(" \r\n")
+
+pub fn App.paste_number(edit self, text: Str) {
+  // It never starts a dig, or touches one or the diary.
+  claim identical(self, App { ..old self, seed: @seed, typing: @typing })
+
+  number = text.trim_chars(around_pasted_number).parse_digits(10) else return
+  @seed = u32.of(number) else return
+  @typing = :typed
+}
+
 pub fn App.erase_digit(edit self) {
   @typing = if @seed < 10 { :erased } else { :typed }
   @seed /= 10

@@ -74,7 +74,9 @@ fn save_dig(edit state: App, path: Path?) {
 }
 
 fn run_view(edit state: App, path: Path?) -> ui.Ending {
-  ending = ui.run(edit state, (edit draft, edit provider) => with ui.View = edit provider {
+  // A paste has to arrive whole, or a piece of it could pass for a site number.
+  options = ui.Options { max_paste_bytes: system.no_limit }
+  ending = ui.run(edit state, options, (edit draft, edit provider) => with ui.View = edit provider {
     view.show(edit draft, is_held_up: output.was_refused_within(dig.tick_time))
     save_dig(edit draft, path)
   })

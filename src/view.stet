@@ -100,7 +100,13 @@ fn run_menu(edit state: App) {
     if is_pressed(:char(Char(u8('0' + digit)))) { state.type_digit(digit) }
   }
 
-  if is_pressed(:backspace) { state.erase_digit() }
+  ui.on_event(event => {
+    if event is :paste(text) { state.paste_number(text) }
+    event is :paste(_)
+  })
+
+  // Some terminals send Backspace as Ctrl-H.
+  if is_pressed(:backspace) or ui.is_pressed(:char('h'), mods: :ctrl) { state.erase_digit() }
   if state.site_number() is not none and is_pressed(:enter, help: "dig") { state.start_dig() }
   if is_pressed(:char('d'), help: "diary") { state.open_diary() }
 }

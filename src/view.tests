@@ -350,6 +350,20 @@ test "no single key but Ctrl-C ends a dig once its clock has run, even in a smal
   expect ending == []
 }
 
+test "no key or paste changes a record" {
+  var player = at_site(["4##", "###", "#m#", "###", "1##"], 5)
+  player.press("d")
+  player.wait(5)
+  player.press(each("", "a", "aq"))
+  records = player.game().records
+  expect records.size == 1
+  for key in every_key() + ["\x1b[200~u\x1b[201~"] {
+    var after = copy player
+    after.press(key)
+    expect after.game().records == records
+  }
+}
+
 test "q stops the clock and asks, Down withdraws the question, and Q then Y quits" {
   var player = at_menu()
   player.press("\rsq")
