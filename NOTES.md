@@ -14,7 +14,8 @@ None.
    second.
 8. No single key but Ctrl-C ends a dig that I'm still playing.
 9. While my mole is uncaught, I see a roof tremble for a second and a half before it falls, at any
-   speed. The exception is after `u`: a roof that was trembling has only the rest of its warning left.
+   speed. The exception is after `u`: a roof that was trembling has only the rest of its warning
+   left.
 10. A best is only ever replaced by a strictly better dig, and no saved entry is lost, even if the
     game is killed while saving, or another game shares the diary.
 11. A replay records every find in the same layer as the dig that I played.
@@ -60,12 +61,13 @@ None.
 - `u` works just when `q` would ask first, except in a window that's too small, and the help shows
   "u undo" just then. At a question it's just another key.
 - `u` always pauses. It says "Move taken back. Paused.", or "Nothing to take back. Paused." if I've
-  no moves, or else "A find was recorded after your last move, so it stays. Paused." That lasts until
-  the clock runs or another message replaces it, so a withdrawn question leaves "Paused."
+  no moves, or else "A find was recorded after your last move, so it stays. Paused." That lasts
+  until the clock runs or another message replaces it, so a withdrawn question leaves "Paused."
 - A dig is entered and saved once, when its last find is recorded. One that's left after the mole is
   caught, even by Ctrl-C or a signal, is entered as it would have ended. No other unfinished dig is.
 - After a signal, a caught dig is saved within five seconds, even if the terminal never takes output
-  again. The game then waits up to eight seconds to put the terminal back, and ends either way.
+  again.
+- The warning at the end is printed even if I've seen it already, and doesn't change the exit code.
 - The best at a level and site number has the lowest penalty, then the fewest finds sharing a layer,
   then the fewest moves. A tie keeps the earlier dig, but still counts as a dig and as last entered.
 - The menu's number has no leading zeros, and ignores a digit that would pass 4294967295. Looking at
