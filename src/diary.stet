@@ -45,7 +45,7 @@ pub spec fn keeps_entries(before: Diary, after: Diary) -> Bool {
   }
 }
 
-// NOTES.md's order, kept apart from `Score.beats` so that a slip there can't change both.
+// README.md's order, kept apart from `Score.beats` so that a slip there can't change both.
 spec fn is_strictly_better(a: Outcome, b: Outcome) -> Bool {
   if penalty(a.records) != penalty(b.records) {
     penalty(a.records) < penalty(b.records)
