@@ -213,3 +213,55 @@ test "a replay ends just as the dig did, whatever moves were taken back" (seed: 
   set_time_limit(120s)
   expect_replay_to_match(seed, ["w", "a", "s", "d", "d", "p", "f", "u", "su", "dup"])
 }
+
+test "the diary keeps its line through a replay, and is opened afresh at the top" {
+  var player = at_garden_42()
+  player.finish()
+  player.press("n\r")
+  player.finish()
+  player.press("nd\x1b[B")
+  for _ in 0..2 {
+    player.press("v")
+    expect player.screen().contains("Replay: The Vicarage Garden, site 42\n")
+    player.press("\x1b")
+  }
+
+  player.press("\x1b")
+  expect player.screen().contains("Site 44 ")
+  player.press("dv")
+  expect player.screen().contains("Replay: The Vicarage Garden, site 43\n")
+}
+
+test "a retry shows the caught dig as the best, and a replay is compared with nothing" {
+  var player = at_garden_42()
+  player.dig("wwwwww")
+  player.press("f")
+  while not player.screen().contains("Caught!") { player.wait(1) }
+  player.press("pr")
+  player.wait(5)
+  expect player.game().ticks == 0
+  expect player.screen().contains("Best: penalty 6, 0 sharing, 6 moves\n")
+  player.finish()
+  expect player.screen().contains("Moves: 0 ── A new best!")
+
+  player.press("nd")
+  expect player.screen().contains("0 moves") and player.screen().contains("2 digs")
+  player.press("v")
+  expect not player.screen().contains("Best:")
+  player.finish()
+  expect player.screen().contains("Moves: 0 ───")
+}
+
+test "a replay waits while the window is too small, and Esc still leaves it" {
+  var player = watching("ssssssss")
+  while not player.screen().contains("Moves: 2\n") { player.wait(1) }
+  player.session.resize((60, 20))
+  expect player.screen().contains("at least 80 by 24")
+  player.wait(60)
+  player.session.resize((80, 24))
+  expect player.screen().contains("Moves: 2\n")
+
+  player.session.resize((60, 20))
+  player.press("\x1b")
+  expect player.screen().contains("THE MOLE'S DIARY")
+}

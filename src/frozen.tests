@@ -256,3 +256,23 @@ test "whenever the terminal freezes, I see each picture of the dig, and for as l
   expect seen[pictures_watched - 1].shown_at - seen[0].shown_at
     <= usual[pictures_watched - 1].shown_at - usual[0].shown_at + frozen
 }
+
+test "a replay waits for a frozen terminal, and still ends as the dig did" {
+  // FakeStdin's keys don't wake a game whose screen has no timer, as a report or the menu hasn't.
+  Signals.after(60s, :term)
+  play(() => {
+    press("\rssssssssf")
+    wait_for("That's the last find.")
+    Stdin.after(0s, "ndv")
+    wait_for("Moves: 2\n")
+    Glass.freeze(each(:between_frames, :in_a_frame))
+    wait(3s)
+    Glass.thaw()
+    wait(50ms)
+    expect Glass.text().contains("Moves: 2\n") or Glass.text().contains("Moves: 3\n")
+
+    press("f")
+    wait_for("a history of the town")
+    expect Glass.text().contains("Penalty: 6 ") and Glass.text().contains("Moves: 8 ")
+  })
+}

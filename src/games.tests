@@ -436,3 +436,15 @@ test "however a game ends, it warns once if a dig that it entered isn't saved, a
     expect game.process.stderr() == if saved == progress.digs { "" } else { warning }
   })
 }
+
+test "with no home folder, digs are still compared, and there's one warning at the end"
+    with scenarios {
+  scenarios.run(main.main, autostart: false, () => {
+    var game = start_game()
+    game.dig("\r", ["Your first dig here."])
+    game.dig("r", ["Your best: penalty 6, 0 sharing, 0 moves."])
+    game.quit()
+    expect game.process.stderr()
+      == "The diary isn't being saved: HOME isn't set, and there's no --diary.\n"
+  })
+}

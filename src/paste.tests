@@ -118,3 +118,31 @@ test "anywhere but on the menu, a paste or Ctrl-H changes nothing" {
 
   expect player.state.watched is not none
 }
+
+test "the number outlasts a look at the diary, and after a dig the first digit replaces it" {
+  var player = at_menu()
+  paste(edit player, "123")
+  for keys in ["d", "\x1b", "\x1b[B", "4"] { player.press(keys) }
+  expect site_number(edit player) == "1234"
+  player.press("\r")
+  expect player.screen().contains("The Market Square, site 1234\n")
+
+  player.press("n")
+  expect site_number(edit player) == "1235"
+  player.press("9\r")
+  expect player.screen().contains("The Market Square, site 9\n")
+}
+
+test "an erased number stays erased, and Enter does nothing until there's another" {
+  var player = at_menu()
+  player.state.seed = 42
+  player.press("\x7f\x7f\x7fd\x1b")
+  paste(edit player, "x")
+  player.press("\r")
+  expect site_number(edit player) == "" and not player.help().contains("enter dig")
+
+  paste(edit player, "7")
+  expect player.help().contains("enter dig")
+  player.press("\r")
+  expect player.screen().contains("The Vicarage Garden, site 7\n")
+}
