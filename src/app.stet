@@ -1,9 +1,9 @@
 // Which screen the player is on, and how fast the dig is going. There are no ports here.
-import ./diary { Diary, Entry, Outcome, Place, Standing }
-import ./diary_file { Trouble }
+import ./diary { Entry, Outcome, Place }
 import ./dig { Dig }
 import ./grid { Direction, cell_count }
 import ./ground { Cell }
+import ./keeper { Keeper }
 import ./muddle { Level, new_dig }
 
 // A dig is `unstarted` until its clock first runs.
@@ -41,14 +41,7 @@ pub data App {
   speed: Speed = :unstarted,
   // The exit that the player is being asked to confirm.
   question: Exit? = none,
-  // Frozen, since the whole App is copied at every key and beat.
-  diary: Frozen<Diary> = Frozen.of(Diary.new()),
-  // The last dig that was entered, until main has saved it. If there's trouble, it stays here.
-  unsaved: (Place, Outcome)? = none,
-  // Once there's trouble, the file is left alone for the rest of the game.
-  trouble: Trouble? = none,
-  // How this dig compares with the diary's, once it has been entered.
-  standing: Standing? = none,
+  keeper: Keeper = Keeper.new(),
   // The line that's selected on the diary page.
   selected: Size = 0,
   // The entry whose best is on the screen, if that's a replay or its report.
@@ -108,7 +101,6 @@ pub fn App.erase_digit(edit self) {
 pub fn App.start_dig(edit self) {
   @screen = :digging(new_dig(@level, @seed))
   @speed = :unstarted
-  @standing = none
   @watched = none
 }
 
@@ -141,7 +133,6 @@ pub fn App.start_replay(edit self, entry: Entry) {
 
   @screen = :digging(start)
   @speed = :normal
-  @standing = none
   @watched = entry
 }
 
@@ -157,7 +148,7 @@ pub fn App.finish_if_caught(edit self) {
       and was.site.mole is none
       and not was.is_over()
       and old @watched is none {
-    App.enter.calls.size == 1 and @screen is :digging(now) and now.is_over()
+    Keeper.enter.calls.size == 1 and @screen is :digging(now) and now.is_over()
   } else {
     identical(self, old self)
   }
@@ -169,11 +160,7 @@ pub fn App.finish_if_caught(edit self) {
   }
 }
 
-fn App.enter(edit self, outcome: Outcome) {
-  place = @place()
-  @standing = @diary.edit_value(diary => diary.enter(place, outcome))
-  @unsaved = (place, outcome)
-}
+fn App.enter(edit self, outcome: Outcome) { @keeper.enter(@place(), outcome) }
 
 // The next dig will be on a new site.
 pub fn App.leave_site(edit self) {
@@ -264,7 +251,7 @@ pub fn App.beat(edit self) {
   }
 
   // A dig is entered just once, when its last find is recorded, and a replay never is.
-  claim App.enter.calls.size
+  claim Keeper.enter.calls.size
     == if (old self).screen is :digging(was)
         and @screen is :digging(now)
         and not was.is_over()

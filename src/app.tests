@@ -4,7 +4,9 @@ import ./dig { TimedMove }
 import ./grid
 import ./player { Player, at_garden_42, at_menu, at_site, perfect_keys }
 
-fn digs_of(player: Player) -> List<Int> { player.state.diary.entries.map(entry => Int(entry.digs)) }
+fn digs_of(player: Player) -> List<Int> {
+  player.state.keeper.diary.entries.map(entry => Int(entry.digs))
+}
 
 test "the report says how each dig compares, and the next dig shows the best to beat" {
   var player = at_garden_42()
@@ -61,8 +63,8 @@ test "a dig that's left after the mole is caught is entered as it would have end
   var patient = copy player
   patient.wait(40)
   player.press(each("q", "r", "n"))
-  expect digs_of(player) == [1] and player.state.diary == patient.state.diary
-  expect player.state.diary.entries[0].place == Place { level: :garden, seed: 1 }
+  expect digs_of(player) == [1] and player.state.keeper.diary == patient.state.keeper.diary
+  expect player.state.keeper.diary.entries[0].place == Place { level: :garden, seed: 1 }
 }
 
 test "a dig that's given up with the mole still free isn't entered" {
@@ -118,7 +120,7 @@ test "a fast-forwarded replay shows a roof tremble for a second and a half" {
 
 test "nothing asks first in a replay or on its report, and the diary never changes" {
   var player = watching("sw")
-  diary = copy player.state.diary
+  diary = copy player.state.keeper.diary
   match each("at once", "caught", "over", "report") {
     "at once" => player.wait(1)
     stage => {
@@ -135,7 +137,7 @@ test "nothing asks first in a replay or on its report, and the diary never chang
   expect player.screen().contains("Replay")
   key = each("q", "r", "n", "\x1b")
   player.press(key)
-  expect player.state.diary == diary and match key {
+  expect player.state.keeper.diary == diary and match key {
     "q" => player.session.has_quit()
     "r" => player.screen().starts_with("   The Vicarage Garden, site 42 ")
       and player.game().ticks == 0
@@ -160,7 +162,7 @@ test "watching leaves the menu's site alone" {
 
 test "an entry whose moves don't give its result can't be replayed" {
   var honest = watching("sw"), player = at_menu()
-  var Entry { place, best, .. } = copy honest.state.diary.entries[0]
+  var Entry { place, best, .. } = copy honest.state.keeper.diary.entries[0]
   match each("layer", "blocked", "too soon", "too late", "site") {
     "layer" => best.records[4].layer += 1
     "blocked" => best.moves[0].direction = :left

@@ -10,8 +10,9 @@ import tasks
 import terminal
 import extra/term_ui as ui
 import ./app { App }
-import ./diary_file { Trouble }
+import ./diary_file
 import ./dig
+import ./keeper { Keeper }
 import ./output { Backlog }
 import ./view
 
@@ -40,50 +41,17 @@ fn diary_path(options: Options) -> Path? {
   settings.path("HOME/.mole-diary") catch _ { none }
 }
 
-fn open_diary(edit state: App, path: Path?) {
-  {
-    file = path else fail Trouble.no_home
-    state.diary = Frozen.of(diary_file.load(file))
-    diary_file.check_writable(file)
-  } catch trouble {
-    state.trouble = trouble
-  }
-}
-
-// Saves the dig that has just been entered, if there is one, even after a signal to stop.
-fn save_dig(edit state: App, path: Path?) {
-  // A dig is only let go once it's in the file. One that's kept has a reason to give the player.
-  claim state.unsaved == if diary_file.save returned _ { none } else { old state.unsaved }
-  claim state.unsaved is none or state.trouble is not none
-
-  claim if old state.trouble is not none { diary_file.save never called }
-
-  if state.trouble is not none { return }
-  (place, outcome) = state.unsaved else return
-  {
-    file = path else fail Trouble.no_home
-    (diary, standing) = as_cleanup(() => diary_file.save(file, place, outcome))
-    state.diary = Frozen.of(diary)
-    state.unsaved = none
-
-    // Another game may have beaten this one's best. But after a retry, a new dig is on the screen.
-    if state.standing is not none { state.standing = standing }
-  } catch trouble {
-    state.trouble = trouble
-  }
-}
-
 fn run_view(edit state: App, path: Path?) -> ui.Ending {
   // A paste has to arrive whole, or a piece of it could pass for a site number.
   options = ui.Options { max_paste_bytes: system.no_limit }
   ending = ui.run(edit state, options, (edit draft, edit provider) => with ui.View = edit provider {
     view.show(edit draft, is_held_up: output.was_refused_within(dig.tick_time))
-    save_dig(edit draft, path)
+    draft.keeper.save(path)
   })
 
   // Ctrl-C and signals never reach the view. Save first, since the terminal may be frozen.
   state.finish_if_caught()
-  save_dig(edit state, path)
+  state.keeper.save(path)
   _ = output.get_ready_to_leave() or tasks.uncanceled(time_to_thaw, output.get_ready_to_leave)
   ending
 }
@@ -108,14 +76,14 @@ table exit_code(ending: ui.Ending) -> u8 {
 
 fn main() -> u8 {
   options = cli.read<Options>("mole") catch e { return cli.report(e) }
-  var state = App { seed: options.seed else u32(Random.below(random_seeds)) }
+  seed = options.seed else u32(Random.below(random_seeds))
   path = diary_path(options)
-  open_diary(edit state, path)
+  var state = App { seed, keeper: Keeper.open(path) }
   code = exit_code(run_on_screen(edit state, path)) catch e {
     io.report(1, "mole: can't use the terminal: {e}")
   }
 
-  if state.unsaved is not none and state.trouble is some(trouble) {
+  if state.keeper.cause_of_loss() is some(trouble) {
     Log.line(system.unquoted_line(trouble.warning()))
   }
 

@@ -38,7 +38,7 @@ pub fn show_menu(state: App) -> Level {
       height: :fixed(Level.all.size),
       i => {
         level = Level.all[i]
-        perfect = state.diary.perfect_count(level)
+        perfect = state.keeper.diary.perfect_count(level)
         ui.label(" {level.title.pad_end(22)}{level.find_count} finds   {perfect} perfect")
       },
     )
@@ -59,7 +59,7 @@ pub fn show_menu(state: App) -> Level {
 
 // Returns the line that's selected.
 pub fn show_diary(state: App) -> Size {
-  entries = state.diary.entries
+  entries = state.keeper.diary.entries
   var selected: Size = 0
   ui.column(height: :fill, gap: 1, padding: (0, 1), () => {
     ui.label(" THE MOLE'S DIARY", style: title_style)
@@ -106,7 +106,10 @@ pub fn show_report(game: Dig, state: App) {
     // Nine finds leave no row to spare, so this shares one with the rule.
     ui.row(gap: 1, () => {
       ui.label("── Moves: {game.moves.size}")
-      if state.standing is some(standing) { ui.label("── {standing_text(standing)}") }
+      if state.watched is none and state.keeper.last_standing is some(standing) {
+        ui.label("── {standing_text(standing)}")
+      }
+
       ui.column(width: :fill, () => ui.separator())
     })
 
@@ -120,7 +123,7 @@ pub fn show_report(game: Dig, state: App) {
 }
 
 fn show_trouble(state: App) {
-  if state.trouble is some(trouble) { ui.text(trouble.warning(), style: panel.bad) }
+  if state.keeper.trouble() is some(trouble) { ui.text(trouble.warning(), style: panel.bad) }
 }
 
 fn standing_text(standing: Standing) -> Text {

@@ -2,6 +2,7 @@ import system { FsError }
 import ./diary_file { Trouble }
 import ./diary { Outcome, Place, outcome_of }
 import ./dig { TimedMove }
+import ./keeper { keeper_with }
 import ./player { Player, at_dig, at_menu }
 import ./sketch { ground_holding }
 
@@ -248,7 +249,7 @@ test "the longest lines that a diary can give aren't cut short at 80 by 24" {
 test "the menu and the report say why the diary isn't being saved, and still fit" {
   trouble = each(FsError.all.map(reason => Trouble.refused(reason)) + [:no_home, :damaged])
   var player = at_report(muddled_by(most_pairs))
-  player.state.trouble = trouble
+  player.state.keeper = keeper_with(trouble)
   player.press("\x1b[B".repeat(5))
   report_page = player.screen()
   player.press("n")

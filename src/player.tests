@@ -82,7 +82,7 @@ pub fn Player.finish(edit self) {
 }
 
 pub fn Player.enter(edit self, place: Place, outcome: Outcome) {
-  _ = @state.diary.edit_value(diary => diary.enter(place, outcome))
+  @state.keeper.enter(place, outcome)
 }
 
 pub fn Player.game(self) -> Dig {

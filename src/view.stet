@@ -112,7 +112,7 @@ fn run_menu(edit state: App) {
 }
 
 fn run_diary(edit state: App) {
-  diary = copy state.diary
+  diary = copy state.keeper.diary
   if diary.entries.get(state.selected) is some(entry) {
     if is_pressed(:enter, help: "dig") { state.start_dig_at(entry.place) }
     if is_pressed(:char('v'), help: "watch") { state.start_replay(entry) }
@@ -124,7 +124,7 @@ fn run_diary(edit state: App) {
 fn show_dig(game: Dig, state: App) {
   ui.row(width: :fixed(dig_width), () => {
     ui.label("   {pages.heading(state)}", style: Style { bold: true }, width: :fill)
-    if state.watched is none and state.diary.entry_at(state.place()) is some(entry) {
+    if state.watched is none and state.keeper.diary.entry_at(state.place()) is some(entry) {
       ui.label("Best: {entry.best.score().text()}")
     }
   })
