@@ -1,6 +1,5 @@
 // What gets into the diary, what the screens say of it, and how it's replayed.
 import random
-import ./dig { TimedMove }
 import ./grid
 import ./player { Player, at_garden_42, at_menu, at_site, perfect_keys }
 
@@ -130,7 +129,7 @@ test "nothing asks first in a replay or on its report, and the diary never chang
         player.wait(if stage == "over" { 25 } else { 100 })
       }
 
-      expect (player.state.screen is :report(_)) == (stage == "report")
+      expect (player.state.screen is :replay_report(_, _)) == (stage == "report")
     }
   }
 
@@ -189,7 +188,7 @@ fn play_wildly(edit player: Player, keys: [Str], edit rng: random.Rng) {
     }
   }
 
-  if player.state.speed is :hurried { player.press("f") }
+  if player.is_on_site() and player.visit().speed is :hurried { player.press("f") }
   player.finish()
 }
 
@@ -198,11 +197,11 @@ fn expect_replay_to_match(seed: u32, keys: [Str]) {
   player.state.level = muddle.Level.all[rng.below(3)]
   player.press("{seed}\r")
   play_wildly(edit player, keys, edit rng)
-  :report(dug) = copy player.state.screen else panic("there's no report")
+  :report(_, dug) = copy player.state.screen else panic("there's no report")
 
   player.press("ndv")
   play_wildly(edit player, keys, edit rng)
-  :report(replayed) = player.state.screen else panic("it wasn't replayed")
+  :replay_report(_, replayed) = player.state.screen else panic("it wasn't replayed")
   expect replayed.records == dug.records and replayed.moves == dug.moves
 }
 

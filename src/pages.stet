@@ -4,8 +4,10 @@ import extra/tui { Run, Style }
 import ./app { App }
 import ./board
 import ./diary { Place, Standing }
+import ./diary_file { Trouble }
 import ./dig { Dig }
 import ./finds { Find }
+import ./keeper { Keeper }
 import ./muddle { Level }
 import ./panel
 import ./records { Record, penalty }
@@ -50,7 +52,7 @@ pub fn show_menu(state: App) -> Level {
         Run { text: " Site {digits}".pad_end(23), style: Style { bold: true } },
         Run { text: "Type a number to choose another.", style: Style { dim: true } },
       ])
-      show_trouble(state)
+      show_trouble(state.keeper.trouble())
     })
   })
 
@@ -86,18 +88,25 @@ fn diary_line(entry: diary.Entry) -> Text {
   " {level}{number}  {best} {entry.digs.with_noun("dig")}{mark}"
 }
 
-pub fn heading(state: App) -> Text {
-  Place { level, seed } = state.place()
-  "{if state.watched is none { "" } else { "Replay: " }}{level.title}, site {seed}"
+pub fn heading(place: Place) -> Text { "{place.level.title}, site {place.seed}" }
+
+pub fn replay_heading(place: Place) -> Text { "Replay: {heading(place)}" }
+
+// A dig is entered before its report opens, so the last standing is this dig's.
+pub fn show_report(place: Place, game: Dig, keeper: Keeper) {
+  title = "{heading(place)}: a history of the town, as found"
+  show_history(title, game, keeper.last_standing, keeper.trouble())
 }
 
-pub fn show_report(game: Dig, state: App) {
+// The longer heading can leave no room for "as found".
+pub fn show_replay_report(place: Place, game: Dig, keeper: Keeper) {
+  title = "{replay_heading(place)}: a history of the town"
+  show_history(title, game, standing: none, trouble: keeper.trouble())
+}
+
+fn show_history(title: Str, game: Dig, standing: Standing?, trouble: Trouble?) {
   finds = game.finds()
   pairs = penalty(game.records)
-
-  // A replay's longer heading can leave no room for the last two words.
-  title =
-    "{heading(state)}: a history of the town{if state.watched is none { ", as found" } else { "" }}"
   ui.panel(title, height: :fill, padding: (1, 0), () => {
     ui.scroll("history", () => {
       for entry in report.history(game.records) { show_entry(entry, finds) }
@@ -106,10 +115,7 @@ pub fn show_report(game: Dig, state: App) {
     // Nine finds leave no row to spare, so this shares one with the rule.
     ui.row(gap: 1, () => {
       ui.label("── Moves: {game.moves.size}")
-      if state.watched is none and state.keeper.last_standing is some(standing) {
-        ui.label("── {standing_text(standing)}")
-      }
-
+      if standing is some(known) { ui.label("── {standing_text(known)}") }
       ui.column(width: :fill, () => ui.separator())
     })
 
@@ -118,12 +124,12 @@ pub fn show_report(game: Dig, state: App) {
       style: if pairs == 0 { panel.good } else { panel.bad },
     )
     ui.text(report.verdict(game.records).text)
-    show_trouble(state)
+    show_trouble(trouble)
   })
 }
 
-fn show_trouble(state: App) {
-  if state.keeper.trouble() is some(trouble) { ui.text(trouble.warning(), style: panel.bad) }
+fn show_trouble(trouble: Trouble?) {
+  if trouble is some(reason) { ui.text(reason.warning(), style: panel.bad) }
 }
 
 fn standing_text(standing: Standing) -> Text {

@@ -133,9 +133,8 @@ test "the report's title has the level's name and all ten digits of the last sit
 }
 
 test "nothing is cut short at 80 by 24, on any screen, for any level and length of number" {
-  var player = at_dig(Dig.new(ground_holding(muddled_by(0)), 1))
-  player.state.level = each(Level.all)
-  player.state.seed = u32(Int(10).pow(each(0..10)))
+  place = Place { level: each(Level.all), seed: u32(Int(10).pow(each(0..10))) }
+  var player = at_dig(Dig.new(ground_holding(muddled_by(0)), 1), place)
 
   // The first prompt, each question, a pause, the report and the menu.
   var screens: List<Text> = [player.screen()]

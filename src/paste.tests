@@ -112,11 +112,11 @@ test "anywhere but on the menu, a paste or Ctrl-H changes nothing" {
     for text in ["12", "y", "q", "u", "s", "\r"] { paste(edit player, text) }
 
     // At a question, it's a key like any other.
-    if before.question is none { player.press("\x08") }
+    if before.question() is none { player.press("\x08") }
     expect player.state == before and not player.session.has_quit()
   }
 
-  expect player.state.watched is not none
+  expect player.state.screen is :replay(_)
 }
 
 test "the number outlasts a look at the diary, and after a dig the first digit replaces it" {

@@ -2,11 +2,12 @@
 import colors { ColorSupport }
 import extra/term_ui as ui
 import extra/tui { Frame }
-import ./app { App }
+import ./app { App, Replay }
 import ./diary { Outcome, Place }
 import ./dig { Dig, Pace }
 import ./sketch { ground_of }
 import ./view
+import ./visit { Visit }
 
 pub data Player { state: App, session: ui.Session }
 
@@ -23,9 +24,9 @@ pub fn at_garden_42() -> Player {
   player
 }
 
-pub fn at_dig(take game: Dig) -> Player {
+pub fn at_dig(take game: Dig, place: Place = Place { level: :garden, seed: 1 }) -> Player {
   var player = at_menu()
-  player.state.screen = :digging(game)
+  player.state.screen = :digging(Visit { place, game })
   player
 }
 
@@ -78,14 +79,21 @@ pub fn Player.dig(edit self, keys: Str) {
 // Fast-forwards to the report.
 pub fn Player.finish(edit self) {
   @press("f")
-  while @state.screen is :digging(_) { @wait(1) }
+  while @is_on_site() { @wait(1) }
 }
 
 pub fn Player.enter(edit self, place: Place, outcome: Outcome) {
   @state.keeper.enter(place, outcome)
 }
 
-pub fn Player.game(self) -> Dig {
-  :digging(game) = @state.screen else panic("no dig is under way")
-  game
+pub fn Player.is_on_site(self) -> Bool { @state.screen is :digging(_) | :replay(_) }
+
+// Returns the dig or the replay that's under way.
+pub fn Player.visit(self) -> read Visit {
+  match @state.screen {
+    :digging(visit) | :replay(Replay { visit, .. }) => visit
+    else => panic("no dig is under way")
+  }
 }
+
+pub fn Player.game(self) -> Dig { @visit().game }

@@ -197,7 +197,7 @@ test "the report waits a second and a half after the last find" {
   player.wait(30)
   expect player.game().is_over()
   player.wait(1)
-  expect player.state.screen is :report(_)
+  expect player.state.screen is :report(_, _)
 }
 
 test "once the mole is caught, moving does nothing, but p still pauses" {
@@ -279,9 +279,9 @@ test "every screen can be drawn at any size" (width: u8, height: u8) {
   player.session.resize((Int(width), Int(height)))
   _ = player.screen()
   player.press("\r")
-  player.enter(player.state.place(), diary.Outcome.of(player.game()))
+  player.enter(player.visit().place, diary.Outcome.of(player.game()))
   _ = player.screen()
-  player.state.screen = :report(player.game())
+  player.state.screen = :report(player.visit().place, player.game())
   _ = player.screen()
   player.press("nd")
 }
@@ -306,8 +306,9 @@ fn after_typing(screen: app.Screen, keys: Str) -> (Text, Bool) {
 }
 
 test "every letter does the same in capitals, at the menu, in a dig and at the report" {
-  game = at_site(["###", "#m#", "###", "1##"], 1).game()
-  screen: app.Screen = each(:menu, :digging(game), :report(game))
+  player = at_site(["###", "#m#", "###", "1##"], 1)
+  visit = player.visit()
+  screen: app.Screen = each(:menu, :digging(visit), :report(visit.place, visit.game))
   differing = "abcdefghijklmnopqrstuvwxyz".char_list().filter(letter => {
     after_typing(screen, "{letter}") != after_typing(screen, "{letter}".upper_ascii())
   })
@@ -332,8 +333,8 @@ fn every_key() -> List<Text> {
 // Only a dig that's given up loses the hole that the mole began in.
 fn is_same_dig(player: Player) -> Bool {
   not player.session.has_quit()
-    and player.state.screen is :digging(game)
-    and game.site.cells[0] is :tunnel
+    and player.state.screen is :digging(visit)
+    and visit.game.site.cells[0] is :tunnel
 }
 
 test "no single key but Ctrl-C ends a dig once its clock has run, even in a small window" {
@@ -491,12 +492,12 @@ test "the help begins with p play in a new dig, p pause after a move, and p play
 test "whatever keys came before, the help says whether the clock is stopped, and p changes that" {
   var player = at_site(["m", "#", "#1"], 1000)
   player.press(each("", "s"))
-  if player.state.is_playing() { player.press(each("", "q")) }
+  if player.visit().is_in_play() { player.press(each("", "q")) }
   for _ in 0..2 { player.press(each("", "s", "p", "f")) }
   for _ in 0..2 {
     (help, ticks) = (player.help(), player.game().ticks)
     player.wait(1)
-    if player.state.question is none {
+    if player.state.question() is none {
       expect help.starts_with(if player.game().ticks == ticks { "p play" } else { "p pause" })
     } else {
       expect help == "y yes  any other key no" and player.game().ticks == ticks
