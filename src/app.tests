@@ -129,7 +129,7 @@ test "nothing asks first in a replay or on its report, and the diary never chang
         player.wait(if stage == "over" { 25 } else { 100 })
       }
 
-      expect (player.state.screen is :replay_report(_, _)) == (stage == "report")
+      expect (player.state.screen is :replay_report(_, _, _)) == (stage == "report")
     }
   }
 
@@ -140,7 +140,7 @@ test "nothing asks first in a replay or on its report, and the diary never chang
     "q" => player.session.has_quit()
     "r" => player.screen().starts_with("   The Vicarage Garden, site 42 ")
       and player.game().ticks == 0
-    else => player.screen().contains("2 moves") and player.state.screen is :diary
+    else => player.screen().contains("2 moves") and player.state.screen is :diary(_)
   }
 }
 
@@ -173,7 +173,7 @@ test "an entry whose moves don't give its result can't be replayed" {
   player.enter(Place { level: :market, seed: 1 }, best)
   player.enter(place, best)
   player.press("dv")
-  expect player.screen().contains("can't be replayed") and player.state.screen is :diary
+  expect player.screen().contains("can't be replayed") and player.state.screen is :diary(_)
   player.press("\x1b[B")
   expect not player.screen().contains("can't be replayed")
 }
@@ -193,15 +193,14 @@ fn play_wildly(edit player: Player, keys: [Str], edit rng: random.Rng) {
 }
 
 fn expect_replay_to_match(seed: u32, keys: [Str]) {
-  var player = at_menu(), rng = random.new(seed)
-  player.state.level = muddle.Level.all[rng.below(3)]
+  var rng = random.new(seed), player = at_menu(level: muddle.Level.all[rng.below(3)])
   player.press("{seed}\r")
   play_wildly(edit player, keys, edit rng)
   :report(_, dug) = copy player.state.screen else panic("there's no report")
 
   player.press("ndv")
   play_wildly(edit player, keys, edit rng)
-  :replay_report(_, replayed) = player.state.screen else panic("it wasn't replayed")
+  :replay_report(_, replayed, _) = player.state.screen else panic("it wasn't replayed")
   expect replayed.records == dug.records and replayed.moves == dug.moves
 }
 

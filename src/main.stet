@@ -10,9 +10,11 @@ import tasks
 import terminal
 import extra/term_ui as ui
 import ./app { App }
+import ./diary { Place }
 import ./diary_file
 import ./dig
 import ./keeper { Keeper }
+import ./menu { Menu }
 import ./output { Backlog }
 import ./view
 
@@ -78,7 +80,11 @@ fn main() -> u8 {
   options = cli.read<Options>("mole") catch e { return cli.report(e) }
   seed = options.seed else u32(Random.below(random_seeds))
   path = diary_path(options)
-  var state = App { seed, keeper: Keeper.open(path) }
+  var state = App {
+    screen: :menu(Menu.offering(Place { level: :garden, seed })),
+    keeper: Keeper.open(path),
+  }
+
   code = exit_code(run_on_screen(edit state, path)) catch e {
     io.report(1, "mole: can't use the terminal: {e}")
   }

@@ -147,9 +147,7 @@ test "the bot's keys, at four a second, give each find a layer of its own, in or
 
 test "a player who types the bot's keys at four a second gets the best verdict" {
   set_time_limit(120s)
-  var player = at_menu()
-  player.state.level = each(Level.all)
-  player.state.seed = each(0, 42, u32.max_value())
+  var player = at_menu(each(0, 42, u32.max_value()), each(Level.all))
 
   // Starting the clock takes a key, so it gets a quarter of a second to itself.
   player.press("\rp")

@@ -1,13 +1,14 @@
 // The screens that are read and not played.
 import extra/term_ui as ui
 import extra/tui { Run, Style }
-import ./app { App }
+import ./app { DiaryPage }
 import ./board
-import ./diary { Place, Standing }
+import ./diary { Diary, Place, Standing }
 import ./diary_file { Trouble }
 import ./dig { Dig }
 import ./finds { Find }
 import ./keeper { Keeper }
+import ./menu { Menu }
 import ./muddle { Level }
 import ./panel
 import ./records { Record, penalty }
@@ -16,8 +17,8 @@ import ./report { Entry }
 const title_style = Style { color: :yellow, bold: true }
 
 // Returns the level that's selected.
-pub fn show_menu(state: App) -> Level {
-  var selected = state.level
+pub fn show_menu(menu: Menu, keeper: Keeper) -> Level {
+  var selected = menu.level
   ui.label("")
   ui.column(height: :fill, gap: 1, padding: (3, 0), () => {
     ui.label("MOLE AHEAD OF THE TROWELS", style: title_style)
@@ -36,23 +37,23 @@ pub fn show_menu(state: App) -> Level {
     index = ui.list(
       "levels",
       Level.all.size,
-      Int(state.level),
+      Int(menu.level),
       height: :fixed(Level.all.size),
       i => {
         level = Level.all[i]
-        perfect = state.keeper.diary.perfect_count(level)
+        perfect = keeper.diary.perfect_count(level)
         ui.label(" {level.title.pad_end(22)}{level.find_count} finds   {perfect} perfect")
       },
     )
 
     selected = Level.all[index]
-    digits = if state.site_number() is some(number) { "{number}" } else { "" }
+    digits = if menu.place() is some(place) { "{place.seed}" } else { "" }
     ui.column(() => {
       ui.styled_text([
         Run { text: " Site {digits}".pad_end(23), style: Style { bold: true } },
         Run { text: "Type a number to choose another.", style: Style { dim: true } },
       ])
-      show_trouble(state.keeper.trouble())
+      show_trouble(keeper.trouble())
     })
   })
 
@@ -60,8 +61,8 @@ pub fn show_menu(state: App) -> Level {
 }
 
 // Returns the line that's selected.
-pub fn show_diary(state: App) -> Size {
-  entries = state.keeper.diary.entries
+pub fn show_diary(page: DiaryPage, diary: Diary) -> Size {
+  entries = diary.entries
   var selected: Size = 0
   ui.column(height: :fill, gap: 1, padding: (0, 1), () => {
     ui.label(" THE MOLE'S DIARY", style: title_style)
@@ -70,8 +71,8 @@ pub fn show_diary(state: App) -> Size {
     } else {
       ui.label(" Your best at each site. A * marks the best verdict.", style: Style { dim: true })
       selected =
-        ui.list("sites", entries.size, state.selected, i => ui.label(diary_line(entries[i])))
-      if state.unplayable == entries[selected].place {
+        ui.list("sites", entries.size, page.selected, i => ui.label(diary_line(entries[i])))
+      if page.unplayable == entries[selected].place {
         ui.label(" This dig can't be replayed: its moves don't give its result.", style: panel.bad)
       }
     }

@@ -123,8 +123,7 @@ test "the menu says what the best verdict needs" {
 }
 
 test "the report's title has the level's name and all ten digits of the last site's number" {
-  var player = at_menu()
-  player.state.seed = u32.max_value()
+  var player = at_menu(u32.max_value())
   player.press("\rf")
   while player.state.screen is :digging(_) { player.wait(1) }
   screen = player.screen()
@@ -210,8 +209,10 @@ test "the arrows select and scroll the diary, and Enter digs that site afresh" {
   expect player.screen().contains("The Market Square, site 38 ") and player.game().ticks == 0
   expect player.game().site.cells == muddle.new_dig(:market, 38).site.cells
 
-  player.press("nd")
-  expect player.state.site_number() == 39 and ui.highlighted_text(player.frame()).contains(" 0  ")
+  player.press("n")
+  expect player.screen().contains("Site 39 ")
+  player.press("d")
+  expect ui.highlighted_text(player.frame()).contains(" 0  ")
 }
 
 test "a replay and its report aren't cut short at 80 by 24" {

@@ -1,5 +1,5 @@
 // Pasting, and the menu's site number.
-import ./app { Digit }
+import ./menu { Digit }
 import ./player { Player, at_garden_42, at_menu }
 
 fn paste(edit player: Player, text: Str) { player.press("\x1b[200~{text}\x1b[201~") }
@@ -116,7 +116,7 @@ test "anywhere but on the menu, a paste or Ctrl-H changes nothing" {
     expect player.state == before and not player.session.has_quit()
   }
 
-  expect player.state.screen is :replay(_)
+  expect player.state.screen is :replay(_, _)
 }
 
 test "the number outlasts a look at the diary, and after a dig the first digit replaces it" {
@@ -134,8 +134,7 @@ test "the number outlasts a look at the diary, and after a dig the first digit r
 }
 
 test "an erased number stays erased, and Enter does nothing until there's another" {
-  var player = at_menu()
-  player.state.seed = 42
+  var player = at_menu(42)
   player.press("\x7f\x7f\x7fd\x1b")
   paste(edit player, "x")
   player.press("\r")

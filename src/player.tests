@@ -5,14 +5,21 @@ import extra/tui { Frame }
 import ./app { App, Replay }
 import ./diary { Outcome, Place }
 import ./dig { Dig, Pace }
+import ./keeper { Keeper }
+import ./menu { Menu }
+import ./muddle { Level }
 import ./sketch { ground_of }
 import ./view
 import ./visit { Visit }
 
 pub data Player { state: App, session: ui.Session }
 
-pub fn at_menu() -> Player {
-  Player { state: App { seed: 1 }, session: ui.Session.new((80, 24)) }
+pub fn at_menu(seed: u32 = 1, level: Level = :garden) -> Player {
+  menu = Menu.offering(Place { level, seed })
+  Player {
+    state: App { screen: :menu(menu), keeper: Keeper.new() },
+    session: ui.Session.new((80, 24)),
+  }
 }
 
 // These earn the best verdict at the Garden's site 42.
@@ -86,12 +93,12 @@ pub fn Player.enter(edit self, place: Place, outcome: Outcome) {
   @state.keeper.enter(place, outcome)
 }
 
-pub fn Player.is_on_site(self) -> Bool { @state.screen is :digging(_) | :replay(_) }
+pub fn Player.is_on_site(self) -> Bool { @state.screen is :digging(_) | :replay(_, _) }
 
 // Returns the dig or the replay that's under way.
 pub fn Player.visit(self) -> read Visit {
   match @state.screen {
-    :digging(visit) | :replay(Replay { visit, .. }) => visit
+    :digging(visit) | :replay(Replay { visit, .. }, _) => visit
     else => panic("no dig is under way")
   }
 }

@@ -3,9 +3,11 @@ import extra/term_ui as ui
 import extra/tui { Key, Style }
 import ./app { App }
 import ./board
-import ./diary { Diary, Place, Score }
+import ./diary { Diary, Score }
 import ./dig { Dig }
 import ./grid { Direction }
+import ./keeper { Keeper }
+import ./menu { Menu }
 import ./news
 import ./pages
 import ./panel
@@ -40,25 +42,19 @@ pub fn show(edit state: App, is_held_up: Bool = false) {
   ui.with_size((columns, rows) => {
     has_room = columns >= dig_width and rows >= dig_height - 1
     match edit state.screen {
-      :menu => {
-        state.level = pages.show_menu(state)
-        run_menu(edit state)
-      }
-      :diary => {
-        state.selected = pages.show_diary(state)
-        run_diary(edit state)
-      }
+      :menu(menu) => run_menu(edit menu, state.keeper)
+      :diary(page) => page.selected = pages.show_diary(page, state.keeper.diary)
       :digging(visit) if has_room => {
         run_dig(edit visit, state.keeper.diary)
         run_clock(edit state, visit.game.is_over(), is_held_up)
       }
-      :replay(replay) if has_room => {
+      :replay(replay, _) if has_room => {
         run_replay(edit replay.visit)
         run_clock(edit state, replay.visit.game.is_over(), is_held_up)
       }
-      :digging(_) | :replay(_) => ask_for_room(state.question())
+      :digging(_) | :replay(_, _) => ask_for_room(state.question())
       :report(place, game) => pages.show_report(place, game, state.keeper)
-      :replay_report(place, game) => pages.show_replay_report(place, game, state.keeper)
+      :replay_report(place, game, _) => pages.show_replay_report(place, game, state.keeper)
     }
   })
 
@@ -69,12 +65,24 @@ pub fn show(edit state: App, is_held_up: Bool = false) {
 // These lead to another screen or end the game, and work in a window of any size.
 fn take_leaving_keys(edit state: App) {
   match state.screen {
-    :menu | :diary => {}
+    :menu(menu) => {
+      if menu.place() is some(place) and is_pressed(:enter, help: "dig") { state.start_dig(place) }
+      if is_pressed(:char('d'), help: "diary") { state.open_diary(menu) }
+    }
+    :diary(page) => {
+      diary = copy state.keeper.diary
+      if diary.entries.get(page.selected) is some(entry) {
+        if is_pressed(:enter, help: "dig") { state.start_dig(entry.place) }
+        if is_pressed(:char('v'), help: "watch") { state.start_replay(entry, page) }
+      }
+
+      if is_pressed(:escape, help: "back") { state.go_back() }
+    }
     :digging(_) | :report(_, _) => {
       if is_pressed(:char('r'), help: "retry") { ask_or_leave(edit state, :retry) }
       if is_pressed(:char('n'), help: "new site") { ask_or_leave(edit state, :new_site) }
     }
-    :replay(_) | :replay_report(_, _) => {
+    :replay(_, _) | :replay_report(_, _, _) => {
       if is_pressed(:char('r'), help: "dig it") { state.dig_again() }
       if is_pressed(:escape, help: "diary") or is_pressed(:char('n')) { state.go_back() }
     }
@@ -107,33 +115,19 @@ fn leave(edit state: App, exit: Exit) {
   }
 }
 
-fn run_menu(edit state: App) {
+fn run_menu(edit menu: Menu, keeper: Keeper) {
+  menu.level = pages.show_menu(menu, keeper)
   for digit in 0..=9 {
-    if is_pressed(:char(Char(u8('0' + digit)))) { state.type_digit(digit) }
+    if is_pressed(:char(Char(u8('0' + digit)))) { menu.type_digit(digit) }
   }
 
   ui.on_event(event => {
-    if event is :paste(text) { state.paste_number(text) }
+    if event is :paste(text) { menu.paste_number(text) }
     event is :paste(_)
   })
 
   // Some terminals send Backspace as Ctrl-H.
-  if is_pressed(:backspace) or ui.is_pressed(:char('h'), mods: :ctrl) { state.erase_digit() }
-  if state.site_number() is some(seed) and is_pressed(:enter, help: "dig") {
-    state.start_dig(Place { level: state.level, seed })
-  }
-
-  if is_pressed(:char('d'), help: "diary") { state.open_diary() }
-}
-
-fn run_diary(edit state: App) {
-  diary = copy state.keeper.diary
-  if diary.entries.get(state.selected) is some(entry) {
-    if is_pressed(:enter, help: "dig") { state.start_dig(entry.place) }
-    if is_pressed(:char('v'), help: "watch") { state.start_replay(entry) }
-  }
-
-  if is_pressed(:escape, help: "back") { state.go_back() }
+  if is_pressed(:backspace) or ui.is_pressed(:char('h'), mods: :ctrl) { menu.erase_digit() }
 }
 
 fn run_dig(edit visit: Visit, diary: Diary) {

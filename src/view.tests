@@ -244,12 +244,11 @@ test "q quits from the menu, the diary, a dig and the report" {
 test "r and n do nothing at the menu" {
   var player = at_menu()
   player.press("rn")
-  expect player.state.screen is :menu and player.state.seed == 1
+  expect player.state == at_menu().state
 }
 
 test "the site after the last number is site 0" {
-  var player = at_menu()
-  player.state.seed = u32.max_value()
+  var player = at_menu(u32.max_value())
   player.press("\rn\r")
   expect player.screen().contains("The Vicarage Garden, site 0\n")
 }
@@ -308,7 +307,8 @@ fn after_typing(screen: app.Screen, keys: Str) -> (Text, Bool) {
 test "every letter does the same in capitals, at the menu, in a dig and at the report" {
   player = at_site(["###", "#m#", "###", "1##"], 1)
   visit = player.visit()
-  screen: app.Screen = each(:menu, :digging(visit), :report(visit.place, visit.game))
+  screen: app.Screen =
+    each(at_menu().state.screen, :digging(visit), :report(visit.place, visit.game))
   differing = "abcdefghijklmnopqrstuvwxyz".char_list().filter(letter => {
     after_typing(screen, "{letter}") != after_typing(screen, "{letter}".upper_ascii())
   })
@@ -399,7 +399,7 @@ test "r twice keeps the dig, r then y starts it again, and n then acts at once" 
   expect player.screen() == beginning
 
   player.press("n")
-  expect player.state.screen is :menu
+  expect player.state.screen is :menu(_)
 }
 
 test "n asks too, and y then goes on to the next site" {
@@ -445,7 +445,7 @@ test "q, r and n act at once when the mole is caught, or the last find is record
   expect match key {
     "q" => player.session.has_quit()
     "r" => player.game().ticks == 0
-    else => player.state.screen is :menu
+    else => player.state.screen is :menu(_)
   }
 }
 
@@ -519,8 +519,7 @@ test "at a question, the help only says how to answer, even in a small window" {
 
 // Types the keys on a menu that offers site 42, and returns the digits that it then shows.
 fn number_after(keys: Str) -> Text {
-  var player = at_menu()
-  player.state.seed = 42
+  var player = at_menu(42)
   player.press(keys.replace("<", "\x7f"))
   screen = player.screen()
   line = screen.lines().first_where(line => line.contains(" Site ")) else panic("it's not the menu")
@@ -547,9 +546,8 @@ test number_after {
 }
 
 test "a number that's typed gives the same dig as --seed does" {
-  var player = at_menu(), seeded = at_menu()
+  var player = at_menu(), seeded = at_menu(u32.max_value())
   player.press("7\x7f\r42949672965\r")
-  seeded.state.seed = u32.max_value()
   seeded.press("\r")
   expect player.screen() == seeded.screen() and player.screen().contains("site 4294967295")
 }
