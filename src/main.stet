@@ -6,7 +6,6 @@ import io
 import screen_io { ScreenIo }
 import settings
 import system
-import tasks
 import terminal
 import extra/term_ui as ui
 import ./app { App }
@@ -15,7 +14,7 @@ import ./diary_file
 import ./dig
 import ./keeper { Keeper }
 import ./menu { Menu }
-import ./output { Backlog }
+import ./output { Backlog, BacklogSender }
 import ./view
 
 // Tunnel under a dig, and put the finds in date order before the trench reaches them.
@@ -43,32 +42,16 @@ fn diary_path(options: Options) -> Path? {
   settings.path("HOME/.mole-diary") catch _ { none }
 }
 
-fn run_view(edit state: App, path: Path?) -> ui.Ending {
+// Returns at `q`, Ctrl-C or a signal.
+fn run_view(edit state: App, path: Path?, screen: terminal.Screen) -> ui.Ending {
   // A paste has to arrive whole, or a piece of it could pass for a site number.
   options = ui.Options { max_paste_bytes: system.no_limit }
-  ending = ui.run(edit state, options, (edit draft, edit provider) => with ui.View = edit provider {
-    view.show(edit draft, is_held_up: output.was_refused_within(dig.tick_time))
-    draft.keeper.save(path)
-  })
-
-  // Ctrl-C and signals never reach the view. Save first, since the terminal may be frozen.
-  state.finish_if_caught()
-  state.keeper.save(path)
-  _ = output.get_ready_to_leave() or tasks.uncanceled(time_to_thaw, output.get_ready_to_leave)
-  ending
-}
-
-// Takes over the terminal, runs the view until it ends, and then puts the terminal back.
-fn run_on_screen(edit state: App, path: Path?) -> ui.Ending {
-  (ending, received) = with Backlog = output.Unsent.new(), Stdout = output.QueuedStdout {} {
-    terminal.full_screen(time_to_stop, screen => {
-      with ScreenIo = screen.io(), ScreenIo = output.QueuedScreen {} { run_view(edit state, path) }
+  with ScreenIo = screen.io(), ScreenIo = output.BacklogScreen {} {
+    ui.run(edit state, options, (edit draft, edit provider) => with ui.View = edit provider {
+      view.show(edit draft, is_held_up: output.was_refused_within(dig.tick_time))
+      draft.keeper.save(path)
     })
   }
-
-  // If a signal stopped the program, it exits by that signal once main has returned.
-  if received is some(signal) { Signals.exit_with_signal(signal) }
-  ending
 }
 
 table exit_code(ending: ui.Ending) -> u8 {
@@ -76,22 +59,47 @@ table exit_code(ending: ui.Ending) -> u8 {
   :interrupted => 130  // as a shell reports Ctrl-C
 }
 
-fn main() -> u8 {
-  options = cli.read<Options>("mole") catch e { return cli.report(e) }
-  seed = options.seed else u32(Random.below(random_seeds))
-  path = diary_path(options)
-  var state = App {
-    screen: :menu(Menu.offering(Place { level: :garden, seed })),
-    keeper: Keeper.open(path),
-  }
+// Takes over the terminal, runs the view, and then ends the game in four steps.
+fn play(edit state: App, path: Path?) -> u8 {
+  code = {
+    (ending, received) = terminal.full_screen(time_to_stop, screen => {
+      view_ending = run_view(edit state, path, screen)
 
-  code = exit_code(run_on_screen(edit state, path)) catch e {
+      // 1. Save a caught dig, since Ctrl-C and signals never reach the view. This comes first
+      // because the terminal may be frozen.
+      state.finish_if_caught()
+      state.keeper.save(path)
+
+      // 2. Wait for the terminal to take the view's last output.
+      is_thawed = output.wait_for_terminal(time_to_thaw)
+
+      // 3. Let `full_screen` put the terminal back as it returns. That would hang on a frozen one.
+      if is_thawed { Backlog.allow_one_flush() }
+      view_ending
+    })
+
+    // If a signal stopped the program, it exits by that signal once main has returned.
+    if received is some(signal) { Signals.exit_with_signal(signal) }
+    exit_code(ending)
+  } catch e {
     io.report(1, "mole: can't use the terminal: {e}")
   }
 
+  // 4. Warn of a dig that wasn't saved. This comes last so that it stays on the shell's screen.
   if state.keeper.cause_of_loss() is some(trouble) {
     Log.line(system.unquoted_line(trouble.warning()))
   }
 
   code
+}
+
+fn main() -> u8 {
+  options = cli.read<Options>("mole") catch e { return cli.report(e) }
+  first = Place { level: :garden, seed: options.seed else u32(Random.below(random_seeds)) }
+  path = diary_path(options)
+  var state = App { screen: :menu(Menu.offering(first)), keeper: Keeper.open(path) }
+  with Backlog = output.BacklogState.new(), BacklogSender = output.StdoutSender {} {
+    // allow(unused-provider): the sender is meant to write to the real Stdout.
+    with Stdout = output.BacklogStdout {} { play(edit state, path) }
+  }
 }
