@@ -20,7 +20,7 @@ test "the report says how each dig compares, and the next dig shows the best to 
       "penalty 6, 0 sharing, 2 moves",
     ),
   ] {
-    player.dig(keys)
+    player.type_slowly(keys)
     player.finish()
     expect player.screen().contains(report) and player.screen().contains("Penalty: 6 pairs")
     player.press("r")
@@ -33,7 +33,7 @@ test "the report says how each dig compares, and the next dig shows the best to 
 
 test "the menu counts a site that has earned the best verdict, at its own level" {
   var player = at_garden_42()
-  player.dig(perfect_keys)
+  player.type_slowly(perfect_keys)
   player.finish()
   player.press("n")
   menu = player.screen()
@@ -68,7 +68,7 @@ test "a dig that's left after the mole is caught is entered as it would have end
 
 test "a dig that's given up with the mole still free isn't entered" {
   var player = at_garden_42()
-  player.dig(each("", "s"))
+  player.type_slowly(each("", "s"))
   player.press(each("qy", "ry", "ny"))
   expect digs_of(player) == []
 }
@@ -76,7 +76,7 @@ test "a dig that's given up with the mole still free isn't entered" {
 // Digs the Garden's site 42 with these keys, and then starts to watch that dig.
 fn watching(keys: Str) -> Player {
   var player = at_garden_42()
-  player.dig(keys)
+  player.type_slowly(keys)
   player.finish()
   player.press("ndv")
   player
@@ -84,9 +84,9 @@ fn watching(keys: Str) -> Player {
 
 test "a replay starts at once, and makes each move when I did, less my pauses" {
   var player = at_garden_42()
-  player.dig("asp")
+  player.type_slowly("asp")
   player.wait(100)
-  player.dig("pw")
+  player.type_slowly("pw")
   player.finish()
   player.press("ndv")
   expect player.screen().starts_with("   Replay: The Vicarage Garden, site 42\n")
@@ -147,7 +147,7 @@ test "nothing asks first in a replay or on its report, and the diary never chang
 test "a dig that's begun from a replay is mine to play, and is entered" {
   var player = watching("sw")
   player.press("r")
-  player.dig("s")
+  player.type_slowly("s")
   player.finish()
   expect player.screen().contains("Moves: 1 ── A new best!") and digs_of(player) == [2]
 }
@@ -234,7 +234,7 @@ test "the diary keeps its line through a replay, and is opened afresh at the top
 
 test "a retry shows the caught dig as the best, and a replay is compared with nothing" {
   var player = at_garden_42()
-  player.dig("wwwwww")
+  player.type_slowly("wwwwww")
   player.press("f")
   while not player.screen().contains("Caught!") { player.wait(1) }
   player.press("pr")

@@ -8,6 +8,7 @@ import extra/tui
 import ./diary_file
 import ./dig
 import ./main
+import ./player { key_time }
 
 // How a terminal stops: between two frames, as with tcflow, or in one, as when its buffer fills.
 type Stall = between_frames | in_a_frame
@@ -105,12 +106,12 @@ with Env = FakeEnv.new(),
   Stdout = GlassStdout {},
   Terminal = FakeTerminal.new()
 
-// Runs the game beside `player`, who has to end it.
-fn play(player: concurrent fn()) {
+// Runs the game beside `scene`, which has to end it.
+fn play(scene: concurrent fn()) {
   run_as_written()
   sim.set_max_delay(0ms)
   Env.arguments = ["--seed", "42", "--diary", "diary"]
-  _ = tasks.all(() => main.main(), player)
+  _ = tasks.all(() => main.main(), scene)
 }
 
 fn wait(time: Duration) { _ = tasks.sleep(time) }
@@ -119,11 +120,10 @@ fn wait_for(text: Str) {
   while not Glass.text().contains(text) { wait(50ms) }
 }
 
-// Types at four keys a second.
-fn press(keys: Str) {
+fn type_slowly(keys: Str) {
   for key in keys.bytes {
     Stdin.after(0s, [key])
-    wait(250ms)
+    wait(key_time)
   }
 }
 
@@ -164,9 +164,9 @@ test "whatever a frozen terminal is sent, a signal saves a caught dig once, and 
   Signals.after(6s, if is_hangup { :hup } else { :term })
   deadline = Clock.monotonic() + 6s + 5s
   play(() => {
-    press("\rf")
+    type_slowly("\rf")
     wait_for("Caught!")
-    press("p")
+    type_slowly("p")
     Glass.freeze(stall)
     for disturbance in disturbances { disturb(disturbance) }
     wait(deadline - Clock.monotonic())
@@ -192,11 +192,11 @@ FreezingWhenStopped is Terminal {
 test "Ctrl-Z puts the terminal back before it stops, and resuming on a frozen one doesn't hang" {
   with Terminal = FreezingWhenStopped {} {
     play(() => {
-      press("\r\x1a")
+      type_slowly("\r\x1a")
       expect Glass.is_frozen() and not Glass.has_hung()
       Glass.thaw()
       wait_for("Press an arrow to begin.")
-      press("q")
+      type_slowly("q")
     })
   }
 }
@@ -212,7 +212,7 @@ const pictures_watched = 35
 fn watch_cave_in(last_keys: Str, freezes: [Freeze]) -> List<Picture> {
   with Glass = GlassState {}, Stdout = GlassStdout {} {
     play(() => {
-      press("\rddd")
+      type_slowly("\rddd")
       Stdin.after(0s, last_keys)
       wait(10ms)  // The keys are read before any freeze, so that both digs have the same moves.
       for freeze in freezes {
@@ -223,7 +223,7 @@ fn watch_cave_in(last_keys: Str, freezes: [Freeze]) -> List<Picture> {
       }
 
       while since_last_move().size < pictures_watched { wait(250ms) }
-      press("\x03")
+      type_slowly("\x03")
     })
 
     since_last_move()[..pictures_watched]
@@ -261,7 +261,7 @@ test "a replay waits for a frozen terminal, and still ends as the dig did" {
   // FakeStdin's keys don't wake a game whose screen has no timer, as a report or the menu hasn't.
   Signals.after(60s, :term)
   play(() => {
-    press("\rssssssssf")
+    type_slowly("\rssssssssf")
     wait_for("That's the last find.")
     Stdin.after(0s, "ndv")
     wait_for("Moves: 2\n")
@@ -271,7 +271,7 @@ test "a replay waits for a frozen terminal, and still ends as the dig did" {
     wait(50ms)
     expect Glass.text().contains("Moves: 2\n") or Glass.text().contains("Moves: 3\n")
 
-    press("f")
+    type_slowly("f")
     wait_for("a history of the town")
     expect Glass.text().contains("Penalty: 6 ") and Glass.text().contains("Moves: 8 ")
   })

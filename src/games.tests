@@ -7,7 +7,8 @@ import server/scenarios {
   wait, write_file,
 }
 import ./main
-import ./player { perfect_keys }
+import ./player { key_time, perfect_keys }
+import ./reading { diary_lines }
 
 fn on_machine(scene: fn()) {
   scenarios.run(
@@ -37,11 +38,10 @@ fn Game.screen(edit self) -> Text {
 
 fn Game.shows(edit self, text: Str) -> Bool { @screen().contains(text) }
 
-// Types at four keys a second.
-fn Game.press(self, keys: Str) {
+fn Game.type_slowly(self, keys: Str) {
   for key in keys.chars {
     @process.type_text("{key}")
-    wait(250ms)
+    wait(key_time)
   }
 }
 
@@ -55,7 +55,7 @@ fn Game.wait_for(edit self, text: Str) {
 }
 
 fn Game.finish(edit self) {
-  @press("f")
+  @type_slowly("f")
   @wait_for("a history of the town")
 }
 
@@ -64,17 +64,12 @@ fn Game.quit(self) {
   expect @process.wait_for_exit(1s) == 0
 }
 
-fn Game.diary_lines(edit self) -> List<Text> {
-  screen = @screen()
-  screen.lines().filter(line => line.contains("penalty")).map(line => line.words().list().join(" "))
-}
-
 // Returns the diary page's lines, as a new game shows them.
 fn saved_lines(options: Str = "") -> List<Text> {
   var game = start_game(options)
   expect not game.shows("isn't being saved")
-  game.press("d")
-  lines = game.diary_lines()
+  game.type_slowly("d")
+  lines = diary_lines(game.screen())
   game.quit()
   lines
 }
@@ -86,7 +81,7 @@ test "a dig is saved when its last find is recorded, at home or where --diary sa
     (options, path, other) =
       each(("", "home/.mole-diary", "mine"), ("--diary mine", "mine", "home/.mole-diary"))
     var game = start_game(options)
-    game.press("\rf")
+    game.type_slowly("\rf")
     expect read_file_bytes(path) is none
     game.wait_for("That's the last find.")
     game.process.signal(:kill)
@@ -98,7 +93,7 @@ test "a dig is saved when its last find is recorded, at home or where --diary sa
 test "a dig that's left after the mole is caught is saved once, however it's left" with scenarios {
   on_machine(() => {
     var game = start_game()
-    game.press("\rf")
+    game.type_slowly("\rf")
     game.wait_for("Caught!")
     match each("q", "rq", "nq", "\x03", "term", "hup") {
       "term" => game.process.signal(:term)
@@ -114,7 +109,7 @@ test "a dig that's left after the mole is caught is saved once, however it's lef
 test "Ctrl-C saves nothing while the mole is free" with scenarios {
   on_machine(() => {
     game = start_game()
-    game.press("\rs\x03")
+    game.type_slowly("\rs\x03")
     expect game.process.exit_code() == 130 and read_file_bytes("home/.mole-diary") is none
   })
 }
@@ -124,11 +119,11 @@ test "a file that isn't a diary is left alone, and the game plays on" with scena
     warning = "The diary isn't being saved: its file is damaged, or isn't a diary."
     var game = start_game("--diary home/list")
     expect game.shows(warning)
-    game.press("\r")
+    game.type_slowly("\r")
     game.finish()
     expect game.shows(warning) and game.shows("Your first dig here.")
-    game.press("nd")
-    expect game.diary_lines() == [untouched_dig]
+    game.type_slowly("nd")
+    expect diary_lines(game.screen()) == [untouched_dig]
     game.quit()
     expect read_file("home/list") == "shopping list"
   })
@@ -139,7 +134,7 @@ test "a file with no bytes is an empty diary, and a dig is saved in it" with sce
     write_file("home/blank", "")
     var game = start_game("--diary home/blank")
     expect not game.shows("isn't being saved")
-    game.dig("\rs", ["Your first dig here."])
+    game.dig_to_report("\rs", ["Your first dig here."])
     game.quit()
     expect saved_lines("--diary home/blank")
       == ["The Vicarage Garden 42 penalty 6, 0 sharing, 1 move 1 dig"]
@@ -166,8 +161,8 @@ fn Game.layers(edit self) -> List<Int> {
   })
 }
 
-fn Game.dig(edit self, keys: Str, expected: [Str]) {
-  @press(keys)
+fn Game.dig_to_report(edit self, keys: Str, expected: [Str]) {
+  @type_slowly(keys)
   @finish()
   for text in expected { expect @screen().contains(text) }
 }
@@ -175,14 +170,14 @@ fn Game.dig(edit self, keys: Str, expected: [Str]) {
 fn beat_my_best() {
   var game = start_game()
   expect game.shows("Site 42 ") and game.screen().count(" 0 perfect") == 3
-  game.press("d")
+  game.type_slowly("d")
   expect game.shows("The diary is empty.")
-  game.dig("\x1b\rssdddd", ["Penalty: 6 ", "Moves: 6 ", "Your first dig here."])
+  game.dig_to_report("\x1b\rssdddd", ["Penalty: 6 ", "Moves: 6 ", "Your first dig here."])
   expect game.layers()[..2] == [10, 10]
 
-  game.dig("rswswswsw", ["Penalty: 6 ", "Moves: 8 ", "A new best!"])
-  game.dig("rasw", ["Moves: 2 ", "A new best!"])
-  game.dig("rws", ["Your best: penalty 6, 0 sharing, 2 moves."])
+  game.dig_to_report("rswswswsw", ["Penalty: 6 ", "Moves: 8 ", "A new best!"])
+  game.dig_to_report("rasw", ["Moves: 2 ", "A new best!"])
+  game.dig_to_report("rws", ["Your best: penalty 6, 0 sharing, 2 moves."])
   game.quit()
 }
 
@@ -190,31 +185,31 @@ fn watch_and_give_up() {
   four_digs: List<Text> = ["The Vicarage Garden 42 penalty 6, 0 sharing, 2 moves 4 digs"]
   saved = read_file_bytes("home/.mole-diary")
   var game = start_game()
-  game.press("d")
-  expect game.diary_lines() == four_digs
-  game.press("v")
+  game.type_slowly("d")
+  expect diary_lines(game.screen()) == four_digs
+  game.type_slowly("v")
   wait(125ms)
   for place in [" 9 =:>", " 8 =:>"] {
     expect game.shows(place)
     wait(250ms)
   }
 
-  game.press("dd")
+  game.type_slowly("dd")
   expect game.shows(" 8 =:>")
   game.finish()
   expect game.layers() == [9, 10, 11, 4, 8]
-  game.press("\x1b")
-  expect game.diary_lines() == four_digs and read_file_bytes("home/.mole-diary") == saved
+  game.type_slowly("\x1b")
+  expect diary_lines(game.screen()) == four_digs and read_file_bytes("home/.mole-diary") == saved
 
-  game.press("\rsq")
+  game.type_slowly("\rsq")
   expect game.shows("y yes  any other key no")
-  game.press("y")
+  game.type_slowly("y")
   expect game.process.exit_code() == 0 and saved_lines() == four_digs
 
   game = start_game()
-  game.press("\rf")
+  game.type_slowly("\rf")
   game.wait_for("Caught!")
-  game.press("\x03")
+  game.type_slowly("\x03")
   expect game.process.exit_code() == 130
   expect saved_lines() == ["The Vicarage Garden 42 penalty 6, 0 sharing, 0 moves 5 digs"]
 }
@@ -222,19 +217,19 @@ fn watch_and_give_up() {
 fn earn_the_best_verdict() {
   ending: [Str] = ["Penalty: 0 ", "A textbook dig.", "Moves: 56 "]
   var game = start_game()
-  game.dig("\r{perfect_keys}", ending + ["A new best!"])
+  game.dig_to_report("\r{perfect_keys}", ending + ["A new best!"])
   expect game.layers() == [9, 10, 11, 12, 13]
-  game.press("n")
+  game.type_slowly("n")
   expect game.shows("5 finds   1 perfect") and game.screen().count(" 0 perfect") == 2
 
-  game.press("dv")
+  game.type_slowly("dv")
   match each("left alone", "paused halfway", "fast-forwarded") {
-    "fast-forwarded" => game.press("f")
+    "fast-forwarded" => game.type_slowly("f")
     "paused halfway" => {
       wait(7s)
-      game.press("p")
+      game.type_slowly("p")
       wait(3s)
-      game.press("pf")
+      game.type_slowly("pf")
     }
     else => {}
   }
@@ -247,8 +242,8 @@ fn earn_the_best_verdict() {
 fn share_the_diary() {
   var first = start_game(), second = start_game()
   first.process.type_text("\x1b[B")
-  first.dig("\r", ["The Market Square"])
-  second.dig("\rsw", ["The Vicarage Garden"])
+  first.dig_to_report("\r", ["The Market Square"])
+  second.dig_to_report("\rsw", ["The Vicarage Garden"])
   first.quit()
   second.quit()
   [garden, market] = saved_lines() else panic("there aren't two lines")
@@ -271,18 +266,19 @@ test "a dig is entered and replayed with only the moves that were kept" with sce
   on_machine(() => {
     ending: [Str] = ["Penalty: 0 ", "A textbook dig.", "Moves: 56 "]
     var game = start_game()
-    game.press("\rssdddduuuuuu")
-    game.dig(perfect_keys, ending + ["Your first dig here."])
+    game.type_slowly("\rssdddduuuuuu")
+    game.dig_to_report(perfect_keys, ending + ["Your first dig here."])
     expect game.layers() == [9, 10, 11, 12, 13]
     game.quit()
 
     game = start_game()
-    game.press("d")
-    expect game.diary_lines() == ["The Vicarage Garden 42 penalty 0, 0 sharing, 56 moves 1 dig *"]
+    game.type_slowly("d")
+    expect diary_lines(game.screen())
+      == ["The Vicarage Garden 42 penalty 0, 0 sharing, 56 moves 1 dig *"]
     game.process.type_text("v")
     game.wait_for("Moves: 1\n")
     expect game.shows(" 8    =:>")
-    game.press("u")
+    game.type_slowly("u")
     game.wait_for("a history of the town")
     expect game.layers() == [9, 10, 11, 12, 13] and ending.all(text => game.shows(text))
     game.quit()
@@ -292,26 +288,27 @@ test "a dig is entered and replayed with only the moves that were kept" with sce
 test "the report compares a dig with a best that another game has saved meanwhile" with scenarios {
   on_machine(() => {
     var first = start_game(), second = start_game()
-    first.dig("\r", ["Your first dig here."])
-    second.dig("\rsw", ["Your best: penalty 6, 0 sharing, 0 moves."])
+    first.dig_to_report("\r", ["Your first dig here."])
+    second.dig_to_report("\rsw", ["Your best: penalty 6, 0 sharing, 0 moves."])
   })
 }
 
 test "after a save fails, the game keeps its results and leaves the file alone" with scenarios {
   on_machine(() => {
     var game = start_game()
-    game.dig("\rsw", ["Your first dig here."])
+    game.dig_to_report("\rsw", ["Your first dig here."])
     is_full = each(true, false)
     if is_full { set_disk_fault(:full) } else { write_file("home/.mole-diary", "shopping list") }
     before = read_file_bytes("home/.mole-diary")
-    game.dig("rs", ["A new best!", "The diary isn't being saved: "])
+    game.dig_to_report("rs", ["A new best!", "The diary isn't being saved: "])
 
     if is_full { set_disk_fault(:ok) }
-    game.dig("r", ["A new best!", "The diary isn't being saved: "])
-    game.press("n")
+    game.dig_to_report("r", ["A new best!", "The diary isn't being saved: "])
+    game.type_slowly("n")
     expect game.shows("The diary isn't being saved: ")
-    game.press("d")
-    expect game.diary_lines() == ["The Vicarage Garden 42 penalty 6, 0 sharing, 0 moves 3 digs"]
+    game.type_slowly("d")
+    expect diary_lines(game.screen())
+      == ["The Vicarage Garden 42 penalty 6, 0 sharing, 0 moves 3 digs"]
     game.quit()
     expect read_file_bytes("home/.mole-diary") == before
   })
@@ -320,9 +317,9 @@ test "after a save fails, the game keeps its results and leaves the file alone" 
 // The dig is paused, and will be saved as soon as the player leaves it.
 fn caught_game(keys: Str, options: Str = "") -> Game {
   var game = start_game(options)
-  game.press("\r{keys}f")
+  game.type_slowly("\r{keys}f")
   game.wait_for("Caught!")
-  game.press("p")
+  game.type_slowly("p")
   game
 }
 
@@ -355,7 +352,7 @@ test "a game that's stopped at any point of a save loses no entry, and doubles n
     _ = sim.pause_at_file_operation(
       operation,
       500ms,
-      () => game.press("n"),
+      () => game.type_slowly("n"),
       _ => game.process.signal(signal),
     )
     if game.process.wait_for_exit(1s) is none { game.quit() }
@@ -378,7 +375,7 @@ test "if a caught dig's save fails as I quit, standard error says so" with scena
     }
 
     (key, code) = each(("q", 0), ("\x03", 130))
-    game.press(key)
+    game.type_slowly(key)
     expect game.process.exit_code() == code
     if is_removed {
       expect game.process.stderr() == "The diary isn't being saved: its folder doesn't exist.\n"
@@ -391,9 +388,9 @@ test "if a caught dig's save fails as I quit, standard error says so" with scena
 test "quitting before the report warns of a failed save, but only after a dig" with scenarios {
   on_machine(() => {
     var game = start_game("--diary d")
-    game.press("\rssssssss")
+    game.type_slowly("\rssssssss")
     write_file("d/other", "")
-    game.press("f")
+    game.type_slowly("f")
     game.wait_for("That's the last find.")
     game.quit()
     expect game.process.stderr() == "The diary isn't being saved: it's a folder.\n"
@@ -421,9 +418,9 @@ test "however a game ends, it warns once if a dig that it entered isn't saved, a
     (spoiling, progress) = (each(Spoiling.all), each(Progress.all))
     if spoiling is :before_the_game { write_file("home/.mole-diary", "shopping list") }
     var game = start_game()
-    game.press("\r")
+    game.type_slowly("\r")
     if spoiling is :during_the_dig { write_file("home/.mole-diary", "shopping list") }
-    game.press(progress.keys)
+    game.type_slowly(progress.keys)
     game.wait_for(progress.sign)
 
     // The last two go on to the menu, and to another dig.
@@ -441,8 +438,8 @@ test "with no home folder, digs are still compared, and there's one warning at t
     with scenarios {
   scenarios.run(main.main, autostart: false, () => {
     var game = start_game()
-    game.dig("\r", ["Your first dig here."])
-    game.dig("r", ["Your best: penalty 6, 0 sharing, 0 moves."])
+    game.dig_to_report("\r", ["Your first dig here."])
+    game.dig_to_report("r", ["Your best: penalty 6, 0 sharing, 0 moves."])
     game.quit()
     expect game.process.stderr()
       == "The diary isn't being saved: HOME isn't set, and there's no --diary.\n"

@@ -159,8 +159,7 @@ test "a player who types the bot's keys at four a second gets the best verdict" 
     player.wait(5)
   }
 
-  player.press("f")
-  while player.state.screen is :digging(_) { player.wait(1) }
+  player.finish()
   expect player.screen().contains("Penalty: 0 pairs")
   expect player.screen().contains("A textbook dig. Nobody will ever suspect the mole.")
 }

@@ -4,6 +4,7 @@ import ./diary { Outcome, Place, outcome_of }
 import ./dig { TimedMove }
 import ./keeper { keeper_with }
 import ./player { Player, at_dig, at_menu }
+import ./reading { diary_lines, words_of }
 import ./sketch { ground_holding }
 
 // As many as the hardest level has, newest first, with the marker that each should get.
@@ -44,9 +45,6 @@ fn at_report(records: [Record]) -> Player {
   _ = player.screen()
   player
 }
-
-// Leaves out the border and the spacing, so that it doesn't matter where a line wraps.
-fn words_of(page: Str) -> Text { page.replace("│", " ").words().list().join(" ") }
 
 // What the page should say of each find, in the order found.
 fn expected_entries(records: [Record]) -> List<Text> {
@@ -124,8 +122,8 @@ test "the menu says what the best verdict needs" {
 
 test "the report's title has the level's name and all ten digits of the last site's number" {
   var player = at_menu(u32.max_value())
-  player.press("\rf")
-  while player.state.screen is :digging(_) { player.wait(1) }
+  player.press("\r")
+  player.finish()
   screen = player.screen()
   title = screen.lines()[0]
   expect title.contains("The Vicarage Garden, site 4294967295") and not title.contains("…")
@@ -142,8 +140,7 @@ test "nothing is cut short at 80 by 24, on any screen, for any level and length 
     screens.push(player.screen())
   }
 
-  player.press("f")
-  while player.state.screen is :digging(_) { player.wait(1) }
+  player.finish()
   screens.push(player.screen())
   player.press("n")
   screens.push(player.screen())
@@ -153,7 +150,7 @@ test "nothing is cut short at 80 by 24, on any screen, for any level and length 
 test "the moves are beside the site and on the report" {
   var player = at_menu()
   player.press("\r")
-  player.dig("asw")
+  player.type_slowly("asw")
   expect player.screen().contains("Moves: 2\n")
   player.finish()
   expect player.screen().contains("Moves: 2 ")
@@ -163,11 +160,6 @@ test "a report of nine finds still fits 80 by 24 without scrolling" {
   records = muddled_by(0)
   var player = at_report(records)
   expect words_of(player.screen()).contains(words_of(expected_entries(records).join(" ")))
-}
-
-fn diary_lines(edit player: Player) -> List<Text> {
-  screen = player.screen()
-  screen.lines().filter(line => line.contains("penalty")).map(line => words_of(line))
 }
 
 test "an empty diary says so, Enter does nothing there, and Esc goes back" {
@@ -187,7 +179,7 @@ test "the diary has a line for each site, last entered first, with a mark if it'
   player.enter(Place { level: :bypass, seed: 0 }, outcome_of([1, 1, 2], 1))
   player.enter(Place { level: :garden, seed: 42 }, outcome_of([3, 2, 1], 0))
   player.press("d")
-  expect diary_lines(edit player) == [
+  expect diary_lines(player.screen()) == [
     "The Vicarage Garden 42 penalty 0, 0 sharing, 56 moves 2 digs *",
     "The New Bypass 0 penalty 0, 2 sharing, 1 move 1 dig",
     "The Market Square 42 penalty 2, 2 sharing, 7 moves 1 dig",

@@ -1,25 +1,17 @@
 // Pasting, and the menu's site number.
 import ./menu { Digit }
-import ./player { Player, at_garden_42, at_menu }
-
-fn paste(edit player: Player, text: Str) { player.press("\x1b[200~{text}\x1b[201~") }
-
-// Returns the digits that the menu shows.
-fn site_number(edit player: Player) -> Text {
-  screen = player.screen()
-  line = screen.lines().first_where(line => line.contains(" Site ")) else panic("it's not the menu")
-  line.words().filter(word => word.to_int() is not none).join("")
-}
+import ./player { at_garden_42, at_menu }
+import ./reading { menu_digits }
 
 test "a pasted number replaces the menu's, and typing and Ctrl-H go on from it" {
   var player = at_menu()
   player.press("7")
-  paste(edit player, "012345{each("\n", "\r", "\r\n")}")
-  expect site_number(edit player) == "12345"
+  player.paste("012345{each("\n", "\r", "\r\n")}")
+  expect menu_digits(player.screen()) == "12345"
   player.press("6")
-  expect site_number(edit player) == "123456"
+  expect menu_digits(player.screen()) == "123456"
   player.press("\x08\x08")
-  expect site_number(edit player) == "1234"
+  expect menu_digits(player.screen()) == "1234"
 
   for (text, number) in [
     ("4294967296", "1234"),
@@ -28,20 +20,20 @@ test "a pasted number replaces the menu's, and typing and Ctrl-H go on from it" 
     ("4294967295", "4294967295"),
     ("000", "0"),
   ] {
-    paste(edit player, text)
-    expect site_number(edit player) == number and not player.session.has_quit()
+    player.paste(text)
+    expect menu_digits(player.screen()) == number and not player.session.has_quit()
   }
 }
 
 test "Ctrl-H and a paste do nothing in a dig, and a pasted y doesn't answer a question" {
   var player = at_garden_42()
-  player.dig("dd\x08")
-  paste(edit player, "12")
+  player.type_slowly("dd\x08")
+  player.paste("12")
   player.wait(5)
   expect player.screen().contains("Moves: 2\n") and player.screen().contains("site 42\n")
 
   player.press("q")
-  paste(edit player, "y")
+  player.paste("y")
   expect player.news() == "Give up this dig and quit? Press y." and not player.session.has_quit()
 }
 
@@ -89,14 +81,14 @@ test "the menu's number follows any digits, pastes and either Backspace" (inputs
       }
       :paste(pieces) => {
         text = joined(pieces)
-        paste(edit player, text)
+        player.paste(text)
         words = text.replace("\r", " ").replace("\n", " ")
         if words.split(' ').filter(word => word != "") is [word] { as_number(word) } else { none }
       }
     }
 
     if next is some(number) { (shown, is_touched) = (number, true) }
-    expect site_number(edit player) == shown
+    expect menu_digits(player.screen()) == shown
   }
 }
 
@@ -109,7 +101,7 @@ test "anywhere but on the menu, a paste or Ctrl-H changes nothing" {
     player.press(keys)
     player.wait(beats)
     before = copy player.state
-    for text in ["12", "y", "q", "u", "s", "\r"] { paste(edit player, text) }
+    for text in ["12", "y", "q", "u", "s", "\r"] { player.paste(text) }
 
     // At a question, it's a key like any other.
     if before.question() is none { player.press("\x08") }
@@ -121,14 +113,14 @@ test "anywhere but on the menu, a paste or Ctrl-H changes nothing" {
 
 test "the number outlasts a look at the diary, and after a dig the first digit replaces it" {
   var player = at_menu()
-  paste(edit player, "123")
+  player.paste("123")
   for keys in ["d", "\x1b", "\x1b[B", "4"] { player.press(keys) }
-  expect site_number(edit player) == "1234"
+  expect menu_digits(player.screen()) == "1234"
   player.press("\r")
   expect player.screen().contains("The Market Square, site 1234\n")
 
   player.press("n")
-  expect site_number(edit player) == "1235"
+  expect menu_digits(player.screen()) == "1235"
   player.press("9\r")
   expect player.screen().contains("The Market Square, site 9\n")
 }
@@ -136,11 +128,11 @@ test "the number outlasts a look at the diary, and after a dig the first digit r
 test "an erased number stays erased, and Enter does nothing until there's another" {
   var player = at_menu(42)
   player.press("\x7f\x7f\x7fd\x1b")
-  paste(edit player, "x")
+  player.paste("x")
   player.press("\r")
-  expect site_number(edit player) == "" and not player.help().contains("enter dig")
+  expect menu_digits(player.screen()) == "" and not player.help().contains("enter dig")
 
-  paste(edit player, "7")
+  player.paste("7")
   expect player.help().contains("enter dig")
   player.press("\r")
   expect player.screen().contains("The Vicarage Garden, site 7\n")

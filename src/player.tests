@@ -22,6 +22,9 @@ pub fn at_menu(seed: u32 = 1, level: Level = :garden) -> Player {
   }
 }
 
+// Wherever a test has `type_slowly`, it types four keys a second.
+pub const key_time = 250ms
+
 // These earn the best verdict at the Garden's site 42.
 pub const perfect_keys = "ddwwwdddwddsdddssssdwaasdaaaadwaasdassddwsssawwdddddwssd"
 
@@ -63,10 +66,16 @@ pub fn Player.help(edit self) -> Text {
   screen.lines()[23]
 }
 
+// Sends the keys all at once. No time passes.
 pub fn Player.press(edit self, keys: Str) {
   @session.send_keys(keys)
   _ = @frame()
 }
+
+pub fn Player.paste(edit self, text: Str) { @press(pasted(text)) }
+
+// Returns what a terminal sends for a paste.
+pub fn pasted(text: Str) -> Text { "\x1b[200~{text}\x1b[201~" }
 
 pub fn Player.wait(edit self, beats: Int) {
   for _ in 0..beats {
@@ -75,11 +84,10 @@ pub fn Player.wait(edit self, beats: Int) {
   }
 }
 
-// Types at four keys a second.
-pub fn Player.dig(edit self, keys: Str) {
+pub fn Player.type_slowly(edit self, keys: Str) {
   for key in keys.chars {
     @press("{key}")
-    @wait(5)
+    @wait(key_time.ms() / dig.tick_time.ms())
   }
 }
 

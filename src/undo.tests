@@ -12,7 +12,7 @@ const move_stays = "A find was recorded after your last move, so it stays. Pause
 
 fn after_digging(keys: Str) -> Player {
   var player = at_garden_42()
-  player.dig(keys)
+  player.type_slowly(keys)
   player
 }
 
@@ -47,7 +47,7 @@ test "u lifts a find that sank too far back onto the mole, and the screen then s
 test "u takes the diggers back too, and the dig is still being played with no moves left" {
   var player = at_garden_42()
   beginning = site_and_list(edit player)
-  player.dig("s")
+  player.type_slowly("s")
   player.wait(100)
   expect player.game().site.scraped == 8
 
@@ -122,7 +122,7 @@ test "u goes back no further than the uncovering of a find" {
   player.wait(5)
   expect site_and_list(edit player) == recorded and player.news() == move_stays
 
-  player.dig("w")
+  player.type_slowly("w")
   player.press("u")
   expect site_and_list(edit player) == recorded and player.news() == taken_back
   player.press("u")
@@ -141,7 +141,7 @@ test "u says why a move that came before a record stays" {
   var player = at_leech_jar("s")
   player.press("p")
   for (keys, news) in [("", move_stays), ("s", taken_back), ("", move_stays)] {
-    player.dig(keys)
+    player.type_slowly(keys)
     player.press("u")
     expect player.news() == news and shows(edit player, ["Moves: 1\n", "leech jar      1349  =4"])
   }
@@ -161,7 +161,7 @@ test "u pauses from any speed, and its news lasts until the clock runs or a ques
     player.press("f")
   }
 
-  player.dig(each("", "p", "f"))
+  player.type_slowly(each("", "p", "f"))
   player.press("u")
   ticks = player.game().ticks
   player.wait(40)
@@ -206,7 +206,7 @@ test "u does nothing once the mole is caught, and the report has all of its move
 test "u does nothing before the clock runs, or in a small window" {
   var player = at_garden_42()
   expect_no_undo(edit player)
-  player.dig("s")
+  player.type_slowly("s")
   player.session.resize(each((79, 24), (80, 23)))
   expect_no_undo(edit player)
 }

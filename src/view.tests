@@ -2,7 +2,8 @@ import random
 import ./diary
 import ./grid { cell_count, columns, rows }
 import ./muddle { new_dig }
-import ./player { Player, at_dig, at_menu, at_site }
+import ./player { Player, at_dig, at_menu, at_site, pasted }
+import ./reading { menu_digits }
 import ./sketch { ground_of, looks_like, riddled_ground }
 
 test "the arrows, WASD and HJKL all steer the mole" {
@@ -358,7 +359,7 @@ test "no key or paste changes a record" {
   player.press(each("", "a", "aq"))
   records = player.game().records
   expect records.size == 1
-  for key in every_key() + ["\x1b[200~u\x1b[201~"] {
+  for key in every_key() + [pasted("u")] {
     var after = copy player
     after.press(key)
     expect after.game().records == records
@@ -521,9 +522,7 @@ test "at a question, the help only says how to answer, even in a small window" {
 fn number_after(keys: Str) -> Text {
   var player = at_menu(42)
   player.press(keys.replace("<", "\x7f"))
-  screen = player.screen()
-  line = screen.lines().first_where(line => line.contains(" Site ")) else panic("it's not the menu")
-  line.words().filter(word => word.to_int() is not none).join("")
+  menu_digits(player.screen())
 }
 
 // A < stands for Backspace.
