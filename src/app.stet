@@ -1,6 +1,6 @@
 // Which screen the player is on, and how one leads to another. Nothing here uses a port.
 import ./diary { Entry, Outcome, Place }
-import ./dig { Dig, TimedMove }
+import ./dig { Dig, TimedMove, run_to_end }
 import ./keeper { Keeper }
 import ./menu { Menu }
 import ./muddle { new_dig }
@@ -119,7 +119,7 @@ pub fn App.finish_if_caught(edit self) {
   }
 
   if edit @screen is :digging(visit) and visit.game.site.mole is none and not visit.game.is_over() {
-    while not visit.game.is_over() { visit.game.tick() }
+    run_to_end(edit visit.game)
     @keeper.enter(visit.place, Outcome.of(visit.game))
   }
 }

@@ -1,7 +1,7 @@
 // A greedy player, which tries each new site to make sure that the best verdict can be earned on
 // it. It plays by the same rules as a person, at four keys a second.
 import random { Rng }
-import ./dig { Dig }
+import ./dig { Dig, run_to_end }
 import ./finds { Find }
 import ./grid { Direction, Row, Spot, cell_count, column_of, neighbor, rows, spot_at }
 import ./ground { Ground, max_span }
@@ -42,7 +42,7 @@ pub fn played_out(start: Dig, keys: Keys) -> Dig {
 
   var game = copy start
   for key in keys { press(edit game, key) }
-  while not game.is_over() { game.tick() }
+  run_to_end(edit game)
   game
 }
 

@@ -136,6 +136,14 @@ pub fn Dig.new(take site: Ground, pace: Pace) -> Dig {
   Dig { site, pace }
 }
 
+// Lets the clock run, with no more keys, until the last find is recorded. It isn't a method, since
+// what's claimed of those allows one tick at most.
+pub fn run_to_end(edit game: Dig) {
+  claim game.is_over()
+
+  while not game.is_over() { game.tick() }
+}
+
 // The mole can't hold a dig up, so every find is recorded in the end.
 pub proof fn ends_in_time(game: Dig) {
   require game.ticks >= cell_count * game.pace

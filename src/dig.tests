@@ -5,10 +5,6 @@ fn tick_for(edit game: Dig, ticks: Int) {
   for _ in 0..ticks { game.tick() }
 }
 
-fn finish(edit game: Dig) {
-  while not game.is_over() { game.tick() }
-}
-
 test "the diggers clear a cell at a time at their pace, and turn around at the end of a layer" {
   var game = Dig.new(ground_of(["#O", "##", "1#"]), 5)
   tick_for(edit game, 14)
@@ -20,7 +16,7 @@ test "the diggers clear a cell at a time at their pace, and turn around at the e
 
 test "finds are recorded in the order found, and the dig ends at the last one" {
   var game = Dig.new(ground_of(["#4#", "1#3", "###", "#2#"]), 1)
-  finish(edit game)
+  run_to_end(edit game)
   expect game.records.map(record => (record.find, record.layer))
     == [(:beaker, 1), (:viking_penny, 2), (:trolley_token, 2), (:fondue_pot, 4)]
 
@@ -32,7 +28,7 @@ test "finds are recorded in the order found, and the dig ends at the last one" {
 test "a find that's undermined in time is recorded where it sank to" {
   var game = Dig.new(ground_of(["##4", "##m", "## "]), 5)
   game.steer(:left)
-  finish(edit game)
+  run_to_end(edit game)
   expect game.records == [Record { find: :beaker, layer: 3 }]
 }
 
@@ -42,7 +38,7 @@ test "a falling find only gets away if it drops before the trowel comes" {
   expect game.records.is_empty()
 
   game = Dig.new(ground_of(["#4", "# ", "# "]), 1)
-  finish(edit game)
+  run_to_end(edit game)
   expect game.records == [Record { find: :beaker, layer: 1 }]
 }
 
@@ -141,7 +137,7 @@ test "a find that's open to the sky can still be sunk, until the trowel takes it
 
   game.steer(:left)
   game.steer(:right)
-  finish(edit game)
+  run_to_end(edit game)
   expect game.records == [Record { find: :trolley_token, layer: 3 }]
 }
 
@@ -169,7 +165,7 @@ test "moves stop counting when the last find is recorded, even in the same tick"
   is_remembered = each(false, true)
   game.steer(:right)
   if is_remembered { game.steer(:right) }
-  finish(edit game)
+  run_to_end(edit game)
   game.steer(:right)
   expect looks_like(game.site, ["_###", "#  m"]) and game.moves.size == 1
 }

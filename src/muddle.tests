@@ -1,3 +1,4 @@
+import ./dig { run_to_end }
 import ./grid { Direction, neighbor }
 import ./player { at_menu }
 
@@ -84,7 +85,7 @@ test "every bit and every digit of a site's number matters" {
 test "a new site is at rest until the mole moves" (level: Level, seed: u32) {
   var game = proposal(level, seed)
   lying = game.forecast()
-  while not game.is_over() { game.tick() }
+  run_to_end(edit game)
   expect game.records.sorted_by(record => record.layer) == lying
 }
 
@@ -96,7 +97,7 @@ test "a seed repeats its site, and another gives a new one" (level: Level) {
 test "a site that's left alone is found just as it was laid out" {
   var game = new_dig(each(Level.all), 1)
   lying = game.forecast()
-  while not game.is_over() { game.tick() }
+  run_to_end(edit game)
   expect game.records == lying
 }
 
@@ -137,7 +138,7 @@ test "the bot's keys, at four a second, give each find a layer of its own, in or
     while not game.is_over() and dig.tick_time * game.ticks < 250ms * (quarter + 1) { game.tick() }
   }
 
-  while not game.is_over() { game.tick() }
+  run_to_end(edit game)
   expect game.records.size == level.find_count and penalty(game.records) == 0
   for i in 1..game.records.size {
     (upper, lower) = (game.records[i - 1], game.records[i])
@@ -185,7 +186,7 @@ test "whatever the mole does, no find rises, and each is recorded once, from the
     expect before.all(was => after.any(now => now.find == was.find and now.layer >= was.layer))
   }
 
-  while not game.is_over() { game.tick() }
+  run_to_end(edit game)
   expect game.records.size == level.find_count
   expect Set.of(game.finds()) == Set.of(proposal(level, seed).finds())
   expect game.records.map(record => record.layer).is_sorted()

@@ -1,7 +1,7 @@
 import system { FsError }
 import ./diary_file { Trouble }
 import ./diary { Outcome, Place, outcome_of }
-import ./dig { TimedMove }
+import ./dig { TimedMove, run_to_end }
 import ./keeper { keeper_with }
 import ./player { Player, at_dig, at_menu }
 import ./reading { diary_lines, words_of }
@@ -38,7 +38,7 @@ fn muddled_by(pairs: Int) -> List<Record> {
 // Digs up a site whose finds lie like this, and waits for the report.
 fn at_report(records: [Record]) -> Player {
   var game = Dig.new(ground_holding(records), 1)
-  while not game.is_over() { game.tick() }
+  run_to_end(edit game)
   var player = at_dig(game)
   _ = player.screen()
   player.session.advance(2s)
