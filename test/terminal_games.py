@@ -63,14 +63,16 @@ class Game:
     def screen(self):
         return "\n".join(self.lines())
 
-    def wait_until(self, test, what, reads=True):
-        deadline = time.monotonic() + 20
+    def wait_until(self, test, what, reads=True, seconds=20):
+        deadline = time.monotonic() + seconds
         while not test():
-            assert time.monotonic() < deadline, f"it didn't {what}, and showed\n{self.screen()}"
+            assert time.monotonic() < deadline, (
+                f"with {self.diary}, it didn't {what}, and showed\n{self.screen()}"
+            )
             (self.read if reads else time.sleep)(0.01)
 
-    def wait_for(self, text):
-        self.wait_until(lambda: text in self.screen(), f"show {text}")
+    def wait_for(self, text, seconds=20):
+        self.wait_until(lambda: text in self.screen(), f"show {text}", seconds=seconds)
 
     def send(self, keys):
         os.write(self.ours, keys.encode())
