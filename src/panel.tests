@@ -96,3 +96,14 @@ test "a find that's recorded still shares its layer with one that's buried" {
   expect game.records == [Record { find: Find.all[1], layer: 5 }]
   expect panel_lines(game).has("Finds sharing a layer: 4")
 }
+
+test "the list shows each find's date and layer, and the penalty so far" {
+  var player = at_site(["4##", "#1#", "##3"], 1)
+  player.press("p")
+  player.wait(1)
+  text = player.screen()
+  expect text.contains("(1) trolley token  2009   2!")
+  expect text.contains(`\3/ beaker      2300 BC  =1!`)
+  expect text.contains("Penalty as things lie: 2")
+  expect text.contains("Uncovered in layer 1: beaker, 2300 BC.")
+}

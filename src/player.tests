@@ -77,6 +77,12 @@ pub fn Player.paste(edit self, text: Str) { @press(pasted(text)) }
 // Returns what a terminal sends for a paste.
 pub fn pasted(text: Str) -> Text { "\x1b[200~{text}\x1b[201~" }
 
+// All of ASCII but Ctrl-C, then the arrows, Home, End, Delete, Page Up, Shift-Tab, F1 and Alt-Q.
+pub fn every_key() -> List<Text> {
+  ascii = List.filled_by(128, code => "{Char(u8(code))}").filter(key => key != "\x03")
+  ascii + "[A [B [C [D [H [F [3~ [5~ [Z OP q".words().map(rest => "\x1b{rest}")
+}
+
 pub fn Player.wait(edit self, beats: Int) {
   for _ in 0..beats {
     @session.advance(dig.tick_time)

@@ -1,3 +1,5 @@
+import ./player { at_site, every_key, pasted }
+
 fn penalty_of(found: [(Find, Int)]) -> Int {
   penalty(found.map(((find, layer)) => Record { find, layer }))
 }
@@ -39,4 +41,18 @@ test "both finds of a muddled pair are out of order, and no others" {
     Record { find: :denarius, layer: 3 },
   ]
   expect records.filter(record => record.is_out_of_order(records)) == records[1..]
+}
+
+test "no key or paste changes a record" {
+  var player = at_site(["4##", "###", "#m#", "###", "1##"], 5)
+  player.press("d")
+  player.wait(5)
+  player.press(each("", "a", "aq"))
+  records = player.game().records
+  expect records.size == 1
+  for key in every_key() + [pasted("u")] {
+    var after = copy player
+    after.press(key)
+    expect after.game().records == records
+  }
 }
