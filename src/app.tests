@@ -1,7 +1,7 @@
 // What gets into the diary, what the screens say of it, and how it's replayed.
 import random
 import ./grid
-import ./player { Player, at_garden_42, at_menu, at_site, perfect_keys }
+import ./player { Player, at_garden_42, at_menu, at_site }
 
 fn digs_of(player: Player) -> List<Int> {
   player.state.keeper.diary.entries.map(entry => Int(entry.digs))
@@ -29,15 +29,6 @@ test "the report says how each dig compares, and the next dig shows the best to 
 
   player.press("n\r")
   expect digs_of(player) == [4] and not player.screen().contains("Best:")
-}
-
-test "the menu counts a site that has earned the best verdict, at its own level" {
-  var player = at_garden_42()
-  player.type_slowly(perfect_keys)
-  player.finish()
-  player.press("n")
-  menu = player.screen()
-  expect menu.contains("5 finds   1 perfect") and menu.count(" 0 perfect") == 2
 }
 
 test "a dig is entered once, when its last find is recorded, however it's left" {

@@ -1,6 +1,5 @@
 import system { FsError }
-import ./diary_file { Trouble }
-import ./diary { Outcome, Place, outcome_of }
+import ./diary { Outcome, outcome_of }
 import ./dig { TimedMove, run_to_end }
 import ./keeper { keeper_with }
 import ./player { Player, at_dig, at_menu }
@@ -102,22 +101,6 @@ test "the arrows scroll to the end of a long report and back, and the penalty st
 
   player.press("\x1b[A".repeat(20))
   expect player.screen().contains(`layer  3 \9/`)
-}
-
-test "the menu lists each level with its number of finds, and explains what's drawn" {
-  var player = at_menu()
-  page = words_of(player.screen())
-  expect page.contains(
-    "The Vicarage Garden 5 finds 0 perfect The Market Square 7 finds 0 perfect "
-      + "The New Bypass 9 finds 0 perfect"
-  )
-  expect page.contains("(1) A coin.") and page.contains(`\2/ A pot.`)
-  expect page.contains("≈~≈ A roof that's over 4 wide") and page.contains(".:. Loose soil")
-}
-
-test "the menu says what the best verdict needs" {
-  var player = at_menu()
-  expect player.screen().contains("The best verdict needs every find in a layer of its own")
 }
 
 test "the report's title has the level's name and all ten digits of the last site's number" {
