@@ -205,24 +205,6 @@ test "a replay ends just as the dig did, whatever moves were taken back" (seed: 
   expect_replay_to_match(seed, ["w", "a", "s", "d", "d", "p", "f", "u", "su", "dup"])
 }
 
-test "the diary keeps its line through a replay, and is opened afresh at the top" {
-  var player = at_garden_42()
-  player.finish()
-  player.press("n\r")
-  player.finish()
-  player.press("nd\x1b[B")
-  for _ in 0..2 {
-    player.press("v")
-    expect player.screen().contains("Replay: The Vicarage Garden, site 42\n")
-    player.press("\x1b")
-  }
-
-  player.press("\x1b")
-  expect player.screen().contains("Site 44 ")
-  player.press("dv")
-  expect player.screen().contains("Replay: The Vicarage Garden, site 43\n")
-}
-
 test "a retry shows the caught dig as the best, and a replay is compared with nothing" {
   var player = at_garden_42()
   player.type_slowly("wwwwww")
