@@ -118,3 +118,8 @@ pub fn Player.visit(self) -> read Visit {
 }
 
 pub fn Player.game(self) -> Dig { @visit().game }
+
+// Returns how many digs the diary has at each site.
+pub fn digs_of(player: Player) -> List<Int> {
+  player.state.keeper.diary.entries.map(entry => Int(entry.digs))
+}

@@ -1,68 +1,10 @@
-// What gets into the diary, what the screens say of it, and how it's replayed.
+// Watching a site's best dig again.
 import random
+import ./diary { Entry, Place }
+import ./dig { TimedMove }
 import ./grid
-import ./player { Player, at_garden_42, at_menu, at_site }
-
-fn digs_of(player: Player) -> List<Int> {
-  player.state.keeper.diary.entries.map(entry => Int(entry.digs))
-}
-
-test "the report says how each dig compares, and the next dig shows the best to beat" {
-  var player = at_garden_42()
-  expect not player.screen().contains("Best:")
-  for (keys, report, best) in [
-    ("ssdddd", "Moves: 6 ── Your first dig here.", "penalty 6, 2 sharing, 6 moves"),
-    ("swswswsw", "Moves: 8 ── A new best!", "penalty 6, 0 sharing, 8 moves"),
-    ("asw", "Moves: 2 ── A new best!", "penalty 6, 0 sharing, 2 moves"),
-    (
-      "ws",
-      "Moves: 2 ── Your best: penalty 6, 0 sharing, 2 moves.",
-      "penalty 6, 0 sharing, 2 moves",
-    ),
-  ] {
-    player.type_slowly(keys)
-    player.finish()
-    expect player.screen().contains(report) and player.screen().contains("Penalty: 6 pairs")
-    player.press("r")
-    expect player.screen().contains("Best: {best}\n")
-  }
-
-  player.press("n\r")
-  expect digs_of(player) == [4] and not player.screen().contains("Best:")
-}
-
-test "a dig is entered once, when its last find is recorded, however it's left" {
-  var player = at_site(each(["#1", "m"], ["m1"]), 2)
-  player.press("p")
-  while not player.game().is_over() {
-    expect digs_of(player) == []
-    player.wait(1)
-  }
-
-  expect digs_of(player) == [1]
-  player.wait(each(0, 5, 40))
-  player.press(each("", "q", "r", "n"))
-  expect digs_of(player) == [1]
-}
-
-test "a dig that's left after the mole is caught is entered as it would have ended" {
-  // The pot is still falling when the mole is caught.
-  var player = at_site(["m#1", "#2", "# ", "# ", "# "], 1)
-  player.press("p")
-  player.wait(1)
-  var patient = copy player
-  patient.wait(40)
-  player.press(each("q", "r", "n"))
-  expect digs_of(player) == [1] and player.state.keeper.diary == patient.state.keeper.diary
-  expect player.state.keeper.diary.entries[0].place == Place { level: :garden, seed: 1 }
-}
-
-test "a dig that's given up with the mole still free isn't entered" {
-  var player = at_garden_42()
-  player.type_slowly(each("", "s"))
-  player.press(each("qy", "ry", "ny"))
-  expect digs_of(player) == []
-}
+import ./muddle
+import ./player { Player, at_garden_42, at_menu, digs_of }
 
 // Digs the Garden's site 42 with these keys, and then starts to watch that dig.
 fn watching(keys: Str) -> Player {
@@ -203,26 +145,6 @@ test "a replay ends just as the dig did, whatever keys were pressed in either" (
 test "a replay ends just as the dig did, whatever moves were taken back" (seed: u32) {
   set_time_limit(120s)
   expect_replay_to_match(seed, ["w", "a", "s", "d", "d", "p", "f", "u", "su", "dup"])
-}
-
-test "a retry shows the caught dig as the best, and a replay is compared with nothing" {
-  var player = at_garden_42()
-  player.type_slowly("wwwwww")
-  player.press("f")
-  while not player.screen().contains("Caught!") { player.wait(1) }
-  player.press("pr")
-  player.wait(5)
-  expect player.game().ticks == 0
-  expect player.screen().contains("Best: penalty 6, 0 sharing, 6 moves\n")
-  player.finish()
-  expect player.screen().contains("Moves: 0 ── A new best!")
-
-  player.press("nd")
-  expect player.screen().contains("0 moves") and player.screen().contains("2 digs")
-  player.press("v")
-  expect not player.screen().contains("Best:")
-  player.finish()
-  expect player.screen().contains("Moves: 0 ───")
 }
 
 test "a replay waits while the window is too small, and Esc still leaves it" {
