@@ -167,97 +167,121 @@ fn Game.dig_to_report(edit self, keys: Str, expected: [Str]) {
   for text in expected { expect @screen().contains(text) }
 }
 
-fn beat_my_best() {
+// Has an earlier game dig the Garden's site 42 once with each of these keys.
+fn save_digs(digs: [Str]) {
   var game = start_game()
-  expect game.shows("Site 42 ") and game.screen().count(" 0 perfect") == 3
-  game.type_slowly("d")
-  expect game.shows("The diary is empty.")
-  game.dig_to_report("\x1b\rssdddd", ["Penalty: 6 ", "Moves: 6 ", "Your first dig here."])
-  expect game.layers()[..2] == [10, 10]
+  game.type_slowly("\r")
+  for keys in digs {
+    game.dig_to_report(keys, [])
+    game.type_slowly("r")
+  }
 
-  game.dig_to_report("rswswswsw", ["Penalty: 6 ", "Moves: 8 ", "A new best!"])
-  game.dig_to_report("rasw", ["Moves: 2 ", "A new best!"])
-  game.dig_to_report("rws", ["Your best: penalty 6, 0 sharing, 2 moves."])
   game.quit()
 }
 
-fn watch_and_give_up() {
-  four_digs: List<Text> = ["The Vicarage Garden 42 penalty 6, 0 sharing, 2 moves 4 digs"]
-  saved = read_file_bytes("home/.mole-diary")
-  var game = start_game()
-  game.type_slowly("d")
-  expect diary_lines(game.screen()) == four_digs
-  game.type_slowly("v")
-  wait(125ms)
-  for place in [" 9 =:>", " 8 =:>"] {
-    expect game.shows(place)
-    wait(250ms)
-  }
+test "each dig is counted in the file, and the best of them is kept" with scenarios {
+  on_machine(() => {
+    var game = start_game()
+    expect game.shows("Site 42 ") and game.screen().count(" 0 perfect") == 3
+    game.type_slowly("d")
+    expect game.shows("The diary is empty.")
+    game.dig_to_report("\x1b\rssdddd", ["Penalty: 6 ", "Moves: 6 ", "Your first dig here."])
+    expect game.layers()[..2] == [10, 10]
 
-  game.type_slowly("dd")
-  expect game.shows(" 8 =:>")
-  game.finish()
-  expect game.layers() == [9, 10, 11, 4, 8]
-  game.type_slowly("\x1b")
-  expect diary_lines(game.screen()) == four_digs and read_file_bytes("home/.mole-diary") == saved
-
-  game.type_slowly("\rsq")
-  expect game.shows("y yes  any other key no")
-  game.type_slowly("y")
-  expect game.process.exit_code() == 0 and saved_lines() == four_digs
-
-  game = start_game()
-  game.type_slowly("\rf")
-  game.wait_for("Caught!")
-  game.type_slowly("\x03")
-  expect game.process.exit_code() == 130
-  expect saved_lines() == ["The Vicarage Garden 42 penalty 6, 0 sharing, 0 moves 5 digs"]
+    game.dig_to_report("rswswswsw", ["Penalty: 6 ", "Moves: 8 ", "A new best!"])
+    game.dig_to_report("rasw", ["Moves: 2 ", "A new best!"])
+    game.dig_to_report("rws", ["Your best: penalty 6, 0 sharing, 2 moves."])
+    game.quit()
+    expect saved_lines() == ["The Vicarage Garden 42 penalty 6, 0 sharing, 2 moves 4 digs"]
+  })
 }
 
-fn earn_the_best_verdict() {
-  ending: [Str] = ["Penalty: 0 ", "A textbook dig.", "Moves: 56 "]
-  var game = start_game()
-  game.dig_to_report("\r{perfect_keys}", ending + ["A new best!"])
-  expect game.layers() == [9, 10, 11, 12, 13]
-  game.type_slowly("n")
-  expect game.shows("5 finds   1 perfect") and game.screen().count(" 0 perfect") == 2
-
-  game.type_slowly("dv")
-  match each("left alone", "paused halfway", "fast-forwarded") {
-    "fast-forwarded" => game.type_slowly("f")
-    "paused halfway" => {
-      wait(7s)
-      game.type_slowly("p")
-      wait(3s)
-      game.type_slowly("pf")
+test "a later game replays the earlier of two digs that tie, and watching saves nothing"
+    with scenarios {
+  on_machine(() => {
+    save_digs(["asw", "ws"])
+    two_digs: List<Text> = ["The Vicarage Garden 42 penalty 6, 0 sharing, 2 moves 2 digs"]
+    saved = read_file_bytes("home/.mole-diary")
+    var game = start_game()
+    game.type_slowly("d")
+    expect diary_lines(game.screen()) == two_digs
+    game.type_slowly("v")
+    wait(125ms)
+    for mole in [" 9 =:>", " 8 =:>"] {
+      expect game.shows(mole)
+      wait(250ms)
     }
-    else => {}
-  }
 
-  game.wait_for("a history of the town")
-  expect game.layers() == [9, 10, 11, 12, 13] and ending.all(text => game.shows(text))
-  game.quit()
+    game.type_slowly("dd")
+    expect game.shows(" 8 =:>")
+    game.finish()
+    expect game.layers() == [9, 10, 11, 4, 8]
+    game.type_slowly("\x1b")
+    expect diary_lines(game.screen()) == two_digs and read_file_bytes("home/.mole-diary") == saved
+
+    // Nor does giving up a dig that's begun from there.
+    game.type_slowly("\rsq")
+    expect game.shows("y yes  any other key no")
+    game.type_slowly("y")
+    expect game.process.exit_code() == 0 and saved_lines() == two_digs
+  })
 }
 
-fn share_the_diary() {
-  var first = start_game(), second = start_game()
-  first.process.type_text("\x1b[B")
-  first.dig_to_report("\r", ["The Market Square"])
-  second.dig_to_report("\rsw", ["The Vicarage Garden"])
-  first.quit()
-  second.quit()
-  [garden, market] = saved_lines() else panic("there aren't two lines")
-  expect garden == "The Vicarage Garden 42 penalty 0, 0 sharing, 56 moves 7 digs *"
-  expect market.starts_with("The Market Square 42 ") and market.ends_with(" 1 dig")
+test "a caught dig that's left by Ctrl-C can beat an earlier game's best" with scenarios {
+  on_machine(() => {
+    save_digs(["sw"])
+    var game = start_game()
+    game.type_slowly("\rf")
+    game.wait_for("Caught!")
+    game.type_slowly("\x03")
+    expect game.process.exit_code() == 130
+    expect saved_lines() == ["The Vicarage Garden 42 penalty 6, 0 sharing, 0 moves 2 digs"]
+  })
 }
 
-test "one diary lasts through several games, with their digs and replays" with scenarios {
+test "a perfect dig beats an earlier game's best, and its replay ends the same at any speed"
+    with scenarios {
   set_time_limit(120s)
   on_machine(() => {
-    beat_my_best()
-    watch_and_give_up()
-    earn_the_best_verdict()
-    share_the_diary()
+    save_digs([""])
+    ending: [Str] = ["Penalty: 0 ", "A textbook dig.", "Moves: 56 "]
+    var game = start_game()
+    game.dig_to_report("\r{perfect_keys}", ending + ["A new best!"])
+    expect game.layers() == [9, 10, 11, 12, 13]
+    game.type_slowly("n")
+    expect game.shows("5 finds   1 perfect") and game.screen().count(" 0 perfect") == 2
+
+    game.type_slowly("dv")
+    match each("left alone", "paused halfway", "fast-forwarded") {
+      "fast-forwarded" => game.type_slowly("f")
+      "paused halfway" => {
+        wait(7s)
+        game.type_slowly("p")
+        wait(3s)
+        game.type_slowly("pf")
+      }
+      else => {}
+    }
+
+    game.wait_for("a history of the town")
+    expect game.layers() == [9, 10, 11, 12, 13] and ending.all(text => game.shows(text))
+    game.quit()
+    expect saved_lines() == ["The Vicarage Garden 42 penalty 0, 0 sharing, 56 moves 2 digs *"]
+  })
+}
+
+test "two games that are open together each add to the diary, and keep its best" with scenarios {
+  on_machine(() => {
+    save_digs([perfect_keys])
+    var first = start_game(), second = start_game()
+    first.process.type_text("\x1b[B")
+    first.dig_to_report("\r", ["The Market Square"])
+    second.dig_to_report("\rsw", ["The Vicarage Garden"])
+    first.quit()
+    second.quit()
+    [garden, market] = saved_lines() else panic("there aren't two lines")
+    expect garden == "The Vicarage Garden 42 penalty 0, 0 sharing, 56 moves 2 digs *"
+    expect market.starts_with("The Market Square 42 ") and market.ends_with(" 1 dig")
   })
 }
 
