@@ -1,10 +1,13 @@
 // Watching a site's best dig again.
 import random
+import server/scenarios { read_file_bytes, wait }
 import ./diary { Entry, Place }
 import ./dig { TimedMove }
 import ./grid
+import ./machine { on_machine, save_digs, saved_lines, start_game }
 import ./muddle
-import ./player { Player, at_garden_42, at_menu, digs_of }
+import ./player { Player, at_garden_42, at_menu, digs_of, perfect_keys }
+import ./reading { diary_lines }
 
 // Digs the Garden's site 42 with these keys, and then starts to watch that dig.
 fn watching(keys: Str) -> Player {
@@ -159,4 +162,90 @@ test "a replay waits while the window is too small, and Esc still leaves it" {
   player.session.resize((60, 20))
   player.press("\x1b")
   expect player.screen().contains("THE MOLE'S DIARY")
+}
+
+test "a later game replays the earlier of two digs that tie, and watching saves nothing"
+    with scenarios {
+  on_machine(() => {
+    save_digs(["asw", "ws"])
+    two_digs: List<Text> = ["The Vicarage Garden 42 penalty 6, 0 sharing, 2 moves 2 digs"]
+    saved = read_file_bytes("home/.mole-diary")
+    var game = start_game()
+    game.type_slowly("d")
+    expect diary_lines(game.screen()) == two_digs
+    game.type_slowly("v")
+    wait(125ms)
+    for mole in [" 9 =:>", " 8 =:>"] {
+      expect game.shows(mole)
+      wait(250ms)
+    }
+
+    game.type_slowly("dd")
+    expect game.shows(" 8 =:>")
+    game.finish()
+    expect game.layers() == [9, 10, 11, 4, 8]
+    game.type_slowly("\x1b")
+    expect diary_lines(game.screen()) == two_digs and read_file_bytes("home/.mole-diary") == saved
+
+    // Nor does giving up a dig that's begun from there.
+    game.type_slowly("\rsq")
+    expect game.shows("y yes  any other key no")
+    game.type_slowly("y")
+    expect game.process.exit_code() == 0 and saved_lines() == two_digs
+  })
+}
+
+test "a perfect dig beats an earlier game's best, and its replay ends the same at any speed"
+    with scenarios {
+  set_time_limit(120s)
+  on_machine(() => {
+    save_digs([""])
+    ending: [Str] = ["Penalty: 0 ", "A textbook dig.", "Moves: 56 "]
+    var game = start_game()
+    game.dig_to_report("\r{perfect_keys}", ending + ["A new best!"])
+    expect game.layers() == [9, 10, 11, 12, 13]
+    game.type_slowly("n")
+    expect game.shows("5 finds   1 perfect") and game.screen().count(" 0 perfect") == 2
+
+    game.type_slowly("dv")
+    match each("left alone", "paused halfway", "fast-forwarded") {
+      "fast-forwarded" => game.type_slowly("f")
+      "paused halfway" => {
+        wait(7s)
+        game.type_slowly("p")
+        wait(3s)
+        game.type_slowly("pf")
+      }
+      else => {}
+    }
+
+    game.wait_for("a history of the town")
+    expect game.layers() == [9, 10, 11, 12, 13] and ending.all(text => game.shows(text))
+    game.quit()
+    expect saved_lines() == ["The Vicarage Garden 42 penalty 0, 0 sharing, 56 moves 2 digs *"]
+  })
+}
+
+test "a dig is entered and replayed with only the moves that were kept" with scenarios {
+  set_time_limit(120s)
+  on_machine(() => {
+    ending: [Str] = ["Penalty: 0 ", "A textbook dig.", "Moves: 56 "]
+    var game = start_game()
+    game.type_slowly("\rssdddduuuuuu")
+    game.dig_to_report(perfect_keys, ending + ["Your first dig here."])
+    expect game.layers() == [9, 10, 11, 12, 13]
+    game.quit()
+
+    game = start_game()
+    game.type_slowly("d")
+    expect diary_lines(game.screen())
+      == ["The Vicarage Garden 42 penalty 0, 0 sharing, 56 moves 1 dig *"]
+    game.process.type_text("v")
+    game.wait_for("Moves: 1\n")
+    expect game.shows(" 8    =:>")
+    game.type_slowly("u")
+    game.wait_for("a history of the town")
+    expect game.layers() == [9, 10, 11, 12, 13] and ending.all(text => game.shows(text))
+    game.quit()
+  })
 }
