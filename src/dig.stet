@@ -1,7 +1,11 @@
 // One dig from start to finish: the ground, the clock that moves it, and the diggers' records.
+import ./dig_rules {
+  burrowed, free_at, goes_back_to_keyless_tick, is_key_due, progress_of, promised_ticks,
+  remembered_key, ticked, total_of,
+}
 import ./finds { Find }
 import ./grid { Direction, cell_count, columns, row_of }
-import ./ground { Cell, Ground, Move, copies_of, move_from, trowel_spot, warning_ticks }
+import ./ground { Ground, Move, copies_of, move_from, trowel_spot }
 import ./records { Record }
 
 pub const tick_time = 50ms
@@ -40,12 +44,8 @@ pub type Dig {
   // Frozen, so that copying a dig doesn't copy all the earlier ones that this leads back to.
   pub readonly before_last_move: Frozen<Dig>? = none,
 }
-  // The diggers are always just as far along as the clock says.
+  // The clock. The diggers are always just as far along as the clock says.
   claim @site.scraped == @ticks / @pace
-
-  // The records run from the top down, and none is from a layer that the diggers haven't reached.
-  claim every i in 1..@records.size { @records[i - 1].layer <= @records[i].layer }
-  claim every record in @records { 1 <= record.layer <= @site.scraped.ceil_div(columns) }
 
   // Only a tick moves the clock on, and by one.
   claim every method except [tick, take_back] { @ticks == old @ticks }
@@ -57,6 +57,10 @@ pub type Dig {
         or (old @site).cells[spot] is not :soil(_)
     }
   }
+
+  // Records. They run from the top down, and none is from a layer that the diggers haven't reached.
+  claim every i in 1..@records.size { @records[i - 1].layer <= @records[i].layer }
+  claim every record in @records { 1 <= record.layer <= @site.scraped.ceil_div(columns) }
 
   // A record never changes once it's made.
   claim every method {
@@ -80,14 +84,14 @@ pub type Dig {
     }
   }
 
-  // A move is counted just when the mole gets to another cell with a find still to be recorded.
+  // Moves. One is counted just when the mole gets to another cell with a find still to be recorded.
   claim every method except [take_back] {
     @moves.size
       == (old @moves).size
         + if @site.mole is some(now) and (old @site).mole != now and not @is_over() { 1 } else { 0 }
   }
 
-  // The dig to go back to lacks just the last move, and its mole is free and about to make it.
+  // Taking back. The dig to go back to lacks just the last move, which its mole is free to make.
   claim if @before_last_move is some(before) {
     @moves.last() is some(last)
       and before.pace == @pace
@@ -115,19 +119,6 @@ pub type Dig {
       identical(@before_last_move, old @before_last_move)
     }
   }
-
-spec fn total_of(find: Find, site: Ground, records: [Record]) -> Int {
-  copies_of(find, site.cells) + records.count(record => record.find == find)
-}
-
-// How far a cell has got through its warning, where falling is the step after the last.
-spec fn progress_of(cell: Cell) -> Int {
-  match cell {
-    :soil(soil) => soil.trembled
-    :falling_soil => warning_ticks + 1
-    else => 0
-  }
-}
 
 pub fn Dig.new(take site: Ground, pace: Pace) -> Dig {
   require site.scraped == 0
@@ -188,27 +179,27 @@ pub fn Dig.has_warning(self) -> Bool {
 }
 
 pub fn Dig.steer(edit self, direction: Direction) {
-  // No amount of typing moves a mole that's busy or dazed, or frees it any sooner.
+  // The mole's speed. No amount of typing moves one that's busy or dazed, or frees it any sooner.
   claim if old @activity is not :idle {
     identical(@site, old @site) and free_at(self) == free_at(old self)
   }
 
   claim (@activity is :dazed(_)) == (old @activity is :dazed(_))
 
-  // An idle one moves at once if it can, and the move takes its time.
+  // Moving. An idle mole moves at once if it can, and the move takes its time. A key is one move,
+  // the way that it points, and does nothing else to the ground.
   claim if old @activity is :idle {
     move = move_from((old @site).cells, (old @site).mole, direction)
     (@site.mole == (old @site).mole) == (move is :blocked)
       and free_at(self) == @ticks + promised_ticks(move)
   }
 
-  // A key is one move, the way that it points, and does nothing else to the ground.
   claim if old @activity is :idle { identical(@site, burrowed(old @site, direction)) }
 
-  // Only a busy mole keeps a key for later, and then it's the latest.
+  // The remembered key. Only a busy mole keeps one, and then it's the latest.
   claim remembered_key(self) == if old @activity is :busy(_, _) { some(direction) } else { none }
 
-  // Taking the move back will give this very dig, with its own moves to take back.
+  // Taking back. That will give this very dig, with its own moves to take back.
   claim if @moves.size > (old @moves).size {
     @before_last_move is some(before) and identical(before.value, old self)
   }
@@ -246,107 +237,45 @@ pub fn Dig.follow(edit self, moves: [TimedMove]) {
   if moves.get(@moves.size) is some(next) and next.tick == @ticks { @steer(next.direction) }
 }
 
-spec fn burrowed(site: Ground, direction: Direction) -> Ground {
-  var after = copy site
-  _ = after.burrow(direction)
-  after
-}
-
-// The ground after this tick, if the mole stays still.
-spec fn ticked(site: Ground, tick: Size, pace: Pace) -> Ground {
-  var after = copy site
-  if tick % pace == 0 { _ = after.scrape() }
-  if tick % 2 == 0 { _ = after.sink() }
-  after.strain()
-  after
-}
-
-// README.md's times, kept apart from `ticks_for` so that a slip there can't change both.
-spec fn promised_ticks(move: Move) -> Int {
-  match move {
-    :blocked => 0
-    :walked => 2
-    :dug => 3
-    :shoved => 4
-  }
-}
-
-spec fn remembered_key(game: Dig) -> Direction? {
-  if game.activity is :busy(_, next) { next } else { none }
-}
-
-// The tick at which the mole can next move.
-spec fn free_at(game: Dig) -> Int {
-  match game.activity {
-    :idle => game.ticks
-    :busy(until, _) | :dazed(until) => until
-  }
-}
-
 pub fn Dig.tick(edit self) {
-  // The diggers keep to their pace, whatever the mole does.
+  // The clock. Until the dig is over, the diggers keep to their pace, whatever the mole does, and
+  // things sink at every second tick. The roofs are strained once, since twice would cut a warning
+  // short.
   claim if not (old self).is_over() {
     @ticks == old @ticks + 1
       and @site.scraped == old @site.scraped + if @ticks % @pace == 0 { 1 } else { 0 }
   }
 
-  // A roof's warning is counted in calls of `strain`, so a second one would cut it short.
-  claim Ground.strain.calls.size <= 1
-
-  // Until the dig is over, the roofs are strained at every tick, and things sink at every second
-  // one.
-  claim Ground.strain.calls.size == if (old self).is_over() { 0 } else { 1 }
   claim Ground.sink.calls.size == if (old self).is_over() or @ticks % 2 == 1 { 0 } else { 1 }
+  claim Ground.strain.calls.size == if (old self).is_over() { 0 } else { 1 }
 
-  // The mole stays where it is until it's free, unless it's caught.
+  // The mole's speed. It stays where it is until it's free, unless it's caught. It's freed neither
+  // early nor late, and a key that it remembered takes time like any other.
   claim if @ticks < free_at(old self) { @site.mole == (old @site).mole or @site.mole is none }
-
-  // It's freed neither early nor late, and a key that it remembered takes time like any other.
   claim if @ticks < free_at(old self) { @activity == old @activity or Ground.sink returned true }
   claim (old self).is_over() or @activity is :idle or @ticks < free_at(self)
   claim if @site.mole is not none and @site.mole != (old @site).mole { free_at(self) >= @ticks + 2 }
-
   claim every Ground.burrow(_, _) returned move { free_at(self) == @ticks + promised_ticks(move) }
 
-  // The mole only ever moves by itself for the key that it remembered, once, and as soon as it's
-  // free.
-  claim before Ground.burrow(_, direction) { remembered_key(old self) == direction }
-  claim Ground.burrow.calls.size
-    == if remembered_key(old self) is none
-        or (old self).is_over()
-        or @ticks < free_at(old self)
-        or Ground.sink returned true {
-          0
-        } else {
-          1
-        }
-
-  claim remembered_key(self) is none or @activity == old @activity
-
-  // Taking back a remembered key's move gives the dig that this tick leaves when there's no key.
-  claim if not (old self).is_over() and remembered_key(old self) is none {
-    identical(@site, ticked(old @site, @ticks, @pace))
-  }
-
-  claim if @moves.size > (old @moves).size {
-    @before_last_move is some(before)
-      and identical(before.site, ticked(old @site, @ticks, @pace))
-      and before.ticks == @ticks
-      and before.moves == old @moves
-      and before.is_facing_left == old @is_facing_left
-      and identical(
-        before.before_last_move,
-        if @records == old @records { old @before_last_move } else { none },
-      )
-  }
-
-  // Soil that lands on the mole dazes it for a second, whatever it was doing, and nothing else
-  // does.
+  // Dazing. Soil that lands on the mole dazes it for a second, and nothing else does.
   claim if Ground.sink returned true {
     @activity is :dazed(until) and until == @ticks + 20
   } else {
     @activity is not :dazed(_) or @activity == old @activity
   }
+
+  // The remembered key. The mole only moves by itself for that key, once, as soon as it's free.
+  claim before Ground.burrow(_, direction) { remembered_key(old self) == direction }
+  claim Ground.burrow.calls.size
+    == if is_key_due(old self, @ticks) and not (Ground.sink returned true) { 1 } else { 0 }
+  claim remembered_key(self) is none or @activity == old @activity
+
+  // Taking back. A remembered key's move goes back to what this tick leaves when there's no key.
+  claim if not (old self).is_over() and remembered_key(old self) is none {
+    identical(@site, ticked(old @site, @ticks, @pace))
+  }
+
+  claim if @moves.size > (old @moves).size { goes_back_to_keyless_tick(old self, self) }
 
   if @is_over() { return }
   @ticks += 1

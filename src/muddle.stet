@@ -26,7 +26,6 @@ const bot_tries = 3
 // Returns a site on which the bot has earned the best verdict, so the player is never set one that
 // can't be done. The same level and seed always give the same site.
 pub fn new_dig(level: Level, seed: u32) -> Dig {
-  claim bot.can_win(result, bot_tries)
   claim bot.winning_keys(result, bot_tries) is some(keys)
     and report.verdict(bot.played_out(result, keys).records) is :flawless
 
