@@ -12,6 +12,10 @@ const ticks_per_key = 5
 
 claim dig.tick_time * ticks_per_key == 250ms
 
+// The bot gives up on a task after this long, and chooses again, perhaps to shove from the other
+// side. Changing it would change which sites are offered, so that old diaries wouldn't replay.
+const ticks_per_task = 20 * ticks_per_key
+
 // Sink this find to this layer, shoving it this way if need be, or give up at this tick.
 data Task { find: Find, layer: Int, side: Direction, deadline: Int }
 
@@ -76,7 +80,7 @@ fn play(start: Dig, edit rng: Rng) -> Keys? {
         find: highest.find,
         layer: layer_in(plan, highest.find),
         side: if rng.chance(0.5) { :left } else { :right },
-        deadline: game.ticks + 100,
+        deadline: game.ticks + ticks_per_task,
       }
     }
 

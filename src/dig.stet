@@ -5,7 +5,7 @@ import ./dig_rules {
 }
 import ./finds { Find }
 import ./grid { Direction, cell_count, columns, row_of }
-import ./ground { Ground, Move, copies_of, move_from, trowel_spot }
+import ./ground { Ground, KeyEffect, copies_of, effect_of_key, trowel_spot }
 import ./records { Record }
 
 pub const tick_time = 50ms
@@ -14,7 +14,7 @@ const ticks_per_sink = 2
 const dazed_ticks = 20
 
 // Moves take time, so that the mole's speed doesn't depend on how fast a keyboard repeats.
-table ticks_for(move: Move) -> Size {
+table ticks_for(effect: KeyEffect) -> Size {
   :blocked => 0
   :walked  => 2
   :dug     => 3
@@ -189,9 +189,9 @@ pub fn Dig.steer(edit self, direction: Direction) {
   // Moving. An idle mole moves at once if it can, and the move takes its time. A key is one move,
   // the way that it points, and does nothing else to the ground.
   claim if old @activity is :idle {
-    move = move_from((old @site).cells, (old @site).mole, direction)
-    (@site.mole == (old @site).mole) == (move is :blocked)
-      and free_at(self) == @ticks + promised_ticks(move)
+    effect = effect_of_key((old @site).cells, (old @site).mole, direction)
+    (@site.mole == (old @site).mole) == (effect is :blocked)
+      and free_at(self) == @ticks + promised_ticks(effect)
   }
 
   claim if old @activity is :idle { identical(@site, burrowed(old @site, direction)) }
@@ -208,9 +208,9 @@ pub fn Dig.steer(edit self, direction: Direction) {
     :idle => {
       before = Frozen.of(self)
       if direction is :left | :right { @is_facing_left = direction is :left }
-      move = @site.burrow(direction)
-      if move is :blocked { return }
-      @activity = :busy(@ticks + ticks_for(move), none)
+      effect = @site.burrow(direction)
+      if effect is :blocked { return }
+      @activity = :busy(@ticks + ticks_for(effect), none)
       if @is_over() { return }
       @moves.push(TimedMove { tick: @ticks, direction })
       @before_last_move = before
@@ -255,7 +255,9 @@ pub fn Dig.tick(edit self) {
   claim if @ticks < free_at(old self) { @activity == old @activity or Ground.sink returned true }
   claim (old self).is_over() or @activity is :idle or @ticks < free_at(self)
   claim if @site.mole is not none and @site.mole != (old @site).mole { free_at(self) >= @ticks + 2 }
-  claim every Ground.burrow(_, _) returned move { free_at(self) == @ticks + promised_ticks(move) }
+  claim every Ground.burrow(_, _) returned effect {
+    free_at(self) == @ticks + promised_ticks(effect)
+  }
 
   // Dazing. Soil that lands on the mole dazes it for a second, and nothing else does.
   claim if Ground.sink returned true {

@@ -3,7 +3,7 @@
 import ./dig { Dig, Pace }
 import ./finds { Find }
 import ./grid { Direction }
-import ./ground { Cell, Ground, Move, copies_of, warning_ticks }
+import ./ground { Cell, Ground, KeyEffect, copies_of, warning_ticks }
 import ./records { Record }
 
 // Finds and roofs
@@ -24,8 +24,8 @@ pub spec fn progress_of(cell: Cell) -> Int {
 // The mole's speed, and the key that it remembers
 
 // README.md's times for each kind of move.
-pub spec fn promised_ticks(move: Move) -> Int {
-  match move {
+pub spec fn promised_ticks(effect: KeyEffect) -> Int {
+  match effect {
     :blocked => 0
     :walked => 2
     :dug => 3

@@ -123,10 +123,11 @@ pub fn Ground.survey(self) -> List<Record> {
 
 fn record_at(spot: Spot, find: Find) -> Record { Record { find, layer: row_of(spot) + 1 } }
 
-// Loose soil is no harder to get through than a tunnel, so that counts as walking.
-pub type Move = blocked | walked | dug | shoved
+// What comes of trying to go one way. Loose soil is no harder to get through than a tunnel, so that
+// counts as walking.
+pub type KeyEffect = blocked | walked | dug | shoved
 
-pub fn Ground.burrow(edit self, direction: Direction) -> Move {
+pub fn Ground.burrow(edit self, direction: Direction) -> KeyEffect {
   // Only the cell that the mole enters can change, and the one that it shoves a find into.
   claim every spot in 0..cell_count {
     @cells[spot] == (old @cells)[spot]
@@ -138,7 +139,7 @@ pub fn Ground.burrow(edit self, direction: Direction) -> Move {
             and spot == now + direction.across)
   }
 
-  claim result == move_from(old @cells, old @mole, direction)
+  claim result == effect_of_key(old @cells, old @mole, direction)
   claim if result is :blocked { identical(self, old self) }
   claim if result is not :blocked {
     old @mole is some(from)
@@ -148,7 +149,7 @@ pub fn Ground.burrow(edit self, direction: Direction) -> Move {
   }
 
   ahead = neighbor(@mole else return :blocked, direction) else return :blocked
-  move: Move = match @cells[ahead] {
+  effect: KeyEffect = match @cells[ahead] {
     :tunnel | :falling_soil => :walked
     :soil(soil) => if soil.is_loose { :walked } else { :dug }
     :stone | :trench => return :blocked
@@ -163,11 +164,10 @@ pub fn Ground.burrow(edit self, direction: Direction) -> Move {
 
   @cells[ahead] = :tunnel
   @mole = ahead
-  move
+  effect
 }
 
-// What comes of trying to go this way.
-pub spec fn move_from(cells: Cells, mole: Spot?, direction: Direction) -> Move {
+pub spec fn effect_of_key(cells: Cells, mole: Spot?, direction: Direction) -> KeyEffect {
   from = mole else return :blocked
   ahead = look(cells, from, direction, 1)
   if ahead is :soil(soil) and not soil.is_loose { return :dug }

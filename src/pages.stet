@@ -3,7 +3,7 @@ import extra/term_ui as ui
 import extra/tui { Run, Style }
 import ./app { DiaryPage }
 import ./board
-import ./diary { Diary, Place, Standing }
+import ./diary { Diary, Entry, Place, Standing }
 import ./diary_file { Trouble }
 import ./dig { Dig }
 import ./finds { Find }
@@ -12,7 +12,7 @@ import ./menu { Menu }
 import ./muddle { Level }
 import ./panel
 import ./records { Record, penalty }
-import ./report { Entry }
+import ./report { Paragraph }
 
 const title_style = Style { color: :yellow, bold: true }
 
@@ -81,7 +81,7 @@ pub fn show_diary(page: DiaryPage, diary: Diary) -> Size {
   selected
 }
 
-fn diary_line(entry: diary.Entry) -> Text {
+fn diary_line(entry: Entry) -> Text {
   level = entry.place.level.title.pad_end(20)
   number = "{entry.place.seed}".pad_start(10)
   best = entry.best.score().text().pad_end(32)
@@ -110,7 +110,7 @@ fn show_history(title: Str, game: Dig, standing: Standing?, trouble: Trouble?) {
   pairs = penalty(game.records)
   ui.panel(title, height: :fill, padding: (1, 0), () => {
     ui.scroll("history", () => {
-      for entry in report.history(game.records) { show_entry(entry, finds) }
+      for paragraph in report.history(game.records) { show_paragraph(paragraph, finds) }
     })
 
     // Nine finds leave no row to spare, so this shares one with the rule.
@@ -141,8 +141,8 @@ fn standing_text(standing: Standing) -> Text {
   }
 }
 
-fn show_entry(entry: Entry, finds: [Find]) {
-  Record { find, layer } = entry.record
+fn show_paragraph(paragraph: Paragraph, finds: [Find]) {
+  Record { find, layer } = paragraph.record
   marker = board.marker(find, finds)
   ui.row(gap: 1, () => {
     ui.column(width: :fixed(12), () => {
@@ -154,8 +154,8 @@ fn show_entry(entry: Entry, finds: [Find]) {
     })
 
     ui.column(width: :fill, () => {
-      ui.text(entry.story)
-      if entry.aside is some(aside) {
+      ui.text(paragraph.story)
+      if paragraph.aside is some(aside) {
         ui.text(aside, style: Style { color: :yellow, italic: true })
       }
     })

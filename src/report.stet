@@ -2,8 +2,8 @@
 import ./finds { Find }
 import ./records { Record, penalty }
 
-// `aside` is how they explain a find that's under an older one.
-pub data Entry { record: Record, story: Text, aside: Text? }
+// What the history says of one find. `aside` is how they explain a find that's under an older one.
+pub data Paragraph { record: Record, story: Text, aside: Text? }
 
 // `people` made the find, `event` is what it's evidence of, and `legacy` is what they handed down.
 data Lore { people: Str, event: Str, legacy: Str }
@@ -32,18 +32,18 @@ fn lore_of(find: Find) -> Lore {
 }
 
 // Tells the town's history from the top down, which the diggers take to be from the latest back.
-pub fn history(records: [Record]) -> List<Entry> {
+pub fn history(records: [Record]) -> List<Paragraph> {
   claim result.size == records.size
   claim every i in 0..records.size { result[i].record == records[i] }
 
   // They explain away just those finds that are under an older one.
-  claim every entry in result {
-    (entry.aside is not none) == any upper in records {
-      upper.layer < entry.record.layer and upper.find.year < entry.record.find.year
+  claim every paragraph in result {
+    (paragraph.aside is not none) == any upper in records {
+      upper.layer < paragraph.record.layer and upper.find.year < paragraph.record.find.year
     }
   }
 
-  List.filled_by(records.size, i => Entry {
+  List.filled_by(records.size, i => Paragraph {
     record: records[i],
     story: "{opening(records, i)} {lore_of(records[i].find).event}.",
     aside: aside(records, i),

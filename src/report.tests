@@ -3,8 +3,8 @@ fn records_of(found: [(Find, Int)]) -> List<Record> {
 }
 
 fn told(found: [(Find, Int)]) -> List<Text> {
-  history(records_of(found)).map(entry => {
-    if entry.aside is some(remark) { "{entry.story} {remark}" } else { entry.story }
+  history(records_of(found)).map(paragraph => {
+    if paragraph.aside is some(remark) { "{paragraph.story} {remark}" } else { paragraph.story }
   })
 }
 
@@ -42,7 +42,7 @@ test "the openings and asides take turns, and the nearest older find above gets 
 }
 
 test "there's an aside somewhere exactly when there's a penalty" (records: List<Record>) {
-  expect history(records).any(entry => entry.aside is not none) == (penalty(records) > 0)
+  expect history(records).any(paragraph => paragraph.aside is not none) == (penalty(records) > 0)
 }
 
 test "every find has a story of its own" {

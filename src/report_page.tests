@@ -48,11 +48,11 @@ pub fn at_report(records: [Record]) -> Player {
 }
 
 // What the page should say of each find, in the order found.
-fn expected_entries(records: [Record]) -> List<Text> {
-  report.history(records).map(entry => {
-    Record { find, layer } = entry.record
+fn expected_paragraphs(records: [Record]) -> List<Text> {
+  report.history(records).map(paragraph => {
+    Record { find, layer } = paragraph.record
     (_, marker) = nine_finds.first_where(((other, _)) => other == find) else panic("it's not here")
-    "layer {layer} {marker} {entry.story} {find.date()} {entry.aside else ""}"
+    "layer {layer} {marker} {paragraph.story} {find.date()} {paragraph.aside else ""}"
   })
 }
 
@@ -60,8 +60,8 @@ test "the report's page tells of every find in the order found, and of nothing e
   records = muddled_by(each(0..=most_pairs))
   var player = at_report(records)
   player.session.resize((100, 30))
-  entries = words_of(expected_entries(records).join(" "))
-  expect words_of(player.screen()).contains("╮ {entries} ─")
+  paragraphs = words_of(expected_paragraphs(records).join(" "))
+  expect words_of(player.screen()).contains("╮ {paragraphs} ─")
 }
 
 table expected_verdict(pairs: Int) -> Str {
@@ -117,7 +117,7 @@ test "the moves are beside the site and on the report" {
 test "a report of nine finds still fits 80 by 24 without scrolling" {
   records = muddled_by(0)
   var player = at_report(records)
-  expect words_of(player.screen()).contains(words_of(expected_entries(records).join(" ")))
+  expect words_of(player.screen()).contains(words_of(expected_paragraphs(records).join(" ")))
 }
 
 test "the report follows the last find, with the history and the penalty" {

@@ -13,9 +13,12 @@ import ./pages
 import ./panel
 import ./visit { Exit, Visit }
 
-// The board, with a heading above it, and the news and the keys below.
+// The board, with the list beside it, a heading above it and the news below.
 const dig_width = board.width + 1 + panel.width
-const dig_height = board.height + 3
+const dig_height = 1 + board.height + 1
+
+// The help has the window's last row, and a screen is given the rest.
+const help_height = 1
 
 // Long enough to see the last find come up.
 const wait_for_report = 1500ms
@@ -40,7 +43,7 @@ fn is_pressed(key: Key, help: Str = "") -> Bool {
 pub fn show(edit state: App, is_held_up: Bool = false) {
   if state.question() is some(exit) { take_answer(edit state, exit) }
   ui.with_size((columns, rows) => {
-    has_room = columns >= dig_width and rows >= dig_height - 1
+    has_room = columns >= dig_width and rows >= dig_height
     match edit state.screen {
       :menu(menu) => run_menu(edit menu, state.keeper)
       :diary(page) => page.selected = pages.show_diary(page, state.keeper.diary)
@@ -173,7 +176,8 @@ fn show_site(game: Dig, heading: Str, best: Score?, news_line: Str) {
 
 fn ask_for_room(question: Exit?) {
   if question is some(exit) { ui.text(exit.question, style: news_style) }
-  ui.text("The dig is paused until the window is at least {dig_width} by {dig_height}.")
+  window_height = dig_height + help_height
+  ui.text("The dig is paused until the window is at least {dig_width} by {window_height}.")
 }
 
 fn take_speed_keys(edit visit: Visit) {

@@ -1,6 +1,6 @@
-// Types into the built program, PROGRAM, on a terminal of its own, and checks what it draws.
-//
-// Keep this to starting, a key or two and quitting. Test whole screens with a ui.Session.
+// Times the built program, PROGRAM, on a terminal of its own, with a diary of 1,000 sites. The
+// menu, the diary page and a site of the hardest level each have to open in time, and a dig is then
+// saved.
 import exec
 import io
 import net
