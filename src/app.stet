@@ -111,14 +111,16 @@ pub fn App.withdraw_question(edit self) {
 // played out and entered.
 pub fn App.finish_if_caught(edit self) {
   claim if (old self).screen is :digging(was)
-      and was.game.site.mole is none
+      and was.game.ground.mole is none
       and not was.game.is_over() {
     Keeper.enter.calls.size == 1 and @screen is :digging(now) and now.game.is_over()
   } else {
     identical(self, old self)
   }
 
-  if edit @screen is :digging(visit) and visit.game.site.mole is none and not visit.game.is_over() {
+  if edit @screen is :digging(visit)
+      and visit.game.ground.mole is none
+      and not visit.game.is_over() {
     run_to_end(edit visit.game)
     @keeper.enter(visit.place, Outcome.of(visit.game))
   }

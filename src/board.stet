@@ -70,14 +70,14 @@ pub fn draw(edit frame: Frame, game: Dig) {
 
   finds = game.finds()
   for spot in 0..cell_count {
-    put_tile(edit frame, spot, tile_of(game.site.cells[spot], spot, finds))
+    put_tile(edit frame, spot, tile_of(game.ground.cells[spot], spot, finds))
   }
 
-  if game.site.mole is some(spot) {
+  if game.ground.mole is some(spot) {
     put_tile(edit frame, spot, Tile { text: mole_face(game), style: mole_style })
   }
 
-  if Spot.of(game.site.scraped) is some(scraped) {
+  if Spot.of(game.ground.scraped) is some(scraped) {
     draw_digger(edit frame, trowel_spot(scraped), game.ticks)
   }
 

@@ -15,12 +15,12 @@ fn shown_at(lines: [Str], column: Int, row: Int) -> Text {
 
 // What a cell should look like, worked out with none of the board's own code.
 fn look_of(game: Dig, spot: Spot, newest_first: [Find]) -> Text {
-  if game.site.mole == spot {
+  if game.ground.mole == spot {
     if game.activity is :dazed(_) { return "x_x" }
     return if game.is_facing_left { "<:=" } else { "=:>" }
   }
 
-  match game.site.cells[spot] {
+  match game.ground.cells[spot] {
     :tunnel | :trench => "   "
     :soil(soil) if soil.trembled > 0 => if soil.trembled % 4 < 2 { "≈~≈" } else { "~≈~" }
     :soil(soil) => if soil.is_loose { ".:." } else { "░░░" }
@@ -43,7 +43,7 @@ fn expect_true_picture(game: Dig, newest_first: [Find]) {
       spot = spot_at(column, row)
       shown = shown_at(lines, column, row)
       is_digger = shown == "_n_" or shown.contains("Ω")
-      if is_digger and game.site.cells[spot] is :trench { continue }
+      if is_digger and game.ground.cells[spot] is :trench { continue }
       expect shown == look_of(game, spot, newest_first)
     }
   }
@@ -51,7 +51,7 @@ fn expect_true_picture(game: Dig, newest_first: [Find]) {
 
 test "the board shows every cell as it is, and a find keeps its number to the end" (seed: u32) {
   var game = Dig.new(riddled_ground(seed), 1), rng = random.new(seed)
-  newest_first = Find.all.filter(find => game.site.cells.has(:find(find)))
+  newest_first = Find.all.filter(find => game.ground.cells.has(:find(find)))
   while not game.is_over() {
     expect_true_picture(game, newest_first)
     for _ in 0..rng.between(1, 40) {

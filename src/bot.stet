@@ -71,7 +71,7 @@ fn play(start: Dig, edit rng: Rng) -> Keys? {
 
     var key: Direction? = none
     if task is some(current) and game.ticks < current.deadline and rows_left(game, current) > 0 {
-      key = next_key(game.site, plan, current, rows_left(game, current))
+      key = next_key(game.ground, plan, current, rows_left(game, current))
     } else {
       // The highest find that has to move is the next that the trowels will reach.
       highest = game.forecast().first_where(record => not plan.has(record)) else return keys
@@ -102,40 +102,40 @@ fn layer_in(plan: [Record], find: Find) -> Int {
 }
 
 fn rows_left(game: Dig, task: Task) -> Int {
-  record = game.site.survey().first_where(buried => buried.find == task.find) else return 0
+  record = game.ground.survey().first_where(buried => buried.find == task.find) else return 0
   task.layer - record.layer
 }
 
-fn next_key(site: Ground, plan: [Record], task: Task, rows_to_go: Int) -> Direction? {
-  mole = try site.mole
-  spot = try site.cells.find(:find(task.find))
+fn next_key(ground: Ground, plan: [Record], task: Task, rows_to_go: Int) -> Direction? {
+  mole = try ground.mole
+  spot = try ground.cells.find(:find(task.find))
   below = try neighbor(spot, :down)
-  is_risky = risky_spots(site, plan)
+  is_risky = risky_spots(ground, plan)
   if mole == below {
-    if rows_to_go > 1 and free_neighbor(site, mole, :down) is not none { return :down }
-    return step_aside(site, mole, is_risky)
+    if rows_to_go > 1 and free_neighbor(ground, mole, :down) is not none { return :down }
+    return step_aside(ground, mole, is_risky)
   }
 
-  if site.cells[below] is :tunnel { return none }
-  if is_free(site, below) { return key_toward(site, below, is_risky) }
+  if ground.cells[below] is :tunnel { return none }
+  if is_free(ground, below) { return key_toward(ground, below, is_risky) }
 
   // It's resting on something, so it has to be shoved off.
-  to = try free_neighbor(site, spot, task.side)
-  from = try free_neighbor(site, spot, if task.side is :left { :right } else { :left })
-  if task.find.shape is :pot and site.cells[to] is :soil(soil) and not soil.is_loose {
-    return key_toward(site, to, is_risky)
+  to = try free_neighbor(ground, spot, task.side)
+  from = try free_neighbor(ground, spot, if task.side is :left { :right } else { :left })
+  if task.find.shape is :pot and ground.cells[to] is :soil(soil) and not soil.is_loose {
+    return key_toward(ground, to, is_risky)
   }
 
-  if mole == from { task.side } else { key_toward(site, from, is_risky) }
+  if mole == from { task.side } else { key_toward(ground, from, is_risky) }
 }
 
 // Marks the spots where the mole would drop a find, take away the floor that one is meant to end
 // up on, or start a cave-in.
-fn risky_spots(site: Ground, plan: [Record]) -> List<Bool> {
+fn risky_spots(ground: Ground, plan: [Record]) -> List<Bool> {
   var is_risky = List.filled(cell_count, false)
-  for spot, cell in site.cells {
+  for spot, cell in ground.cells {
     if cell is :soil(_)
-        and roof_beside(site, spot, :left) + roof_beside(site, spot, :right) >= max_span {
+        and roof_beside(ground, spot, :left) + roof_beside(ground, spot, :right) >= max_span {
       is_risky[spot] = true
     }
 
@@ -150,32 +150,32 @@ fn risky_spots(site: Ground, plan: [Record]) -> List<Bool> {
 }
 
 // Returns how many cells of tunnel with soil over them run on from this side of the spot.
-fn roof_beside(site: Ground, spot: Spot, side: Direction) -> Int {
+fn roof_beside(ground: Ground, spot: Spot, side: Direction) -> Int {
   next = neighbor(spot, side) else return 0
   above = neighbor(next, :up) else return 0
-  if site.cells[next] is not :tunnel or site.cells[above] is not :soil(_) { return 0 }
-  1 + roof_beside(site, next, side)
+  if ground.cells[next] is not :tunnel or ground.cells[above] is not :soil(_) { return 0 }
+  1 + roof_beside(ground, next, side)
 }
 
 // Gets out from under a find, by a safe way if there is one.
-fn step_aside(site: Ground, mole: Spot, is_risky: [Bool]) -> Direction? {
-  keys = [Direction.left, :right, :down].filter(key => free_neighbor(site, mole, key) is not none)
+fn step_aside(ground: Ground, mole: Spot, is_risky: [Bool]) -> Direction? {
+  keys = [Direction.left, :right, :down].filter(key => free_neighbor(ground, mole, key) is not none)
   keys.first_where(key => neighbor(mole, key) is some(next) and not is_risky[next])
     else keys.first()
 }
 
 // Takes a shortest way, and keeps to safe spots if it can.
-fn key_toward(site: Ground, goal: Spot, is_risky: [Bool]) -> Direction? {
-  search(site, goal, is_risky) else search(site, goal, List.filled(cell_count, false))
+fn key_toward(ground: Ground, goal: Spot, is_risky: [Bool]) -> Direction? {
+  search(ground, goal, is_risky) else search(ground, goal, List.filled(cell_count, false))
 }
 
-fn search(site: Ground, goal: Spot, is_avoided: [Bool]) -> Direction? {
+fn search(ground: Ground, goal: Spot, is_avoided: [Bool]) -> Direction? {
   var is_seen = List.filled(cell_count, false), queue = Deque<Spot>()
   queue.push_back(goal)
   while queue.pop_front() is some(spot) {
     for direction in Direction.all {
-      next = free_neighbor(site, spot, direction) else continue
-      if site.mole == next {
+      next = free_neighbor(ground, spot, direction) else continue
+      if ground.mole == next {
         return Direction.all.first_where(key => neighbor(next, key) == spot)
       }
 
@@ -188,11 +188,11 @@ fn search(site: Ground, goal: Spot, is_avoided: [Bool]) -> Direction? {
   none
 }
 
-fn free_neighbor(site: Ground, spot: Spot, direction: Direction) -> Spot? {
+fn free_neighbor(ground: Ground, spot: Spot, direction: Direction) -> Spot? {
   next = try neighbor(spot, direction)
-  if is_free(site, next) { next } else { none }
+  if is_free(ground, next) { next } else { none }
 }
 
-fn is_free(site: Ground, spot: Spot) -> Bool {
-  site.cells[spot] is :tunnel | :soil(_) | :falling_soil
+fn is_free(ground: Ground, spot: Spot) -> Bool {
+  ground.cells[spot] is :tunnel | :soil(_) | :falling_soil
 }

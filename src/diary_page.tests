@@ -42,7 +42,7 @@ test "the arrows select and scroll the diary, and Enter digs that site afresh" {
 
   player.press("\r")
   expect player.screen().contains("The Market Square, site 38 ") and player.game().ticks == 0
-  expect player.game().site.cells == muddle.new_dig(:market, 38).site.cells
+  expect player.game().ground.cells == muddle.new_dig(:market, 38).ground.cells
 
   player.press("n")
   expect player.screen().contains("Site 39 ")

@@ -31,7 +31,7 @@ pub type Pace = Int where it >= 1
 pub data TimedMove { tick: Size, direction: Direction }
 
 pub type Dig {
-  pub readonly site: Ground,
+  pub readonly ground: Ground,
   // In the order found.
   pub readonly records: List<Record> = [],
   // Those made before the last find was recorded, in order.
@@ -45,7 +45,7 @@ pub type Dig {
   pub readonly before_last_move: Frozen<Dig>? = none,
 }
   // The clock. The diggers are always just as far along as the clock says.
-  claim @site.scraped == @ticks / @pace
+  claim @ground.scraped == @ticks / @pace
 
   // Only a tick moves the clock on, and by one.
   claim every method except [tick, take_back] { @ticks == old @ticks }
@@ -53,14 +53,15 @@ pub type Dig {
   // Soil can't get nearer to falling any faster than the clock runs, or fall before its time.
   claim every method except [take_back] {
     every spot in 0..cell_count {
-      progress_of(@site.cells[spot]) <= progress_of((old @site).cells[spot]) + @ticks - old @ticks
-        or (old @site).cells[spot] is not :soil(_)
+      progress_of(@ground.cells[spot])
+          <= progress_of((old @ground).cells[spot]) + @ticks - old @ticks
+        or (old @ground).cells[spot] is not :soil(_)
     }
   }
 
   // Records. They run from the top down, and none is from a layer that the diggers haven't reached.
   claim every i in 1..@records.size { @records[i - 1].layer <= @records[i].layer }
-  claim every record in @records { 1 <= record.layer <= @site.scraped.ceil_div(columns) }
+  claim every record in @records { 1 <= record.layer <= @ground.scraped.ceil_div(columns) }
 
   // A record never changes once it's made.
   claim every method {
@@ -71,16 +72,16 @@ pub type Dig {
   // A new record is of the find that lay under the trowel, and gives the layer that it lay in.
   claim every method {
     every i in (old @records).size..@records.size {
-      (old @site).scraped < cell_count
-        and (old @site).cells[trowel_spot((old @site).scraped)] == :find(@records[i].find)
-        and @records[i].layer == trowel_spot((old @site).scraped) / columns + 1
+      (old @ground).scraped < cell_count
+        and (old @ground).cells[trowel_spot((old @ground).scraped)] == :find(@records[i].find)
+        and @records[i].layer == trowel_spot((old @ground).scraped) / columns + 1
     }
   }
 
   // A find is either in the ground or in the records, and is never lost or doubled.
   claim every method {
     every find: Find {
-      total_of(find, @site, @records) == total_of(find, old @site, old @records)
+      total_of(find, @ground, @records) == total_of(find, old @ground, old @records)
     }
   }
 
@@ -88,7 +89,11 @@ pub type Dig {
   claim every method except [take_back] {
     @moves.size
       == (old @moves).size
-        + if @site.mole is some(now) and (old @site).mole != now and not @is_over() { 1 } else { 0 }
+        + if @ground.mole is some(now) and (old @ground).mole != now and not @is_over() {
+          1
+        } else {
+          0
+        }
   }
 
   // Taking back. The dig to go back to lacks just the last move, which its mole is free to make.
@@ -98,14 +103,14 @@ pub type Dig {
       and before.moves == @moves[..@moves.size - 1]
       and before.ticks == last.tick
       and before.activity is :idle
-      and before.site.mole is not none
+      and before.ground.mole is not none
       and not before.is_over()
   }
 
   // It has the same records, and the same finds still to come.
   claim if @before_last_move is some(before) {
     before.records == @records and every find: Find {
-      copies_of(find, before.site.cells) == copies_of(find, @site.cells)
+      copies_of(find, before.ground.cells) == copies_of(find, @ground.cells)
     }
   }
 
@@ -120,11 +125,13 @@ pub type Dig {
     }
   }
 
-pub fn Dig.new(take site: Ground, pace: Pace) -> Dig {
-  require site.scraped == 0
-  claim result.records.is_empty() and result.moves.is_empty() and result.site.cells == site.cells
+pub fn Dig.new(take ground: Ground, pace: Pace) -> Dig {
+  require ground.scraped == 0
+  claim result.records.is_empty()
+    and result.moves.is_empty()
+    and result.ground.cells == ground.cells
 
-  Dig { site, pace }
+  Dig { ground: ground, pace }
 }
 
 // Lets the clock run, with no more keys, until the last find is recorded. It isn't a method, since
@@ -144,44 +151,44 @@ pub proof fn ends_in_time(game: Dig) {
 // Returns what the records will be if nothing more moves.
 pub fn Dig.forecast(self) -> List<Record> {
   claim every find: Find {
-    result.count(record => record.find == find) == total_of(find, @site, @records)
+    result.count(record => record.find == find) == total_of(find, @ground, @records)
   }
 
   // Each is at the layer where it was recorded, or else where it lies now.
   claim every record in result {
     @records.has(record) or any spot in 0..cell_count {
-      @site.cells[spot] == :find(record.find) and record.layer == spot / columns + 1
+      @ground.cells[spot] == :find(record.find) and record.layer == spot / columns + 1
     }
   }
 
   claim if @is_over() { result == @records }
 
-  @records + @site.survey()
+  @records + @ground.survey()
 }
 
 // All of the site's finds, whether they've been uncovered or not.
 pub fn Dig.finds(self) -> List<Find> { @forecast().map(record => record.find) }
 
 pub fn Dig.is_over(self) -> Bool {
-  claim result == every spot in 0..cell_count { @site.cells[spot] is not :find(_) }
+  claim result == every spot in 0..cell_count { @ground.cells[spot] is not :find(_) }
 
-  not @site.cells.any(cell => cell is :find(_))
+  not @ground.cells.any(cell => cell is :find(_))
 }
 
 // Says whether the mole is in the layer that's being cleared.
 pub fn Dig.is_mole_in_danger(self) -> Bool {
-  @site.mole is some(spot) and row_of(spot) == @site.scraped / columns
+  @ground.mole is some(spot) and row_of(spot) == @ground.scraped / columns
 }
 
 // Says whether any soil is trembling while there's still a mole to warn.
 pub fn Dig.has_warning(self) -> Bool {
-  @site.mole is not none and @site.cells.any(cell => cell is :soil(soil) and soil.trembled > 0)
+  @ground.mole is not none and @ground.cells.any(cell => cell is :soil(soil) and soil.trembled > 0)
 }
 
 pub fn Dig.steer(edit self, direction: Direction) {
   // The mole's speed. No amount of typing moves one that's busy or dazed, or frees it any sooner.
   claim if old @activity is not :idle {
-    identical(@site, old @site) and free_at(self) == free_at(old self)
+    identical(@ground, old @ground) and free_at(self) == free_at(old self)
   }
 
   claim (@activity is :dazed(_)) == (old @activity is :dazed(_))
@@ -189,12 +196,12 @@ pub fn Dig.steer(edit self, direction: Direction) {
   // Moving. An idle mole moves at once if it can, and the move takes its time. A key is one move,
   // the way that it points, and does nothing else to the ground.
   claim if old @activity is :idle {
-    effect = effect_of_key((old @site).cells, (old @site).mole, direction)
-    (@site.mole == (old @site).mole) == (effect is :blocked)
+    effect = effect_of_key((old @ground).cells, (old @ground).mole, direction)
+    (@ground.mole == (old @ground).mole) == (effect is :blocked)
       and free_at(self) == @ticks + promised_ticks(effect)
   }
 
-  claim if old @activity is :idle { identical(@site, burrowed(old @site, direction)) }
+  claim if old @activity is :idle { identical(@ground, burrowed(old @ground, direction)) }
 
   // The remembered key. Only a busy mole keeps one, and then it's the latest.
   claim remembered_key(self) == if old @activity is :busy(_, _) { some(direction) } else { none }
@@ -208,7 +215,7 @@ pub fn Dig.steer(edit self, direction: Direction) {
     :idle => {
       before = Frozen.of(self)
       if direction is :left | :right { @is_facing_left = direction is :left }
-      effect = @site.burrow(direction)
+      effect = @ground.burrow(direction)
       if effect is :blocked { return }
       @activity = :busy(@ticks + ticks_for(effect), none)
       if @is_over() { return }
@@ -243,7 +250,7 @@ pub fn Dig.tick(edit self) {
   // short.
   claim if not (old self).is_over() {
     @ticks == old @ticks + 1
-      and @site.scraped == old @site.scraped + if @ticks % @pace == 0 { 1 } else { 0 }
+      and @ground.scraped == old @ground.scraped + if @ticks % @pace == 0 { 1 } else { 0 }
   }
 
   claim Ground.sink.calls.size == if (old self).is_over() or @ticks % 2 == 1 { 0 } else { 1 }
@@ -251,10 +258,13 @@ pub fn Dig.tick(edit self) {
 
   // The mole's speed. It stays where it is until it's free, unless it's caught. It's freed neither
   // early nor late, and a key that it remembered takes time like any other.
-  claim if @ticks < free_at(old self) { @site.mole == (old @site).mole or @site.mole is none }
+  claim if @ticks < free_at(old self) { @ground.mole == (old @ground).mole or @ground.mole is none }
   claim if @ticks < free_at(old self) { @activity == old @activity or Ground.sink returned true }
   claim (old self).is_over() or @activity is :idle or @ticks < free_at(self)
-  claim if @site.mole is not none and @site.mole != (old @site).mole { free_at(self) >= @ticks + 2 }
+  claim if @ground.mole is not none and @ground.mole != (old @ground).mole {
+    free_at(self) >= @ticks + 2
+  }
+
   claim every Ground.burrow(_, _) returned effect {
     free_at(self) == @ticks + promised_ticks(effect)
   }
@@ -274,20 +284,20 @@ pub fn Dig.tick(edit self) {
 
   // Taking back. A remembered key's move goes back to what this tick leaves when there's no key.
   claim if not (old self).is_over() and remembered_key(old self) is none {
-    identical(@site, ticked(old @site, @ticks, @pace))
+    identical(@ground, ticked(old @ground, @ticks, @pace))
   }
 
   claim if @moves.size > (old @moves).size { goes_back_to_keyless_tick(old self, self) }
 
   if @is_over() { return }
   @ticks += 1
-  if @ticks % @pace == 0 and @site.scrape() is some(record) {
+  if @ticks % @pace == 0 and @ground.scrape() is some(record) {
     @records.push(record)
     @before_last_move = none
   }
 
-  if @ticks % ticks_per_sink == 0 and @site.sink() { @activity = :dazed(@ticks + dazed_ticks) }
-  @site.strain()
+  if @ticks % ticks_per_sink == 0 and @ground.sink() { @activity = :dazed(@ticks + dazed_ticks) }
+  @ground.strain()
 
   match @activity {
     :busy(until, next) if @ticks >= until => {

@@ -8,10 +8,10 @@ fn tick_for(edit game: Dig, ticks: Int) {
 test "the diggers clear a cell at a time at their pace, and turn around at the end of a layer" {
   var game = Dig.new(ground_of(["#O", "##", "1#"]), 5)
   tick_for(edit game, 14)
-  expect looks_like(game.site, ["__#", "###"])
+  expect looks_like(game.ground, ["__#", "###"])
 
   tick_for(edit game, 1 + 5 * 15)
-  expect looks_like(game.site, ["________________", "##############__"])
+  expect looks_like(game.ground, ["________________", "##############__"])
 }
 
 test "finds are recorded in the order found, and the dig ends at the last one" {
@@ -20,9 +20,9 @@ test "finds are recorded in the order found, and the dig ends at the last one" {
   expect game.records.map(record => (record.find, record.layer))
     == [(:beaker, 1), (:viking_penny, 2), (:trolley_token, 2), (:fondue_pot, 4)]
 
-  scraped = game.site.scraped
+  scraped = game.ground.scraped
   tick_for(edit game, 10)
-  expect game.site.scraped == scraped
+  expect game.ground.scraped == scraped
 }
 
 test "a find that's undermined in time is recorded where it sank to" {
@@ -47,7 +47,7 @@ const slow = 1000
 test "the first key moves the mole at once, and a held key digs a cell every three ticks" {
   var game = Dig.new(ground_of(["m", "#", "1"]), slow)
   game.steer(:right)
-  expect looks_like(game.site, [" m#"])
+  expect looks_like(game.ground, [" m#"])
 
   for _ in 0..9 {
     for _ in 0..5 { game.steer(:right) }
@@ -55,7 +55,7 @@ test "the first key moves the mole at once, and a held key digs a cell every thr
   }
 
   tick_for(edit game, 10)
-  expect looks_like(game.site, ["    m#"])
+  expect looks_like(game.ground, ["    m#"])
 }
 
 test "a step takes 0.1 s in a tunnel or loose soil, 0.15 s in firm soil and 0.2 s with a shove" {
@@ -92,7 +92,7 @@ test "a busy mole takes the latest key next" {
   var game = Dig.new(ground_of(["m", "#", "1"]), slow)
   for direction in [Direction.right, :right, :down] { game.steer(direction) }
   tick_for(edit game, 10)
-  expect looks_like(game.site, ["  #", "#m#"])
+  expect looks_like(game.ground, ["  #", "#m#"])
 }
 
 test "a cave-in dazes a mole that's under it for a second" {
@@ -103,10 +103,10 @@ test "a cave-in dazes a mole that's under it for a second" {
   tick_for(edit game, 20)
   game.steer(:down)
   game.tick()
-  expect looks_like(game.site, ["  .  ", "..m..", "1####"])
+  expect looks_like(game.ground, ["  .  ", "..m..", "1####"])
 
   game.steer(:down)
-  expect looks_like(game.site, ["  .  ", ".. ..", "1#m##"])
+  expect looks_like(game.ground, ["  .  ", ".. ..", "1#m##"])
 }
 
 test "a cave-in dazes a busy mole too, and it forgets its next key" {
@@ -118,7 +118,7 @@ test "a cave-in dazes a busy mole too, and it forgets its next key" {
 
   game.steer(:down)
   tick_for(edit game, 25)
-  expect game.activity is :idle and looks_like(game.site, ["  .  ", "..m..", "1####"])
+  expect game.activity is :idle and looks_like(game.ground, ["  .  ", "..m..", "1####"])
 }
 
 test "the mole is in danger only once the diggers reach its layer" {
@@ -133,7 +133,7 @@ test "the mole is in danger only once the diggers reach its layer" {
 test "a find that's open to the sky can still be sunk, until the trowel takes its own cell" {
   var game = Dig.new(ground_of(["##", "1#", "#m"]), 5)
   tick_for(edit game, 5 * columns)
-  expect looks_like(game.site, ["__", "1#", "#m"])
+  expect looks_like(game.ground, ["__", "1#", "#m"])
 
   game.steer(:left)
   game.steer(:right)
@@ -148,7 +148,7 @@ test "walking, digging and shoving are moves, each at the tick when it's made" {
     tick_for(edit game, 5)
   }
 
-  expect looks_like(game.site, ["   m3"])
+  expect looks_like(game.ground, ["   m3"])
   expect game.moves.map(move => (move.tick, move.direction))
     == [(0, :right), (5, :right), (10, :right)]
 }
@@ -167,7 +167,7 @@ test "moves stop counting when the last find is recorded, even in the same tick"
   if is_remembered { game.steer(:right) }
   run_to_end(edit game)
   game.steer(:right)
-  expect looks_like(game.site, ["_###", "#  m"]) and game.moves.size == 1
+  expect looks_like(game.ground, ["_###", "#  m"]) and game.moves.size == 1
 }
 
 test "moves are taken back one at a time, each to the moment before it, as far as the first" {
@@ -201,7 +201,7 @@ test "taking back forgets a remembered key, whether or not it has been followed"
   expect game.take_back() and game.ticks == back_to and game.activity is :idle
 
   tick_for(edit game, 10)
-  expect looks_like(game.site, [line, "##"])
+  expect looks_like(game.ground, [line, "##"])
 }
 
 test "a move from before a find was recorded can't be taken back, but a later one can" {
@@ -251,9 +251,9 @@ test "taking back gives the dig that never had that move, unless a record would 
       was = copy game
       expected = if was.moves.is_empty() { was } else { dug_until_last(start, was.moves) }
       if was.moves.is_empty() or expected.records != was.records {
-        expect not game.take_back() and game.site == was.site and game.ticks == was.ticks
+        expect not game.take_back() and game.ground == was.ground and game.ticks == was.ticks
       } else {
-        expect game.take_back() and game.site == expected.site and game.moves == expected.moves
+        expect game.take_back() and game.ground == expected.ground and game.moves == expected.moves
         expect game.ticks == expected.ticks and game.activity == expected.activity
       }
 

@@ -8,8 +8,8 @@ import ./records { Record }
 
 // Finds and roofs
 
-pub spec fn total_of(find: Find, site: Ground, records: [Record]) -> Int {
-  copies_of(find, site.cells) + records.count(record => record.find == find)
+pub spec fn total_of(find: Find, ground: Ground, records: [Record]) -> Int {
+  copies_of(find, ground.cells) + records.count(record => record.find == find)
 }
 
 // How far a cell has got through its warning, where falling is the step after the last.
@@ -50,8 +50,8 @@ pub spec fn is_key_due(game: Dig, tick: Size) -> Bool {
 }
 
 // The ground after the mole has tried to go this way.
-pub spec fn burrowed(site: Ground, direction: Direction) -> Ground {
-  var after = copy site
+pub spec fn burrowed(ground: Ground, direction: Direction) -> Ground {
+  var after = copy ground
   _ = after.burrow(direction)
   after
 }
@@ -59,8 +59,8 @@ pub spec fn burrowed(site: Ground, direction: Direction) -> Ground {
 // Taking a move back
 
 // The ground after this tick, if the mole stays still.
-pub spec fn ticked(site: Ground, tick: Size, pace: Pace) -> Ground {
-  var after = copy site
+pub spec fn ticked(ground: Ground, tick: Size, pace: Pace) -> Ground {
+  var after = copy ground
   if tick % pace == 0 { _ = after.scrape() }
   if tick % 2 == 0 { _ = after.sink() }
   after.strain()
@@ -70,7 +70,7 @@ pub spec fn ticked(site: Ground, tick: Size, pace: Pace) -> Ground {
 // Says whether `game` can go back to the dig that a tick would have made of `was` with no key.
 pub spec fn goes_back_to_keyless_tick(was: Dig, game: Dig) -> Bool {
   game.before_last_move is some(before)
-    and identical(before.site, ticked(was.site, game.ticks, game.pace))
+    and identical(before.ground, ticked(was.ground, game.ticks, game.pace))
     and before.ticks == game.ticks
     and before.moves == was.moves
     and before.is_facing_left == was.is_facing_left

@@ -1,158 +1,158 @@
 import ./sketch { ground_of, looks_like, riddled_ground }
 
 test "the mole digs through soil, and leaves a tunnel that it can walk back along" {
-  var site = ground_of(["m##"])
-  expect site.burrow(:right) == :dug and site.burrow(:down) == :dug
-  expect looks_like(site, ["  #", "#m#"])
-  expect site.burrow(:up) == :walked
+  var ground = ground_of(["m##"])
+  expect ground.burrow(:right) == :dug and ground.burrow(:down) == :dug
+  expect looks_like(ground, ["  #", "#m#"])
+  expect ground.burrow(:up) == :walked
 }
 
 test "stones and the edges of the site stop the mole" {
-  var site = ground_of(["mO", "O#"])
-  expect site.burrow(each(Direction.all)) == :blocked
-  expect looks_like(site, ["mO", "O#"])
+  var ground = ground_of(["mO", "O#"])
+  expect ground.burrow(each(Direction.all)) == :blocked
+  expect looks_like(ground, ["mO", "O#"])
 }
 
 test "a coin can be shoved through soil, but a pot needs a tunnel" {
-  var site = ground_of(["#2m1#"])
-  expect site.burrow(:left) == :blocked
-  expect site.burrow(:right) == :shoved and looks_like(site, ["#2 m1"])
+  var ground = ground_of(["#2m1#"])
+  expect ground.burrow(:left) == :blocked
+  expect ground.burrow(:right) == :shoved and looks_like(ground, ["#2 m1"])
 
-  site = ground_of([" 2m"])
-  expect site.burrow(:left) == :shoved and looks_like(site, ["2m "])
+  ground = ground_of([" 2m"])
+  expect ground.burrow(:left) == :shoved and looks_like(ground, ["2m "])
 }
 
 test "nothing can be shoved into a stone, another find or the edge" {
   line = each("O1m", "31m", "1m")
-  var site = ground_of([line])
-  expect site.burrow(:left) == :blocked and looks_like(site, [line])
+  var ground = ground_of([line])
+  expect ground.burrow(:left) == :blocked and looks_like(ground, [line])
 }
 
 test "nothing can be shoved up or down" {
-  var site = ground_of([" ", "1", "m", "3", " "])
-  expect site.burrow(each(:up, :down)) == :blocked
+  var ground = ground_of([" ", "1", "m", "3", " "])
+  expect ground.burrow(each(:up, :down)) == :blocked
 }
 
 test "a find rides on the mole's back, and sinks one row at a time once the mole has gone" {
-  var site = ground_of(["2#", "m#", " #"])
-  _ = site.sink()
-  expect looks_like(site, ["2#", "m#", " #"])
+  var ground = ground_of(["2#", "m#", " #"])
+  _ = ground.sink()
+  expect looks_like(ground, ["2#", "m#", " #"])
 
-  _ = site.burrow(:right)
-  _ = site.sink()
-  expect looks_like(site, [" #", "2m", " #"])
+  _ = ground.burrow(:right)
+  _ = ground.sink()
+  expect looks_like(ground, [" #", "2m", " #"])
 
-  for _ in 0..5 { _ = site.sink() }
-  expect looks_like(site, [" #", " m", "2#", "##"])
+  for _ in 0..5 { _ = ground.sink() }
+  expect looks_like(ground, [" #", " m", "2#", "##"])
 }
 
 test "a stack of finds sinks together, and stones stay where they are" {
-  var site = ground_of(["1O", "2 ", "  "])
-  _ = site.sink()
-  expect looks_like(site, [" O", "1 ", "2 "])
+  var ground = ground_of(["1O", "2 ", "  "])
+  _ = ground.sink()
+  expect looks_like(ground, [" O", "1 ", "2 "])
 }
 
 test "a pot can be shoved through loose soil, and the mole walks through it" {
-  var site = ground_of([".2.m"])
-  expect site.burrow(:left) == :walked and site.burrow(:left) == :shoved
+  var ground = ground_of([".2.m"])
+  expect ground.burrow(:left) == :walked and ground.burrow(:left) == :shoved
 }
 
 test "falling soil is no obstacle to the mole, or to a pot" {
-  var site = ground_of(["m#####", "#     "])
-  strain_for(edit site, 31)
-  expect site.burrow(:right) == :walked
+  var ground = ground_of(["m#####", "#     "])
+  strain_for(edit ground, 31)
+  expect ground.burrow(:right) == :walked
 
-  site = ground_of(["m2#####", "##     "])
-  strain_for(edit site, 31)
-  expect site.burrow(:right) == :shoved and looks_like(site, [" m2vvvv"])
+  ground = ground_of(["m2#####", "##     "])
+  strain_for(edit ground, 31)
+  expect ground.burrow(:right) == :shoved and looks_like(ground, [" m2vvvv"])
 }
 
-fn strain_for(edit site: Ground, ticks: Int) {
-  for _ in 0..ticks { site.strain() }
+fn strain_for(edit ground: Ground, ticks: Int) {
+  for _ in 0..ticks { ground.strain() }
 }
 
 test "a span of four stays up for good, however its neighbors are held" {
   sketch = each(["#########", "    #    "], ["####O####", "         "], ["####1####", "         "])
-  var site = ground_of(sketch)
-  strain_for(edit site, 100)
-  expect looks_like(site, sketch)
+  var ground = ground_of(sketch)
+  strain_for(edit ground, 100)
+  expect looks_like(ground, sketch)
 }
 
 test "a span doesn't carry on from the end of one row to the start of the next" {
   sketch = ["################", "#############   ", "   #############"]
-  var site = ground_of(sketch)
-  strain_for(edit site, 100)
-  expect looks_like(site, sketch)
+  var ground = ground_of(sketch)
+  strain_for(edit ground, 100)
+  expect looks_like(ground, sketch)
 }
 
 test "a span of five trembles for thirty ticks, and then falls and lies loose" {
-  var site = ground_of(["#######", "#     #", "# #####"])
+  var ground = ground_of(["#######", "#     #", "# #####"])
   for _ in 0..30 {
-    site.strain()
-    expect looks_like(site, ["#~~~~~#", "#     #", "# #####"])
+    ground.strain()
+    expect looks_like(ground, ["#~~~~~#", "#     #", "# #####"])
   }
 
-  site.strain()
-  expect looks_like(site, ["#vvvvv#", "#     #", "# #####"])
+  ground.strain()
+  expect looks_like(ground, ["#vvvvv#", "#     #", "# #####"])
 
-  for _ in 0..3 { expect not site.sink() }
-  expect looks_like(site, ["#     #", "# ....#", "#.#####"])
+  for _ in 0..3 { expect not ground.sink() }
+  expect looks_like(ground, ["#     #", "# ....#", "#.#####"])
 }
 
 test "a span that's propped in time stops trembling" {
-  var site = ground_of(["######", "     1m"])
-  strain_for(edit site, 29)
-  _ = site.burrow(:left)
-  site.strain()
-  expect looks_like(site, ["#######", "    1m "])
+  var ground = ground_of(["######", "     1m"])
+  strain_for(edit ground, 29)
+  _ = ground.burrow(:left)
+  ground.strain()
+  expect looks_like(ground, ["#######", "    1m "])
 }
 
 test "soil that falls on the mole lands on its back" {
-  var site = ground_of(["#####", "  m  "])
-  strain_for(edit site, 31)
-  expect site.sink() and not site.sink()
-  expect looks_like(site, ["  .  ", "..m.."])
+  var ground = ground_of(["#####", "  m  "])
+  strain_for(edit ground, 31)
+  expect ground.sink() and not ground.sink()
+  expect looks_like(ground, ["  .  ", "..m.."])
 }
 
 test "a cave-in works its way up, and undermines a find that it reaches" {
-  var site = ground_of(["##2##", "#####", "#####", "     "])
+  var ground = ground_of(["##2##", "#####", "#####", "     "])
   for _ in 0..100 {
-    site.strain()
-    _ = site.sink()
+    ground.strain()
+    _ = ground.sink()
   }
 
-  expect looks_like(site, ["## ##", "  2  ", ".....", "....."])
+  expect looks_like(ground, ["## ##", "  2  ", ".....", "....."])
 }
 
 test "neither the mole nor a find can get into the trench" {
-  var site = ground_of(["#1m", "###"])
-  _ = site.scrape()
-  expect site.burrow(:left) == :blocked
+  var ground = ground_of(["#1m", "###"])
+  _ = ground.scrape()
+  expect ground.burrow(:left) == :blocked
 
-  site = ground_of(["#", "m"])
-  _ = site.scrape()
-  expect site.burrow(:up) == :blocked
+  ground = ground_of(["#", "m"])
+  _ = ground.scrape()
+  expect ground.burrow(:up) == :blocked
 }
 
 test "the trowel catches a mole that's in its way" {
-  var site = ground_of(["m#"])
-  expect site.scrape() is none and site.mole is none
-  expect site.burrow(:right) == :blocked and looks_like(site, ["_#"])
+  var ground = ground_of(["m#"])
+  expect ground.scrape() is none and ground.mole is none
+  expect ground.burrow(:right) == :blocked and looks_like(ground, ["_#"])
 }
 
 test "finds and falling soil end up packed on the floor of their shafts, in the same order" (
   seed: u32,
 ) {
-  var site = riddled_ground(seed)
-  strain_for(edit site, 31)
+  var ground = riddled_ground(seed)
+  strain_for(edit ground, 31)
 
   // Going up each column, whatever can fall takes the lowest place that's free above a floor.
-  var expected = copy site.cells
+  var expected = copy ground.cells
   for column in 0..16 {
     var free = 17
     for row in reverse 0..18 {
-      cell = site.cells[spot_at(column, row)]
-      if cell is :soil(_) | :stone or site.mole == spot_at(column, row) {
+      cell = ground.cells[spot_at(column, row)]
+      if cell is :soil(_) | :stone or ground.mole == spot_at(column, row) {
         free = row - 1
       } else if cell is not :tunnel {
         expected[spot_at(column, row)] = :tunnel
@@ -162,6 +162,6 @@ test "finds and falling soil end up packed on the floor of their shafts, in the 
     }
   }
 
-  for _ in 0..18 { _ = site.sink() }
-  expect site.cells == expected
+  for _ in 0..18 { _ = ground.sink() }
+  expect ground.cells == expected
 }

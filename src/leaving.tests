@@ -28,10 +28,10 @@ test "r lays the same site out again, and n goes on to a new one" {
   player.press("\rs")
   player.wait(20)
   player.press("ry")
-  expect player.game().site.cells == new_dig(:garden, 1).site.cells
+  expect player.game().ground.cells == new_dig(:garden, 1).ground.cells
 
   player.press("n\r")
-  expect player.game().site.cells == new_dig(:garden, 2).site.cells
+  expect player.game().ground.cells == new_dig(:garden, 2).ground.cells
 }
 
 test "r waits for the first move again, from a dig or from its report" {
@@ -41,7 +41,7 @@ test "r waits for the first move again, from a dig or from its report" {
   player.wait(beats)
   player.press(keys)
   player.wait(5)
-  expect player.game().ticks == 0 and player.game().site.cells == new_dig(:market, 1).site.cells
+  expect player.game().ticks == 0 and player.game().ground.cells == new_dig(:market, 1).ground.cells
 }
 
 test "q, r and n act at once when the mole is caught, or the last find is recorded" {

@@ -9,7 +9,7 @@ test "the menu chooses a level, and the dig waits for the first move" {
   player.press("\x1b[B\r")
   player.wait(5)
   expect player.screen().contains("The Market Square, site 1")
-  expect player.game().site.cells == new_dig(:market, 1).site.cells and player.game().ticks == 0
+  expect player.game().ground.cells == new_dig(:market, 1).ground.cells and player.game().ticks == 0
 
   player.press("s")
   player.wait(5)

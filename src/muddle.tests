@@ -30,11 +30,11 @@ test "there's room to sink every find to a layer of its own, in order" (level: L
 }
 
 test "every find starts with soil on both sides" (level: Level, seed: u32) {
-  site = proposal(level, seed).site
-  for spot, cell in site.cells {
+  ground = proposal(level, seed).ground
+  for spot, cell in ground.cells {
     if cell is not :find(_) { continue }
     for side in [Direction.left, :right] {
-      expect neighbor(spot, side) is some(beside) and site.cells[beside] is :soil(_) | :tunnel
+      expect neighbor(spot, side) is some(beside) and ground.cells[beside] is :soil(_) | :tunnel
     }
   }
 }
@@ -42,14 +42,14 @@ test "every find starts with soil on both sides" (level: Level, seed: u32) {
 test "a layer takes 9.6, 8.8 or 8 seconds, by level" {
   (level, time) = each((Level.garden, 9.6s), (Level.market, 8.8s), (Level.bypass, 8s))
   var game = new_dig(level, 1)
-  while game.site.scraped < columns { game.tick() }
+  while game.ground.scraped < columns { game.tick() }
   expect dig.tick_time * game.ticks == time
 }
 
 test "no stone touches another, or the mole's burrow" (level: Level, seed: u32) {
-  site = proposal(level, seed).site
+  ground = proposal(level, seed).ground
   spots =
-    List.filled_by(cell_count, spot => spot).filter(spot => site.cells[spot] is :stone | :tunnel)
+    List.filled_by(cell_count, spot => spot).filter(spot => ground.cells[spot] is :stone | :tunnel)
   for i, a in spots {
     for b in spots[..i] {
       expect (row_of(a) - row_of(b)).abs() > 1 or (column_of(a) - column_of(b)).abs() > 1
@@ -67,7 +67,7 @@ test "most sites have their level's stones, and a stone under the oldest find" {
   var stones = 0, snagged = 0
   for seed in 0..100 {
     game = proposal(level, u32(seed))
-    cells = game.site.cells
+    cells = game.ground.cells
     oldest = game.finds().min_by(find => find.year) else panic("it has no finds")
     spot = cells.find(:find(oldest)) else panic("it isn't buried")
     stones += cells.count(cell => cell is :stone)
@@ -79,7 +79,7 @@ test "most sites have their level's stones, and a stone under the oldest find" {
 
 test "every bit and every digit of a site's number matters" {
   seed = if each(true, false) { u32(1) << each(0..32) } else { u32(Int(10).pow(each(1..10))) }
-  expect new_dig(:garden, seed).site.cells != new_dig(:garden, 0).site.cells
+  expect new_dig(:garden, seed).ground.cells != new_dig(:garden, 0).ground.cells
 }
 
 test "a new site is at rest until the mole moves" (level: Level, seed: u32) {
@@ -90,8 +90,8 @@ test "a new site is at rest until the mole moves" (level: Level, seed: u32) {
 }
 
 test "a seed repeats its site, and another gives a new one" (level: Level) {
-  expect new_dig(level, 7).site.cells == new_dig(level, 7).site.cells
-  expect new_dig(level, 7).site.cells != new_dig(level, 8).site.cells
+  expect new_dig(level, 7).ground.cells == new_dig(level, 7).ground.cells
+  expect new_dig(level, 7).ground.cells != new_dig(level, 8).ground.cells
 }
 
 test "a site that's left alone is found just as it was laid out" {
@@ -102,8 +102,8 @@ test "a site that's left alone is found just as it was laid out" {
 }
 
 test "the mole can start by digging up or down" (level: Level, seed: u32) {
-  var site = proposal(level, seed).site
-  expect site.burrow(each(:up, :down)) == :dug
+  var ground = proposal(level, seed).ground
+  expect ground.burrow(each(:up, :down)) == :dug
 }
 
 test "a site that the bot can't win isn't offered" {
@@ -112,7 +112,7 @@ test "a site that the bot can't win isn't offered" {
       .first_where(n => not bot.can_win(proposal(:market, u32(n)), bot_tries))
     else panic("it won them all")
   offered = new_dig(:market, u32(seed))
-  expect offered.site.cells != proposal(:market, u32(seed)).site.cells
+  expect offered.ground.cells != proposal(:market, u32(seed)).ground.cells
   expect bot.can_win(offered, bot_tries)
 }
 
@@ -174,7 +174,7 @@ test "whatever the mole does, no find rises, and each is recorded once, from the
   seed: u32,
   strokes: List<Stroke>,
 ) {
-  var game = Dig.new(proposal(level, seed).site, 3)
+  var game = Dig.new(proposal(level, seed).ground, 3)
   for stroke in strokes {
     before = game.forecast()
     for _ in 0..stroke.ticks {

@@ -27,7 +27,7 @@ fn status(visit: Visit) -> Text? {
       "You're the mole, =:>. Get 1 highest and {game.finds().size} lowest. Press an arrow to begin."
     :paused(pause) => pause.news
     :asking(exit) => exit.question
-    _ if game.site.mole is none =>
+    _ if game.ground.mole is none =>
       "Caught! You're carried off in a bucket, and the dig goes on without you."
     _ if game.activity is :dazed(_) => "Oof! The roof came down on you."
     else => none
@@ -36,7 +36,7 @@ fn status(visit: Visit) -> Text? {
 
 fn advice(game: Dig) -> Text? {
   if not game.is_mole_in_danger() { return none }
-  if game.site.mole is some(spot) and neighbor(spot, :down) is none {
+  if game.ground.mole is some(spot) and neighbor(spot, :down) is none {
     return "The trowels are in your layer, and there's only bedrock below."
   }
 

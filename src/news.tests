@@ -38,7 +38,7 @@ fn in_danger(layer: Int) -> Player {
 
   sketch[rows - 1] = if layer == rows { "1##m" } else { "1" }
   var game = Dig.new(ground_of(sketch), 1)
-  while game.site.scraped < (layer - 1) * columns { game.tick() }
+  while game.ground.scraped < (layer - 1) * columns { game.tick() }
   var player = at_dig(game)
   player.press("p")
   player

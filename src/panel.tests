@@ -18,7 +18,7 @@ fn panel_lines(game: Dig) -> List<Text> {
 }
 
 fn layer_of(game: Dig, find: Find) -> Int {
-  if game.site.cells.find(:find(find)) is some(spot) { return row_of(spot) + 1 }
+  if game.ground.cells.find(:find(find)) is some(spot) { return row_of(spot) + 1 }
   (game.records.first_where(record => record.find == find) else panic("a find is lost")).layer
 }
 
@@ -32,7 +32,7 @@ fn expected_lines(game: Dig, newest_first: [Find]) -> List<Text> {
     newer_below = layers[..i].count(layer => layer > layers[i])
     pairs += older_above
     marker = if find.shape is :coin { "({i + 1})" } else { "\\{i + 1}/" }
-    recorded = if game.site.cells.has(:find(find)) { "" } else { "=" }
+    recorded = if game.ground.cells.has(:find(find)) { "" } else { "=" }
     warning = if older_above + newer_below > 0 { "!" } else { "" }
     lines.push("{marker} {find.title} {find.date()} {recorded}{layers[i]}{warning}")
   }
@@ -54,7 +54,7 @@ fn expected_lines(game: Dig, newest_first: [Find]) -> List<Text> {
 
 test "the list has every find, its layer and the exact penalty, all through a dig" (seed: u32) {
   var game = Dig.new(riddled_ground(seed), 1), rng = random.new(seed)
-  newest_first = Find.all.filter(find => game.site.cells.has(:find(find)))
+  newest_first = Find.all.filter(find => game.ground.cells.has(:find(find)))
   while not game.is_over() {
     for _ in 0..rng.between(1, 60) {
       game.steer(Direction.all[rng.below(4)])

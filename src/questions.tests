@@ -13,7 +13,7 @@ test "reaching for w and hitting q doesn't end the game" {
 fn is_same_dig(player: Player) -> Bool {
   not player.session.has_quit()
     and player.state.screen is :digging(visit)
-    and visit.game.site.cells[0] is :tunnel
+    and visit.game.ground.cells[0] is :tunnel
 }
 
 test "no single key but Ctrl-C ends a dig once its clock has run, even in a small window" {
@@ -38,10 +38,10 @@ test "q stops the clock and asks, Down withdraws the question, and Q then Y quit
   player.wait(200)
   expect player.screen() == asked
 
-  mole = player.game().site.mole
+  mole = player.game().ground.mole
   player.press("\x1b[B")
   player.wait(5)
-  expect player.news() == "Paused." and player.game().site.mole == mole
+  expect player.news() == "Paused." and player.game().ground.mole == mole
 
   player.press("QY")
   expect player.session.has_quit()
@@ -58,7 +58,7 @@ test "r twice keeps the dig, r then y starts it again, and n then acts at once" 
 
   player.press("r")
   player.wait(5)
-  expect player.news() == "Paused." and player.game().site.cells == moved.site.cells
+  expect player.news() == "Paused." and player.game().ground.cells == moved.ground.cells
 
   player.press("ry")
   expect player.screen() == beginning

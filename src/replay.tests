@@ -28,7 +28,7 @@ test "a replay starts at once, and makes each move when I did, less my pauses" {
   expect player.screen().starts_with("   Replay: The Vicarage Garden, site 42\n")
   for beat in 1..30 {
     player.wait(1)
-    expect player.game().site.mole == grid.spot_at(0, if 5 < beat <= 15 { 8 } else { 7 })
+    expect player.game().ground.mole == grid.spot_at(0, if 5 < beat <= 15 { 8 } else { 7 })
   }
 }
 
@@ -60,7 +60,7 @@ test "nothing asks first in a replay or on its report, and the diary never chang
     "at once" => player.wait(1)
     stage => {
       player.press("f")
-      while player.game().site.mole is not none { player.wait(1) }
+      while player.game().ground.mole is not none { player.wait(1) }
       if stage != "caught" {
         player.wait(if stage == "over" { 25 } else { 100 })
       }

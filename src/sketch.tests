@@ -52,12 +52,12 @@ pub fn riddled_ground(seed: u32) -> Ground {
 }
 
 // Draws the given number of columns and rows.
-pub fn sketch_of(site: Ground, width: Int, height: Int) -> List<Text> {
+pub fn sketch_of(ground: Ground, width: Int, height: Int) -> List<Text> {
   List.filled_by(height, row => {
     var line = ""
     for column in 0..width {
       spot = spot_at(column, row)
-      line.push_char(if site.mole == spot { 'm' } else { char_of(site.cells[spot]) })
+      line.push_char(if ground.mole == spot { 'm' } else { char_of(ground.cells[spot]) })
     }
 
     line
@@ -65,8 +65,8 @@ pub fn sketch_of(site: Ground, width: Int, height: Int) -> List<Text> {
 }
 
 // Says whether the corner of the site looks like these lines.
-pub fn looks_like(site: Ground, lines: [Str]) -> Bool {
-  sketch_of(site, lines[0].size, lines.size).join("\n") == lines.join("\n")
+pub fn looks_like(ground: Ground, lines: [Str]) -> Bool {
+  sketch_of(ground, lines[0].size, lines.size).join("\n") == lines.join("\n")
 }
 
 fn cell_of(char: Char) -> Cell {

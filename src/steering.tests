@@ -10,7 +10,7 @@ test "the arrows, WASD and HJKL all steer the mole" {
     player.wait(3)
   }
 
-  expect looks_like(player.game().site, [" m #", "   #"])
+  expect looks_like(player.game().ground, [" m #", "   #"])
   expect player.screen().contains(" 1    <:=   ░░░")
 }
 
@@ -20,13 +20,13 @@ test "once the mole is caught, moving does nothing, but p still pauses" {
   player.wait(1)
   player.press("ps")
   player.wait(3)
-  expect player.game().site.mole is none and player.game().ticks == 1
+  expect player.game().ground.mole is none and player.game().ticks == 1
 }
 
 test "with Caps Lock on, S still digs and P still pauses" {
   var player = at_site(["m", "#", "#1"], 100)
   player.press("S")
-  expect looks_like(player.game().site, [" ", "m"])
+  expect looks_like(player.game().ground, [" ", "m"])
 
   player.press("P")
   player.wait(5)

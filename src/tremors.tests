@@ -25,7 +25,7 @@ test "a roof is seen to tremble even in fast-forward, whenever its warning begin
   player.wait(each(0..24))
   player.press("f")
   var last_standing = ""
-  while player.game().site.cells[0] is :soil(_) {
+  while player.game().ground.cells[0] is :soil(_) {
     last_standing = player.screen()
     player.wait(1)
   }
@@ -86,10 +86,10 @@ test "soil is on screen trembling for 30 beats before it falls, at any speed" (s
     was = player.game()
     player.wait(1)
     now = player.game()
-    if now.site.mole is none or now.is_over() { break }
-    for spot, cell in now.site.cells {
-      is_gone = was.site.cells[spot] is :soil(_) and cell is not :soil(_) | :trench
-      if is_gone and cell is not :find(_) and now.site.mole != spot {
+    if now.ground.mole is none or now.is_over() { break }
+    for spot, cell in now.ground.cells {
+      is_gone = was.ground.cells[spot] is :soil(_) and cell is not :soil(_) | :trench
+      if is_gone and cell is not :find(_) and now.ground.mole != spot {
         expect beats_shown[spot] >= 30
       }
 

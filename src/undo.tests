@@ -30,13 +30,13 @@ fn site_and_list(edit player: Player) -> Text {
 test "u lifts a find that sank too far back onto the mole, and the screen then stands still" {
   var player = after_digging("ssdddd")
   expect shows(edit player, ["Finds sharing a layer: 2", "Moves: 6\n"])
-  :find(newest) = player.game().site.cells[spot_at(3, 9)] else panic("it isn't in layer 10")
+  :find(newest) = player.game().ground.cells[spot_at(3, 9)] else panic("it isn't in layer 10")
   expect newest.number_among(player.game().finds()) == 1
 
   player.press("u")
-  site = player.game().site
-  expect site.cells[spot_at(3, 8)] == :find(newest) and site.mole == spot_at(3, 9)
-  expect site.cells[spot_at(4, 9)] == firm_soil
+  ground = player.game().ground
+  expect ground.cells[spot_at(3, 8)] == :find(newest) and ground.mole == spot_at(3, 9)
+  expect ground.cells[spot_at(4, 9)] == firm_soil
   expect shows(edit player, ["Moves: 5\n", "Finds sharing a layer: 0", taken_back])
 
   paused = player.screen()
@@ -49,7 +49,7 @@ test "u takes the diggers back too, and the dig is still being played with no mo
   beginning = site_and_list(edit player)
   player.type_slowly("s")
   player.wait(100)
-  expect player.game().site.scraped == 8
+  expect player.game().ground.scraped == 8
 
   player.press("u")
   expect site_and_list(edit player) == beginning and player.news() == taken_back
@@ -65,16 +65,16 @@ test "u passes over a blocked key" {
   var player = after_digging("sddd")
   expect shows(edit player, ["Moves: 3\n"])
   player.press("u")
-  expect shows(edit player, ["Moves: 2\n"]) and player.game().site.mole == spot_at(1, 8)
+  expect shows(edit player, ["Moves: 2\n"]) and player.game().ground.mole == spot_at(1, 8)
 }
 
 test "U takes back a shove, and puts back the soil that the coin cut through" {
   var player = after_digging("wdddsddd")
-  :find(coin) = player.game().site.cells[spot_at(7, 7)] else panic("it isn't in the eighth cell")
+  :find(coin) = player.game().ground.cells[spot_at(7, 7)] else panic("it isn't in the eighth cell")
   expect coin.number_among(player.game().finds()) == 5
 
   player.press("U")
-  cells = player.game().site.cells
+  cells = player.game().ground.cells
   expect cells[spot_at(6, 7)] == :find(coin) and cells[spot_at(7, 7)] == firm_soil
   expect shows(edit player, ["Moves: 7\n"])
 }
@@ -89,7 +89,7 @@ test "u works while the mole is dazed, and puts the roof back for good" {
   while not player.screen().contains("x_x") { player.wait(1) }
   player.press("u")
   expect is_all_firm_and_still(edit player) and shows(edit player, ["Moves: 3\n"])
-  expect player.game().site.cells == after_digging("ddd").game().site.cells
+  expect player.game().ground.cells == after_digging("ddd").game().ground.cells
 
   player.press("p")
   for _ in 0..60 {
@@ -215,7 +215,7 @@ test "u does nothing after the last find, on a report, or in a replay" {
   var player = after_digging("ssssssssss")
   player.press("f")
   while not player.game().is_over() { player.wait(1) }
-  expect player.game().site.mole is not none
+  expect player.game().ground.mole is not none
   expect_no_undo(edit player)
   player.finish()
   expect_no_undo(edit player)

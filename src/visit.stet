@@ -47,12 +47,12 @@ pub fn Visit.toggle_hurry(edit self) {
 
 // Says whether the clock has run, and the mole can still change how the dig ends.
 pub fn Visit.is_in_play(self) -> Bool {
-  @speed is not :unstarted and @game.site.mole is not none and not @game.is_over()
+  @speed is not :unstarted and @game.ground.mole is not none and not @game.is_over()
 }
 
 // Moving ends a pause or a hurry, so the mole only ever moves against the ordinary clock.
 pub fn Visit.steer(edit self, direction: Direction) {
-  if @game.site.mole is none { return }
+  if @game.ground.mole is none { return }
   @speed = :normal
   @game.steer(direction)
 }
@@ -103,8 +103,8 @@ pub fn Visit.beat(edit self, moves: [TimedMove]) -> Bool {
 
   // The screen is drawn after each beat. So while the mole is free, it shows every tick of a
   // tremor, from the first to the last.
-  claim @game.site.mole is none or every spot in 0..cell_count {
-    tremor_of(@game.site.cells[spot]) <= tremor_of((old self).game.site.cells[spot]) + 1
+  claim @game.ground.mole is none or every spot in 0..cell_count {
+    tremor_of(@game.ground.cells[spot]) <= tremor_of((old self).game.ground.cells[spot]) + 1
   }
 
   claim before Dig.tick(game) {
@@ -116,13 +116,13 @@ pub fn Visit.beat(edit self, moves: [TimedMove]) -> Bool {
     or @game.is_over()
     or is_mole_warned(@game)
   claim @speed
-    == if (old self).game.site.mole is none and old @speed is :normal {
+    == if (old self).game.ground.mole is none and old @speed is :normal {
       :hurried
     } else {
       old @speed
     }
 
-  if @game.site.mole is none and @speed is :normal { @speed = :hurried }
+  if @game.ground.mole is none and @speed is :normal { @speed = :hurried }
   if @game.is_over() { return false }
   spec first = @game
   for done in 0..@speed.ticks_per_beat() {
@@ -142,5 +142,6 @@ spec fn tremor_of(cell: Cell) -> Int {
 }
 
 spec fn is_mole_warned(game: Dig) -> Bool {
-  game.site.mole is not none and any spot in 0..cell_count { tremor_of(game.site.cells[spot]) > 0 }
+  game.ground.mole is not none
+    and any spot in 0..cell_count { tremor_of(game.ground.cells[spot]) > 0 }
 }
