@@ -1,5 +1,5 @@
 // Which screen the player is on, and how one leads to another. Nothing here uses a port.
-import ./diary { Entry, Outcome, Place }
+import ./diary { Entry, Outcome, Site }
 import ./dig { Dig, TimedMove, run_to_end }
 import ./keeper { Keeper }
 import ./menu { Menu }
@@ -13,14 +13,14 @@ pub type Screen =
   | menu(Menu)
   | diary(DiaryPage)
   | digging(Visit)
-  | report(Place, Dig)
+  | report(Site, Dig)
   | replay(Replay, back_to: DiaryPage)
-  | replay_report(Place, Dig, back_to: DiaryPage)
+  | replay_report(Site, Dig, back_to: DiaryPage)
 
 pub data DiaryPage {
   selected: Size = 0,
   // The last site whose best couldn't be replayed.
-  unplayable: Place? = none,
+  unplayable: Site? = none,
   back_to: Menu,
 }
 
@@ -30,43 +30,43 @@ pub data Replay { visit: Visit, moves: List<TimedMove> }
 
 pub fn App.open_diary(edit self, menu: Menu) { @screen = :diary(DiaryPage { back_to: menu }) }
 
-pub fn App.start_dig(edit self, place: Place) {
-  @screen = :digging(Visit { place, game: new_dig(place.level, place.seed) })
+pub fn App.start_dig(edit self, site: Site) {
+  @screen = :digging(Visit { site, game: new_dig(site.level, site.number) })
 }
 
 // The replay is tried out of sight first, so that one that would end differently is never shown.
 pub fn App.start_replay(edit self, entry: Entry, page: DiaryPage) {
-  claim if entry.best.follows_from(new_dig(entry.place.level, entry.place.seed)) {
+  claim if entry.best.follows_from(new_dig(entry.site.level, entry.site.number)) {
     @screen is :replay(replay, _)
-      and replay.visit.place == entry.place
+      and replay.visit.site == entry.site
       and replay.moves == entry.best.moves
-      and identical(replay.visit.game, new_dig(entry.place.level, entry.place.seed))
+      and identical(replay.visit.game, new_dig(entry.site.level, entry.site.number))
   } else {
     identical(self, App {
       ..old self,
-      screen: :diary(DiaryPage { ..page, unplayable: entry.place }),
+      screen: :diary(DiaryPage { ..page, unplayable: entry.site }),
     })
   }
 
-  game = new_dig(entry.place.level, entry.place.seed)
+  game = new_dig(entry.site.level, entry.site.number)
   if not entry.best.follows_from(game) {
-    @screen = :diary(DiaryPage { ..page, unplayable: entry.place })
+    @screen = :diary(DiaryPage { ..page, unplayable: entry.site })
     return
   }
 
-  visit = Visit { place: entry.place, game, speed: :normal }
+  visit = Visit { site: entry.site, game, speed: :normal }
   @screen = :replay(Replay { visit, moves: entry.best.moves }, page)
 }
 
 // Starts a new dig at the site that's on the screen.
 pub fn App.dig_again(edit self) {
-  place = match @screen {
+  site = match @screen {
     :menu(_) | :diary(_) => return
-    :digging(visit) | :replay(Replay { visit, .. }, _) => visit.place
-    :report(place, _) | :replay_report(place, _, _) => place
+    :digging(visit) | :replay(Replay { visit, .. }, _) => visit.site
+    :report(site, _) | :replay_report(site, _, _) => site
   }
 
-  @start_dig(place)
+  @start_dig(site)
 }
 
 // Goes back to the screen that this one is reached from. After a dig, the menu has the next site.
@@ -74,16 +74,16 @@ pub fn App.go_back(edit self) {
   @screen = match @screen {
     :menu(_) => return
     :diary(page) => :menu(page.back_to)
-    :digging(Visit { place, .. }) | :report(place, _) => :menu(Menu.after(place))
+    :digging(Visit { site, .. }) | :report(site, _) => :menu(Menu.after(site))
     :replay(_, page) | :replay_report(_, _, page) => :diary(page)
   }
 }
 
 pub fn App.open_report(edit self) {
   @screen = match @screen {
-    :digging(visit) if visit.game.is_over() => :report(visit.place, visit.game)
+    :digging(visit) if visit.game.is_over() => :report(visit.site, visit.game)
     :replay(Replay { visit, .. }, page) if visit.game.is_over() =>
-      :replay_report(visit.place, visit.game, page)
+      :replay_report(visit.site, visit.game, page)
     else => return
   }
 }
@@ -122,7 +122,7 @@ pub fn App.finish_if_caught(edit self) {
       and visit.game.ground.mole is none
       and not visit.game.is_over() {
     run_to_end(edit visit.game)
-    @keeper.enter(visit.place, Outcome.of(visit.game))
+    @keeper.enter(visit.site, Outcome.of(visit.game))
   }
 }
 
@@ -148,7 +148,7 @@ pub fn App.beat(edit self) {
         }
 
   match edit @screen {
-    :digging(visit) => if visit.beat([]) { @keeper.enter(visit.place, Outcome.of(visit.game)) }
+    :digging(visit) => if visit.beat([]) { @keeper.enter(visit.site, Outcome.of(visit.game)) }
     :replay(replay, _) => _ = replay.visit.beat(replay.moves)
     else => {}
   }

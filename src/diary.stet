@@ -6,7 +6,7 @@ import ./records { Record, penalty, sharing_count }
 import ./report
 
 // Names a site. A number gives a different one at each level.
-pub data Place { level: Level, seed: u32 }
+pub data Site { level: Level, number: u32 }
 
 // How a finished dig ended, and the moves that led there.
 pub data Outcome { records: List<Record>, moves: List<TimedMove> }
@@ -15,7 +15,7 @@ pub data Score { penalty: Int, sharing: Int, moves: Int }
 
 pub type Digs = Int where it >= 1
 
-pub data Entry { place: Place, digs: Digs, best: Outcome }
+pub data Entry { site: Site, digs: Digs, best: Outcome }
 
 // How a dig compares with the earlier ones at its site.
 pub type Standing = first | new_best | no_better(best: Score)
@@ -27,18 +27,22 @@ pub type Diary {
   // No site has two entries.
   // allow(slow-guard): each entry takes a whole dig to make, so there are thousands at most.
   claim every i in 0..@entries.size {
-    every j in 0..i { @entries[i].place != @entries[j].place }
+    every j in 0..i { @entries[i].site != @entries[j].site }
   }
 
   claim every method { keeps_entries(old self, self) }
 
 pub Diary is Bytes { is_saved = true }
 
+// The file knows these two fields by the names that they had when it was first written.
+pub Entry is Bytes { site as "place" }
+pub Site is Bytes { number as "seed" }
+
 // No entry is lost, no dig goes uncounted, and a best only gives way to a strictly better one.
 pub spec fn keeps_entries(before: Diary, after: Diary) -> Bool {
   every was in before.entries {
     any now in after.entries {
-      now.place == was.place
+      now.site == was.site
         and now.digs >= was.digs
         and (now.best == was.best or is_strictly_better(now.best, was.best))
     }
@@ -58,17 +62,17 @@ spec fn is_strictly_better(a: Outcome, b: Outcome) -> Bool {
 
 pub fn Diary.new() -> Diary { Diary {} }
 
-pub fn Diary.enter(edit self, place: Place, take outcome: Outcome) -> Standing {
+pub fn Diary.enter(edit self, site: Site, take outcome: Outcome) -> Standing {
   // The site comes first, and the others keep their entries and their order.
-  claim @entries.size > 0 and @entries[0].place == place
-  claim @entries[1..] == (old @entries).filter(entry => entry.place != place)
+  claim @entries.size > 0 and @entries[0].site == site
+  claim @entries[1..] == (old @entries).filter(entry => entry.site != site)
 
-  claim if (old @entries).all(entry => entry.place != place) {
+  claim if (old @entries).all(entry => entry.site != site) {
     result is :first and @entries[0].digs == 1 and @entries[0].best == old outcome
   }
 
   claim every was in old @entries {
-    if was.place == place {
+    if was.site == site {
       @entries[0].digs == was.digs + 1
         and if is_strictly_better(old outcome, was.best) {
           result is :new_best and @entries[0].best == old outcome
@@ -78,25 +82,25 @@ pub fn Diary.enter(edit self, place: Place, take outcome: Outcome) -> Standing {
     }
   }
 
-  (standing, entry) = match @entry_at(place) {
-    none => (Standing.first, Entry { place, digs: 1, best: outcome })
+  (standing, entry) = match @entry_at(site) {
+    none => (Standing.first, Entry { site, digs: 1, best: outcome })
     some(was) if outcome.score().beats(was.best.score()) =>
-      (Standing.new_best, Entry { place, digs: was.digs + 1, best: outcome })
+      (Standing.new_best, Entry { site, digs: was.digs + 1, best: outcome })
     some(was) => (Standing.no_better(was.best.score()), Entry { ..was, digs: was.digs + 1 })
   }
 
-  @entries.retain(other => other.place != place)
+  @entries.retain(other => other.site != site)
   @entries.insert(0, entry)
   standing
 }
 
-pub fn Diary.entry_at(self, place: Place) -> read Entry? {
-  @entries.first_where(entry => entry.place == place)
+pub fn Diary.entry_at(self, site: Site) -> read Entry? {
+  @entries.first_where(entry => entry.site == site)
 }
 
 // Returns how many of the level's sites have earned the best verdict.
 pub fn Diary.perfect_count(self, level: Level) -> Int {
-  @entries.count(entry => entry.place.level == level and entry.best.is_perfect())
+  @entries.count(entry => entry.site.level == level and entry.best.is_perfect())
 }
 
 pub fn Outcome.of(game: Dig) -> Outcome { Outcome { records: game.records, moves: game.moves } }

@@ -9,8 +9,8 @@ pub fn outcome_of(layers: [Int; 3], moves: Size, direction: grid.Direction = :do
   }
 }
 
-const garden = Place { level: :garden, seed: 42 }
-const market = Place { level: :market, seed: 42 }
+const garden = Site { level: :garden, number: 42 }
+const market = Site { level: :market, number: 42 }
 
 test "the penalty counts first, then the sharing, and then the moves" {
   worst_first = [
@@ -27,7 +27,7 @@ test "the penalty counts first, then the sharing, and then the moves" {
   var diary = Diary.new()
   expect diary.enter(garden, worst_first[earlier]) == :first
   expect (diary.enter(garden, worst_first[later]) is :new_best) == (later > earlier)
-  expect diary.entries == [Entry { place: garden, digs: 2, best: worst_first[max(earlier, later)] }]
+  expect diary.entries == [Entry { site: garden, digs: 2, best: worst_first[max(earlier, later)] }]
 }
 
 test "a tie keeps the earlier dig, but is counted and brings its site to the top" {
@@ -36,14 +36,14 @@ test "a tie keeps the earlier dig, but is counted and brings its site to the top
   _ = diary.enter(market, outcome_of([1, 2, 3], 1))
   expect diary.enter(garden, outcome_of([1, 3, 2], 2, :up))
     == :no_better(Score { penalty: 1, sharing: 0, moves: 2 })
-  expect diary.entries.map(entry => (entry.place, entry.digs)) == [(garden, 2), (market, 1)]
+  expect diary.entries.map(entry => (entry.site, entry.digs)) == [(garden, 2), (market, 1)]
   expect diary.entries[0].best == outcome_of([2, 1, 3], 2, :down)
 }
 
 test "a level's perfect sites are counted once each, and a worse dig doesn't take one away" {
   var diary = Diary.new()
   for layers in [[1, 2, 3], [1, 2, 4], [3, 2, 1]] { _ = diary.enter(garden, outcome_of(layers, 5)) }
-  _ = diary.enter(Place { level: :garden, seed: 7 }, outcome_of([1, 2, 3], 5))
+  _ = diary.enter(Site { level: :garden, number: 7 }, outcome_of([1, 2, 3], 5))
   _ = diary.enter(market, outcome_of([1, 1, 2], 5))
   expect Level.all.map(level => diary.perfect_count(level)) == [2, 0, 0]
 }

@@ -3,7 +3,7 @@ import bytes
 import crc
 import io
 import system { FsError }
-import ./diary { Diary, Outcome, Place, Standing, keeps_entries }
+import ./diary { Diary, Outcome, Site, Standing, keeps_entries }
 
 const heading = "Mole diary\n"
 
@@ -62,12 +62,12 @@ pub fn check_writable(path: Path) fails Trouble {
 
 // Enters the dig in the diary that the file holds now, which another game may have added to.
 // Returns that diary, and how the dig compares.
-pub fn save(path: Path, place: Place, outcome: Outcome) -> (Diary, Standing) fails Trouble {
+pub fn save(path: Path, site: Site, outcome: Outcome) -> (Diary, Standing) fails Trouble {
   claim never uses files except [io.update]
 
   var saved: (Diary, Standing)? = none
   io.update(path, wait: time_for_turn, contents => {
-    (updated, diary, standing) = with_dig(contents, place, outcome)
+    (updated, diary, standing) = with_dig(contents, site, outcome)
     saved = (diary, standing)
     updated
   }) catch io.Error(e) {
@@ -78,12 +78,12 @@ pub fn save(path: Path, place: Place, outcome: Outcome) -> (Diary, Standing) fai
 }
 
 // Returns the file's new contents, the diary that they hold, and how the dig compares.
-fn with_dig(contents: [u8]?, place: Place, outcome: Outcome) -> (List<u8>, Diary, Standing)
+fn with_dig(contents: [u8]?, site: Site, outcome: Outcome) -> (List<u8>, Diary, Standing)
     fails Trouble {
   claim fails == (contents is some(had) and decode(had) is none)
   claim if contents is some(had) and had.is_empty() { succeeds and result.1.entries.size == 1 }
   claim if succeeds {
-    decode(result.0) == result.1 and result.1.entries[0].place == place
+    decode(result.0) == result.1 and result.1.entries[0].site == site
   }
 
   claim if succeeds and contents is some(had) and decode(had) is some(before) {
@@ -96,7 +96,7 @@ fn with_dig(contents: [u8]?, place: Place, outcome: Outcome) -> (List<u8>, Diary
     Diary.new()
   }
 
-  standing = diary.enter(place, outcome)
+  standing = diary.enter(site, outcome)
   (encode(diary), diary, standing)
 }
 

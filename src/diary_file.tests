@@ -4,8 +4,8 @@ import ./diary { outcome_of }
 
 with Fs, Disk, FileInfo, FileControl = FakeDisk.new(), Log = FakeLog.new()
 
-const garden = Place { level: :garden, seed: 42 }
-const market = Place { level: :market, seed: 42 }
+const garden = Site { level: :garden, number: 42 }
+const market = Site { level: :market, number: 42 }
 
 test "a missing file is an empty diary, and looking doesn't make one" {
   check_writable("diary")
@@ -27,7 +27,7 @@ test "a save adds to what the file holds, and reads back" {
   (diary, standing) = save("diary", garden, outcome_of([2, 1, 3], 3))
   check_writable("diary")
   expect standing == :new_best and load("diary") == diary
-  expect diary.entries.map(entry => (entry.place, entry.digs)) == [(garden, 2), (market, 1)]
+  expect diary.entries.map(entry => (entry.site, entry.digs)) == [(garden, 2), (market, 1)]
 }
 
 test "a file with any byte changed, cut short or added to is damaged, and is left alone" {

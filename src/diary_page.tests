@@ -1,6 +1,6 @@
 // The page that lists the sites in the diary.
 import extra/term_ui as ui
-import ./diary { Place, outcome_of }
+import ./diary { Site, outcome_of }
 import ./muddle
 import ./player { at_garden_42, at_menu }
 import ./reading { diary_lines }
@@ -17,10 +17,10 @@ test "an empty diary says so, Enter does nothing there, and Esc goes back" {
 
 test "the diary has a line for each site, last entered first, with a mark if it's perfect" {
   var player = at_menu()
-  player.enter(Place { level: :garden, seed: 42 }, outcome_of([1, 2, 3], 56))
-  player.enter(Place { level: :market, seed: 42 }, outcome_of([2, 2, 1], 7))
-  player.enter(Place { level: :bypass, seed: 0 }, outcome_of([1, 1, 2], 1))
-  player.enter(Place { level: :garden, seed: 42 }, outcome_of([3, 2, 1], 0))
+  player.enter(Site { level: :garden, number: 42 }, outcome_of([1, 2, 3], 56))
+  player.enter(Site { level: :market, number: 42 }, outcome_of([2, 2, 1], 7))
+  player.enter(Site { level: :bypass, number: 0 }, outcome_of([1, 1, 2], 1))
+  player.enter(Site { level: :garden, number: 42 }, outcome_of([3, 2, 1], 0))
   player.press("d")
   expect diary_lines(player.screen()) == [
     "The Vicarage Garden 42 penalty 0, 0 sharing, 56 moves 2 digs *",
@@ -31,8 +31,8 @@ test "the diary has a line for each site, last entered first, with a mark if it'
 
 test "the arrows select and scroll the diary, and Enter digs that site afresh" {
   var player = at_menu()
-  for seed in reverse 0..40 {
-    player.enter(Place { level: :market, seed: u32(seed) }, outcome_of([1, 2, 3], 5))
+  for number in reverse 0..40 {
+    player.enter(Site { level: :market, number: u32(number) }, outcome_of([1, 2, 3], 5))
   }
 
   player.press("7\x7fd")

@@ -1,5 +1,5 @@
 // Which digs are entered in the diary, and how the screens compare one with the best.
-import ./diary { Place }
+import ./diary { Site }
 import ./player { at_garden_42, at_site, digs_of }
 
 test "a dig is entered once, when its last find is recorded, however it's left" {
@@ -25,7 +25,7 @@ test "a dig that's left after the mole is caught is entered as it would have end
   patient.wait(40)
   player.press(each("q", "r", "n"))
   expect digs_of(player) == [1] and player.state.keeper.diary == patient.state.keeper.diary
-  expect player.state.keeper.diary.entries[0].place == Place { level: :garden, seed: 1 }
+  expect player.state.keeper.diary.entries[0].site == Site { level: :garden, number: 1 }
 }
 
 test "a dig that's given up with the mole still free isn't entered" {

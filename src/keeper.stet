@@ -1,12 +1,12 @@
 // Keeps the diary for one game. Each dig that's entered is either saved, or known to be lost.
-import ./diary { Diary, Outcome, Place, Standing }
+import ./diary { Diary, Outcome, Site, Standing }
 import ./diary_file { Trouble }
 
 // Whether the file has every dig that was entered. Once there's trouble, the file is left alone for
 // the rest of the game.
 type Saving =
   | up_to_date
-  | due(Place, Outcome)   // This dig has just been entered, and `save` comes next.
+  | due(Site, Outcome)    // This dig has just been entered, and `save` comes next.
   | unavailable(Trouble)  // No dig has been entered, but none could be saved.
   | losing_digs(Trouble)  // A dig has been entered, and will be lost when the game ends.
 
@@ -49,11 +49,11 @@ pub fn Keeper.cause_of_loss(self) -> Trouble? {
 
 spec fn Keeper.has_unsaved_dig(self) -> Bool { @saving is :due(_, _) | :losing_digs(_) }
 
-pub fn Keeper.enter(edit self, place: Place, outcome: Outcome) {
+pub fn Keeper.enter(edit self, site: Site, outcome: Outcome) {
   claim @has_unsaved_dig() and @trouble() == (old self).trouble()
 
-  @last_standing = @diary.edit_value(diary => diary.enter(place, outcome))
-  @saving = if @trouble() is some(trouble) { :losing_digs(trouble) } else { :due(place, outcome) }
+  @last_standing = @diary.edit_value(diary => diary.enter(site, outcome))
+  @saving = if @trouble() is some(trouble) { :losing_digs(trouble) } else { :due(site, outcome) }
 }
 
 // Saves the dig that has just been entered, if there is one, even after a signal to stop.
@@ -66,12 +66,12 @@ pub fn Keeper.save(edit self, path: Path?) {
 
   claim if (old self).trouble() is not none { diary_file.save never called }
 
-  :due(place, outcome) = @saving else return
+  :due(site, outcome) = @saving else return
   {
     file = path else fail Trouble.no_home
 
     // Another game may have added to the file, and beaten this one's best.
-    (diary, standing) = as_cleanup(() => diary_file.save(file, place, outcome))
+    (diary, standing) = as_cleanup(() => diary_file.save(file, site, outcome))
     self = Keeper { diary: Frozen.of(diary), last_standing: standing, saving: :up_to_date }
   } catch trouble {
     @saving = :losing_digs(trouble)

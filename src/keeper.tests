@@ -6,7 +6,7 @@ with Fs, Disk, FileInfo, FileControl = FakeDisk.new(), Log = FakeLog.new()
 // Lets a test of the screens have any trouble, with no disk to cause it.
 pub fn keeper_with(trouble: Trouble) -> Keeper { Keeper { saving: :unavailable(trouble) } }
 
-const garden = Place { level: :garden, seed: 42 }
+const garden = Site { level: :garden, number: 42 }
 
 test "a dig that's entered is saved once" {
   var keeper = Keeper.open("diary")

@@ -9,7 +9,7 @@ import system
 import terminal
 import extra/term_ui as ui
 import ./app { App }
-import ./diary { Place }
+import ./diary { Site }
 import ./diary_file
 import ./dig
 import ./keeper { Keeper }
@@ -19,11 +19,11 @@ import ./view
 
 // Tunnel under a dig, and put the finds in date order before the trench reaches them.
 data Options {
-  seed: u32?,        // play the site that has this number
-  diary: cli.File?,  // keep the diary in this file, and not in ~/.mole-diary
+  site_number: u32?,  // play the site that has this number
+  diary: cli.File?,   // keep the diary in this file, and not in ~/.mole-diary
 }
 
-Options is cli.Cli { seed as "--seed N", diary as "--diary FILE" }
+Options is cli.Cli { site_number as "--seed N", diary as "--diary FILE" }
 
 // How long a frozen terminal is waited for after a signal such as SIGTERM. Then it's left as it is.
 const time_to_thaw = 8s
@@ -31,8 +31,8 @@ const time_to_thaw = 8s
 // How long the program has to finish after a signal: enough for a slow save, and then that wait.
 const time_to_stop = 12s
 
-// A seed that's chosen for the player is short enough to pass on to a friend.
-const random_seeds = 100_000
+// A number that's chosen for the player is short enough to pass on to a friend.
+const random_site_numbers = 100_000
 
 // There's no other way to change a file.
 claim never uses files except [files.read, diary_file.check_writable, diary_file.save]
@@ -95,7 +95,11 @@ fn play(edit state: App, path: Path?) -> u8 {
 
 fn main() -> u8 {
   options = cli.read<Options>("mole") catch e { return cli.report(e) }
-  first = Place { level: :garden, seed: options.seed else u32(Random.below(random_seeds)) }
+  first = Site {
+    level: :garden,
+    number: options.site_number else u32(Random.below(random_site_numbers)),
+  }
+
   path = diary_path(options)
   var state = App { screen: :menu(Menu.offering(first)), keeper: Keeper.open(path) }
   with Backlog = output.BacklogState.new(), BacklogSender = output.StdoutSender {} {

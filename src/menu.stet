@@ -1,5 +1,5 @@
 // What's chosen on the menu: a level, and a site's number.
-import ./diary { Place }
+import ./diary { Site }
 import ./muddle { Level }
 
 // A digit replaces a number that the game has offered, but adds to one that the player has edited.
@@ -9,17 +9,17 @@ pub type Digit = Int where 0 <= it <= 9
 
 pub type Menu { pub level: Level, number: Number }
 
-pub fn Menu.offering(place: Place) -> Menu {
-  Menu { level: place.level, number: :offered(place.seed) }
+pub fn Menu.offering(site: Site) -> Menu {
+  Menu { level: site.level, number: :offered(site.number) }
 }
 
 // Offers the site that follows this one. After the last number comes 0.
-pub fn Menu.after(place: Place) -> Menu { Menu.offering(Place { ..place, seed: place.seed +% 1 }) }
+pub fn Menu.after(site: Site) -> Menu { Menu.offering(Site { ..site, number: site.number +% 1 }) }
 
 // Returns the site that's chosen, or none if its number has no digits.
-pub fn Menu.place(self) -> Place? {
+pub fn Menu.site(self) -> Site? {
   match @number {
-    :offered(seed) | :edited(seed) => Place { level: @level, seed }
+    :offered(number) | :edited(number) => Site { level: @level, number }
     :erased => none
   }
 }

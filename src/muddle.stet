@@ -24,12 +24,12 @@ const mole_start = spot_at(0, 7)
 const bot_tries = 3
 
 // Returns a site on which the bot has earned the best verdict, so the player is never set one that
-// can't be done. The same level and seed always give the same site.
-pub fn new_dig(level: Level, seed: u32) -> Dig {
+// can't be done. The same level and number always give the same site.
+pub fn new_dig(level: Level, site_number: u32) -> Dig {
   claim bot.winning_keys(result, bot_tries) is some(keys)
     and report.verdict(bot.played_out(result, keys).records) is :flawless
 
-  var rng = random.new(seed)
+  var rng = random.new(site_number)
   loop {
     proposed = lay_out(level, edit rng)
     if bot.can_win(proposed, bot_tries) { return proposed }

@@ -3,16 +3,16 @@ import ./grid { Direction, neighbor }
 import ./player { at_menu }
 
 // This skips the bot, which takes much longer than the rest.
-fn proposal(level: Level, seed: u32) -> Dig {
-  var rng = random.new(seed)
+fn proposal(level: Level, site_number: u32) -> Dig {
+  var rng = random.new(site_number)
   lay_out(level, edit rng)
 }
 
 test "a new site has different finds in different layers, and half its pairs or more are muddled" (
   level: Level,
-  seed: u32,
+  site_number: u32,
 ) {
-  lying = proposal(level, seed).forecast()
+  lying = proposal(level, site_number).forecast()
   count = level.find_count
   expect lying.size == count
   expect Set.of(lying.map(record => record.find)).size == count
@@ -20,17 +20,20 @@ test "a new site has different finds in different layers, and half its pairs or 
   expect penalty(lying) * 4 >= count * (count - 1)
 }
 
-test "there's room to sink every find to a layer of its own, in order" (level: Level, seed: u32) {
+test "there's room to sink every find to a layer of its own, in order" (
+  level: Level,
+  site_number: u32,
+) {
   var layer = 0
-  for record in proposal(level, seed).forecast().sorted_by(record => -record.find.year) {
+  for record in proposal(level, site_number).forecast().sorted_by(record => -record.find.year) {
     layer = max(layer + 1, record.layer)
   }
 
   expect layer <= rows
 }
 
-test "every find starts with soil on both sides" (level: Level, seed: u32) {
-  ground = proposal(level, seed).ground
+test "every find starts with soil on both sides" (level: Level, site_number: u32) {
+  ground = proposal(level, site_number).ground
   for spot, cell in ground.cells {
     if cell is not :find(_) { continue }
     for side in [Direction.left, :right] {
@@ -46,8 +49,8 @@ test "a layer takes 9.6, 8.8 or 8 seconds, by level" {
   expect dig.tick_time * game.ticks == time
 }
 
-test "no stone touches another, or the mole's burrow" (level: Level, seed: u32) {
-  ground = proposal(level, seed).ground
+test "no stone touches another, or the mole's burrow" (level: Level, site_number: u32) {
+  ground = proposal(level, site_number).ground
   spots =
     List.filled_by(cell_count, spot => spot).filter(spot => ground.cells[spot] is :stone | :tunnel)
   for i, a in spots {
@@ -57,16 +60,16 @@ test "no stone touches another, or the mole's burrow" (level: Level, seed: u32) 
   }
 }
 
-test "finds start below the top three layers" (level: Level, seed: u32) {
-  expect proposal(level, seed).forecast().all(record => record.layer > 3)
+test "finds start below the top three layers" (level: Level, site_number: u32) {
+  expect proposal(level, site_number).forecast().all(record => record.layer > 3)
 }
 
 // A stone is left out where it would get in the way, so a single site may have fewer.
 test "most sites have their level's stones, and a stone under the oldest find" {
   level = each(Level.all)
   var stones = 0, snagged = 0
-  for seed in 0..100 {
-    game = proposal(level, u32(seed))
+  for site_number in 0..100 {
+    game = proposal(level, u32(site_number))
     cells = game.ground.cells
     oldest = game.finds().min_by(find => find.year) else panic("it has no finds")
     spot = cells.find(:find(oldest)) else panic("it isn't buried")
@@ -78,18 +81,23 @@ test "most sites have their level's stones, and a stone under the oldest find" {
 }
 
 test "every bit and every digit of a site's number matters" {
-  seed = if each(true, false) { u32(1) << each(0..32) } else { u32(Int(10).pow(each(1..10))) }
-  expect new_dig(:garden, seed).ground.cells != new_dig(:garden, 0).ground.cells
+  site_number = if each(true, false) {
+    u32(1) << each(0..32)
+  } else {
+    u32(Int(10).pow(each(1..10)))
+  }
+
+  expect new_dig(:garden, site_number).ground.cells != new_dig(:garden, 0).ground.cells
 }
 
-test "a new site is at rest until the mole moves" (level: Level, seed: u32) {
-  var game = proposal(level, seed)
+test "a new site is at rest until the mole moves" (level: Level, site_number: u32) {
+  var game = proposal(level, site_number)
   lying = game.forecast()
   run_to_end(edit game)
   expect game.records.sorted_by(record => record.layer) == lying
 }
 
-test "a seed repeats its site, and another gives a new one" (level: Level) {
+test "a number repeats its site, and another gives a new one" (level: Level) {
   expect new_dig(level, 7).ground.cells == new_dig(level, 7).ground.cells
   expect new_dig(level, 7).ground.cells != new_dig(level, 8).ground.cells
 }
@@ -101,18 +109,18 @@ test "a site that's left alone is found just as it was laid out" {
   expect game.records == lying
 }
 
-test "the mole can start by digging up or down" (level: Level, seed: u32) {
-  var ground = proposal(level, seed).ground
+test "the mole can start by digging up or down" (level: Level, site_number: u32) {
+  var ground = proposal(level, site_number).ground
   expect ground.burrow(each(:up, :down)) == :dug
 }
 
 test "a site that the bot can't win isn't offered" {
-  seed = List
+  site_number = List
       .filled_by(100, n => n)
       .first_where(n => not bot.can_win(proposal(:market, u32(n)), bot_tries))
     else panic("it won them all")
-  offered = new_dig(:market, u32(seed))
-  expect offered.ground.cells != proposal(:market, u32(seed)).ground.cells
+  offered = new_dig(:market, u32(site_number))
+  expect offered.ground.cells != proposal(:market, u32(site_number)).ground.cells
   expect bot.can_win(offered, bot_tries)
 }
 
@@ -129,10 +137,10 @@ fn bots_keys(start: Dig) -> bot.Keys {
 
 test "the bot's keys, at four a second, give each find a layer of its own, in order" (
   level: Level,
-  seed: u32,
+  site_number: u32,
 ) {
   set_time_limit(120s)
-  var game = new_dig(level, seed)
+  var game = new_dig(level, site_number)
   for quarter, key in bots_keys(game) {
     if key is some(direction) { game.steer(direction) }
     while not game.is_over() and dig.tick_time * game.ticks < 250ms * (quarter + 1) { game.tick() }
@@ -171,10 +179,10 @@ type StrokeTicks = Int where 1 <= it <= 40
 
 test "whatever the mole does, no find rises, and each is recorded once, from the top down" (
   level: Level,
-  seed: u32,
+  site_number: u32,
   strokes: List<Stroke>,
 ) {
-  var game = Dig.new(proposal(level, seed).ground, 3)
+  var game = Dig.new(proposal(level, site_number).ground, 3)
   for stroke in strokes {
     before = game.forecast()
     for _ in 0..stroke.ticks {
@@ -188,6 +196,6 @@ test "whatever the mole does, no find rises, and each is recorded once, from the
 
   run_to_end(edit game)
   expect game.records.size == level.find_count
-  expect Set.of(game.finds()) == Set.of(proposal(level, seed).finds())
+  expect Set.of(game.finds()) == Set.of(proposal(level, site_number).finds())
   expect game.records.map(record => record.layer).is_sorted()
 }

@@ -21,7 +21,7 @@ test "an old diary opens, each of its digs replays, and it would be written just
   Fs.files["diary"] = contents
   diary = diary_file.load("diary")
   expect diary.entries.map(
-    entry => (entry.place.level, entry.place.seed, entry.best.score().text())
+    entry => (entry.site.level, entry.site.number, entry.best.score().text())
   )
     == [
       (:bypass, 4294967295, "penalty 20, 0 sharing, 2 moves"),
@@ -29,7 +29,7 @@ test "an old diary opens, each of its digs replays, and it would be written just
       (:garden, 42, "penalty 6, 2 sharing, 6 moves"),
     ]
   for entry in diary.entries {
-    expect entry.best.follows_from(new_dig(entry.place.level, entry.place.seed))
+    expect entry.best.follows_from(new_dig(entry.site.level, entry.site.number))
   }
 
   expect diary_file.encode(diary) == contents

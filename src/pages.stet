@@ -3,7 +3,7 @@ import extra/term_ui as ui
 import extra/tui { Run, Style }
 import ./app { DiaryPage }
 import ./board
-import ./diary { Diary, Entry, Place, Standing }
+import ./diary { Diary, Entry, Site, Standing }
 import ./diary_file { Trouble }
 import ./dig { Dig }
 import ./finds { Find }
@@ -47,7 +47,7 @@ pub fn show_menu(menu: Menu, keeper: Keeper) -> Level {
     )
 
     selected = Level.all[index]
-    digits = if menu.place() is some(place) { "{place.seed}" } else { "" }
+    digits = if menu.site() is some(site) { "{site.number}" } else { "" }
     ui.column(() => {
       ui.styled_text([
         Run { text: " Site {digits}".pad_end(23), style: Style { bold: true } },
@@ -72,7 +72,7 @@ pub fn show_diary(page: DiaryPage, diary: Diary) -> Size {
       ui.label(" Your best at each site. A * marks the best verdict.", style: Style { dim: true })
       selected =
         ui.list("sites", entries.size, page.selected, i => ui.label(diary_line(entries[i])))
-      if page.unplayable == entries[selected].place {
+      if page.unplayable == entries[selected].site {
         ui.label(" This dig can't be replayed: its moves don't give its result.", style: panel.bad)
       }
     }
@@ -82,26 +82,26 @@ pub fn show_diary(page: DiaryPage, diary: Diary) -> Size {
 }
 
 fn diary_line(entry: Entry) -> Text {
-  level = entry.place.level.title.pad_end(20)
-  number = "{entry.place.seed}".pad_start(10)
+  level = entry.site.level.title.pad_end(20)
+  number = "{entry.site.number}".pad_start(10)
   best = entry.best.score().text().pad_end(32)
   mark = if entry.best.is_perfect() { " *" } else { "" }
   " {level}{number}  {best} {entry.digs.with_noun("dig")}{mark}"
 }
 
-pub fn heading(place: Place) -> Text { "{place.level.title}, site {place.seed}" }
+pub fn heading(site: Site) -> Text { "{site.level.title}, site {site.number}" }
 
-pub fn replay_heading(place: Place) -> Text { "Replay: {heading(place)}" }
+pub fn replay_heading(site: Site) -> Text { "Replay: {heading(site)}" }
 
 // A dig is entered before its report opens, so the last standing is this dig's.
-pub fn show_report(place: Place, game: Dig, keeper: Keeper) {
-  title = "{heading(place)}: a history of the town, as found"
+pub fn show_report(site: Site, game: Dig, keeper: Keeper) {
+  title = "{heading(site)}: a history of the town, as found"
   show_history(title, game, keeper.last_standing, keeper.trouble())
 }
 
 // The longer heading can leave no room for "as found".
-pub fn show_replay_report(place: Place, game: Dig, keeper: Keeper) {
-  title = "{replay_heading(place)}: a history of the town"
+pub fn show_replay_report(site: Site, game: Dig, keeper: Keeper) {
+  title = "{replay_heading(site)}: a history of the town"
   show_history(title, game, standing: none, trouble: keeper.trouble())
 }
 

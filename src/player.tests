@@ -3,7 +3,7 @@ import colors { ColorSupport }
 import extra/term_ui as ui
 import extra/tui { Frame }
 import ./app { App, Replay }
-import ./diary { Outcome, Place }
+import ./diary { Outcome, Site }
 import ./dig { Dig, Pace }
 import ./keeper { Keeper }
 import ./menu { Menu }
@@ -14,8 +14,8 @@ import ./visit { Visit }
 
 pub data Player { state: App, session: ui.Session }
 
-pub fn at_menu(seed: u32 = 1, level: Level = :garden) -> Player {
-  menu = Menu.offering(Place { level, seed })
+pub fn at_menu(number: u32 = 1, level: Level = :garden) -> Player {
+  menu = Menu.offering(Site { level, number })
   Player {
     state: App { screen: :menu(menu), keeper: Keeper.new() },
     session: ui.Session.new((80, 24)),
@@ -34,9 +34,9 @@ pub fn at_garden_42() -> Player {
   player
 }
 
-pub fn at_dig(take game: Dig, place: Place = Place { level: :garden, seed: 1 }) -> Player {
+pub fn at_dig(take game: Dig, site: Site = Site { level: :garden, number: 1 }) -> Player {
   var player = at_menu()
-  player.state.screen = :digging(Visit { place, game })
+  player.state.screen = :digging(Visit { site, game })
   player
 }
 
@@ -103,9 +103,7 @@ pub fn Player.finish(edit self) {
   while @is_on_site() { @wait(1) }
 }
 
-pub fn Player.enter(edit self, place: Place, outcome: Outcome) {
-  @state.keeper.enter(place, outcome)
-}
+pub fn Player.enter(edit self, site: Site, outcome: Outcome) { @state.keeper.enter(site, outcome) }
 
 pub fn Player.is_on_site(self) -> Bool { @state.screen is :digging(_) | :replay(_, _) }
 

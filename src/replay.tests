@@ -1,7 +1,7 @@
 // Watching a site's best dig again.
 import random
 import server/scenarios { read_file_bytes, wait }
-import ./diary { Entry, Place }
+import ./diary { Entry, Site }
 import ./dig { TimedMove }
 import ./grid
 import ./machine { on_machine, save_digs, saved_lines, start_game }
@@ -97,17 +97,17 @@ test "watching leaves the menu's site alone" {
 
 test "an entry whose moves don't give its result can't be replayed" {
   var honest = watching("sw"), player = at_menu()
-  var Entry { place, best, .. } = copy honest.state.keeper.diary.entries[0]
+  var Entry { site, best, .. } = copy honest.state.keeper.diary.entries[0]
   match each("layer", "blocked", "too soon", "too late", "site") {
     "layer" => best.records[4].layer += 1
     "blocked" => best.moves[0].direction = :left
     "too soon" => best.moves[1].tick = 1
     "too late" => best.moves.push(TimedMove { tick: 1_000_000, direction: :down })
-    else => place.seed = 43
+    else => site.number = 43
   }
 
-  player.enter(Place { level: :market, seed: 1 }, best)
-  player.enter(place, best)
+  player.enter(Site { level: :market, number: 1 }, best)
+  player.enter(site, best)
   player.press("dv")
   expect player.screen().contains("can't be replayed") and player.state.screen is :diary(_)
   player.press("\x1b[B")

@@ -46,7 +46,7 @@ test "every letter does the same in capitals, at the menu, in a dig and at the r
   player = at_site(["###", "#m#", "###", "1##"], 1)
   visit = player.visit()
   screen: app.Screen =
-    each(at_menu().state.screen, :digging(visit), :report(visit.place, visit.game))
+    each(at_menu().state.screen, :digging(visit), :report(visit.site, visit.game))
   differing = "abcdefghijklmnopqrstuvwxyz".char_list().filter(letter => {
     after_typing(screen, "{letter}") != after_typing(screen, "{letter}".upper_ascii())
   })

@@ -56,8 +56,8 @@ pub fn show(edit state: App, is_held_up: Bool = false) {
         run_clock(edit state, replay.visit.game.is_over(), is_held_up)
       }
       :digging(_) | :replay(_, _) => ask_for_room(state.question())
-      :report(place, game) => pages.show_report(place, game, state.keeper)
-      :replay_report(place, game, _) => pages.show_replay_report(place, game, state.keeper)
+      :report(site, game) => pages.show_report(site, game, state.keeper)
+      :replay_report(site, game, _) => pages.show_replay_report(site, game, state.keeper)
     }
   })
 
@@ -69,13 +69,13 @@ pub fn show(edit state: App, is_held_up: Bool = false) {
 fn take_leaving_keys(edit state: App) {
   match state.screen {
     :menu(menu) => {
-      if menu.place() is some(place) and is_pressed(:enter, help: "dig") { state.start_dig(place) }
+      if menu.site() is some(site) and is_pressed(:enter, help: "dig") { state.start_dig(site) }
       if is_pressed(:char('d'), help: "diary") { state.open_diary(menu) }
     }
     :diary(page) => {
       diary = copy state.keeper.diary
       if diary.entries.get(page.selected) is some(entry) {
-        if is_pressed(:enter, help: "dig") { state.start_dig(entry.place) }
+        if is_pressed(:enter, help: "dig") { state.start_dig(entry.site) }
         if is_pressed(:char('v'), help: "watch") { state.start_replay(entry, page) }
       }
 
@@ -134,8 +134,8 @@ fn run_menu(edit menu: Menu, keeper: Keeper) {
 }
 
 fn run_dig(edit visit: Visit, diary: Diary) {
-  best = diary.entry_at(visit.place)?.best.score()
-  show_site(visit.game, pages.heading(visit.place), best, news.of_dig(visit))
+  best = diary.entry_at(visit.site)?.best.score()
+  show_site(visit.game, pages.heading(visit.site), best, news.of_dig(visit))
   for direction in Direction.all {
     for key in keys_for(direction) {
       if is_pressed(key) { visit.steer(direction) }
@@ -149,7 +149,7 @@ fn run_dig(edit visit: Visit, diary: Diary) {
 fn run_replay(edit visit: Visit) {
   show_site(
     visit.game,
-    pages.replay_heading(visit.place),
+    pages.replay_heading(visit.site),
     best: none,
     news_line: news.of_replay(visit),
   )

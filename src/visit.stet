@@ -1,6 +1,6 @@
 // A dig that's on the screen, and how fast it's going. The player's own dig and a replay both run
 // this way.
-import ./diary { Place }
+import ./diary { Site }
 import ./dig { Dig, TimedMove }
 import ./grid { Direction, cell_count }
 import ./ground { Cell }
@@ -33,7 +33,7 @@ pub table Exit | question: Str {
   quit         | "Give up this dig and quit? Press y."
 }
 
-pub data Visit { place: Place, game: Dig, speed: Speed = :unstarted }
+pub data Visit { site: Site, game: Dig, speed: Speed = :unstarted }
 
 pub fn Visit.is_paused(self) -> Bool { @speed is :unstarted | :paused(_) | :asking(_) }
 
@@ -60,7 +60,7 @@ pub fn Visit.steer(edit self, direction: Direction) {
 pub fn Visit.undo(edit self) {
   // It changes only a dig that's in play, and its speed.
   claim if not (old self).is_in_play() { identical(self, old self) }
-  claim @place == old @place
+  claim @site == old @site
 
   claim if (old self).is_in_play() {
     if (old self).game.before_last_move is some(before) {

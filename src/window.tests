@@ -1,6 +1,6 @@
 // Everything fits 80 by 24, and a dig waits while the window is smaller than that.
 import system { FsError }
-import ./diary { Outcome, Place }
+import ./diary { Outcome, Site }
 import ./diary_file { Trouble }
 import ./dig { Dig, TimedMove }
 import ./keeper { keeper_with }
@@ -23,9 +23,9 @@ test "every screen can be drawn at any size" (width: u8, height: u8) {
   player.session.resize((Int(width), Int(height)))
   _ = player.screen()
   player.press("\r")
-  player.enter(player.visit().place, diary.Outcome.of(player.game()))
+  player.enter(player.visit().site, diary.Outcome.of(player.game()))
   _ = player.screen()
-  player.state.screen = :report(player.visit().place, player.game())
+  player.state.screen = :report(player.visit().site, player.game())
   _ = player.screen()
   player.press("nd")
 }
@@ -40,8 +40,8 @@ test "the report's title has the level's name and all ten digits of the last sit
 }
 
 test "nothing is cut short at 80 by 24, on any screen, for any level and length of number" {
-  place = Place { level: each(Level.all), seed: u32(Int(10).pow(each(0..10))) }
-  var player = at_dig(Dig.new(ground_holding(muddled_by(0)), 1), place)
+  site = Site { level: each(Level.all), number: u32(Int(10).pow(each(0..10))) }
+  var player = at_dig(Dig.new(ground_holding(muddled_by(0)), 1), site)
 
   // The first prompt, each question, a pause, the report and the menu.
   var screens: List<Text> = [player.screen()]
@@ -71,12 +71,12 @@ test "a replay and its report aren't cut short at 80 by 24" {
 
 test "the longest lines that a diary can give aren't cut short at 80 by 24" {
   var player = at_menu()
-  place = Place { level: each(Level.all), seed: u32.max_value() }
+  site = Site { level: each(Level.all), number: u32.max_value() }
 
   // A mole that never stopped would make 1,728 moves before the trench reached the bedrock.
   moves = List.filled(1728, TimedMove { tick: 0, direction: :up })
   records = muddled_by(each(0, most_pairs))
-  for _ in 0..999 { player.enter(place, Outcome { records, moves }) }
+  for _ in 0..999 { player.enter(site, Outcome { records, moves }) }
   player.press("d")
   var screens = player.screen()
   player.press("\r")

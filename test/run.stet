@@ -7,7 +7,7 @@ import net
 import settings
 import tasks
 import extra/tui
-import /src/diary { Diary, Outcome, Place }
+import /src/diary { Diary, Outcome, Site }
 import /src/diary_file
 import /src/dig { TimedMove }
 import /src/finds { Find }
@@ -30,7 +30,7 @@ fn thousand_sites() -> Diary {
 
   var diary = Diary.new()
   for n in 0..1000 {
-    _ = diary.enter(Place { level: :bypass, seed: u32.max_value() - u32(n) }, outcome)
+    _ = diary.enter(Site { level: :bypass, number: u32.max_value() - u32(n) }, outcome)
   }
 
   diary
