@@ -2,8 +2,7 @@
 import ./diary { Diary, Outcome, Site, Standing }
 import ./diary_file { Trouble }
 
-// Whether the file has every dig that was entered. Once there's trouble, the file is left alone for
-// the rest of the game.
+// Whether the file has every dig that was entered. Once there's trouble, the file is left alone.
 type Saving =
   | up_to_date
   | due(Site, Outcome)    // This dig has just been entered, and `save` comes next.
@@ -17,6 +16,10 @@ pub type Keeper {
   pub readonly last_standing: Standing? = none,
   saving: Saving = :up_to_date,
 }
+  // Trouble lasts for the rest of the game.
+  claim every method {
+    if (old self).trouble() is some(trouble) { @trouble() == trouble }
+  }
 
 pub fn Keeper.new() -> Keeper { Keeper {} }
 
