@@ -43,8 +43,7 @@ These are the ones that neither SPEC.md nor README.md gives.
 
 ### The keys and the clock
 - A letter does the same in either case.
-- A dig begins paused, so a move, `p` or `f` starts the clock. It stops while the window is too
-  small. Moving ends a pause or a fast-forward.
+- The clock stops while the window is too small. Moving ends a pause or a fast-forward.
 - `q`, `r` and `n` ask first from when the clock first runs until the mole is caught or the last
   find is recorded, even in a window that's too small. The help then says only "y yes  any other key
   no". At other times they act at once, as Ctrl-C always does.
